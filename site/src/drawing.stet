@@ -1,0 +1,63 @@
+// What the child has drawn. It's all that the page saves, and the family is worked out from it.
+import json { Json }
+import ./geometry { Point, distance, point }
+
+const farthest = 10_000
+
+// A pointer reports far more positions than a smooth line needs.
+const shortest_step = 6.0
+
+pub type Coordinate = Int where -farthest <= it <= farthest
+
+pub data Dot { x: Coordinate, y: Coordinate }
+
+pub fn Dot.near(p: Point) -> Dot {
+  Dot {
+    x: p.x.round().to_int_clamped(-farthest, farthest),
+    y: p.y.round().to_int_clamped(-farthest, farthest),
+  }
+}
+
+pub fn Dot.point(self) -> Point { point(F64(@x), F64(@y)) }
+
+pub table Color | label: Str | hex: Literal {
+  ink           | "Black"    | "#33292b"
+  white         | "White"    | "#fffaf0"
+  gray          | "Gray"     | "#a3a9b8"
+  brown         | "Brown"    | "#8a5a3c"
+  sand          | "Sand"     | "#cfa878"
+  yellow        | "Yellow"   | "#f9cb4a"
+  orange        | "Orange"   | "#f28c38"
+  red           | "Red"      | "#e0483e"
+  pink          | "Pink"     | "#f59fb8"
+  purple        | "Purple"   | "#9268c9"
+  blue          | "Blue"     | "#4a9be0"
+  green         | "Green"    | "#3fa37a"
+}
+
+// The pen draws the outline, which gives the animal its shape. The others make markings.
+pub table Tip | width: F64 {
+  pen         | 14.0
+  crayon      | 14.0
+  brush       | 54.0
+  eye         | 46.0
+}
+
+pub data Ink { tip: Tip, color: Color }
+
+pub data Stroke { ink: Ink, dots: List<Dot> } where dots.size >= 1
+
+pub fn Stroke.is_outline(self) -> Bool { @ink.tip == :pen }
+
+pub fn Stroke.points(self) -> List<Point> { @dots.map(dot => dot.point()) }
+
+pub fn Stroke.extend_to(edit self, p: Point) {
+  last = @dots[@dots.size - 1]
+  dot = Dot.near(p)
+  if distance(last.point(), dot.point()) >= shortest_step { @dots.push(dot) }
+}
+
+pub data Drawing { strokes: List<Stroke> = [], head: Dot? = none, coat: Color = :sand }
+pub Drawing is Json
+
+pub fn Drawing.outline(self) -> List<Stroke> { @strokes.filter(stroke => stroke.is_outline()) }

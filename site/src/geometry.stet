@@ -1,0 +1,61 @@
+// Points and rectangles on the paper, where y points down.
+import vectors
+
+pub type Point = vectors.Vec2<F64>
+
+pub fn point(x: F64, y: F64) -> Point { vectors.vec2(x, y) }
+
+pub fn distance(a: Point, b: Point) -> F64 { (a - b).length() }
+
+pub fn mix(from: F64, to: F64, share: F64) -> F64 { from + (to - from) * share }
+
+// The point between `from` and `to` that is closest to `target`.
+pub fn nearest_on_segment(target: Point, from: Point, to: Point) -> Point {
+  along = to - from
+  if along.length_squared() == 0.0 { return from }
+  from + along * ((target - from).dot(along) / along.length_squared()).clamp(0.0, 1.0)
+}
+
+// The point on a line through `points` that is closest to `target`.
+pub fn nearest_on_line(target: Point, points: [Point]) -> Point? {
+  var nearest = try points.first()
+  for i in 1..points.size {
+    candidate = nearest_on_segment(target, points[i - 1], points[i])
+    if distance(candidate, target) < distance(nearest, target) { nearest = candidate }
+  }
+
+  nearest
+}
+
+pub data Rect { left: F64, top: F64, right: F64, bottom: F64 }
+
+pub fn Rect.around(points: [Point]) -> Rect? {
+  var low = try points.first()
+  var high = low
+  for p in points {
+    low = low.min(p)
+    high = high.max(p)
+  }
+
+  Rect { left: low.x, top: low.y, right: high.x, bottom: high.y }
+}
+
+pub fn Rect.width(self) -> F64 { @right - @left }
+pub fn Rect.height(self) -> F64 { @bottom - @top }
+pub fn Rect.longest_side(self) -> F64 { max(@width(), @height()) }
+pub fn Rect.center(self) -> Point { point(@left + @right, @top + @bottom) / 2.0 }
+
+pub fn Rect.has(self, p: Point) -> Bool { @left <= p.x <= @right and @top <= p.y <= @bottom }
+
+pub fn Rect.padded(self, by: F64) -> Rect {
+  Rect { left: @left - by, top: @top - by, right: @right + by, bottom: @bottom + by }
+}
+
+pub fn Rect.joined(self, other: Rect) -> Rect {
+  Rect {
+    left: min(@left, other.left),
+    top: min(@top, other.top),
+    right: max(@right, other.right),
+    bottom: max(@bottom, other.bottom),
+  }
+}

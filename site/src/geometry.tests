@@ -1,0 +1,13 @@
+test "the nearest point of a line may be along it, or at an end" {
+  corner = [point(0.0, 0.0), point(10.0, 0.0), point(10.0, 10.0)]
+  expect nearest_on_line(point(4.0, 3.0), corner) == point(4.0, 0.0)
+  expect nearest_on_line(point(8.0, 6.0), corner) == point(10.0, 6.0)
+  expect nearest_on_line(point(-5.0, -5.0), corner) == point(0.0, 0.0)
+  expect nearest_on_line(point(4.0, 3.0), []) is none
+}
+
+test "a rectangle goes around its points" {
+  found = Rect.around([point(3.0, -1.0), point(-2.0, 7.0), point(1.0, 1.0)])
+  expect found == Rect { left: -2.0, top: -1.0, right: 3.0, bottom: 7.0 }
+  expect Rect.around([]) is none
+}
