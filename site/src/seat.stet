@@ -1,0 +1,98 @@
+// Where the baby sits: on the flattest stretch of back that is long enough to hold it.
+//
+// A back is the height of the animal's top edge in each column of the grid, from left to right. A
+// column has none where there's no back to sit on, as under a neck or a tail.
+
+pub type Height = Int where 0 <= it <= 100_000
+
+// The columns from `from` up to `to`, leaving out `to`.
+pub data Stretch { from: Int, to: Int }
+
+pub fn Stretch.length(self) -> Int { @to - @from }
+
+spec fn is_unbroken(back: [Height?], from: Int, to: Int) -> Bool {
+  0 <= from < to <= back.size and every i in from..to { back[i] is not none }
+}
+
+spec fn drop(back: [Height?], i: Int, j: Int) -> Int { (back[i] else 0) - (back[j] else 0) }
+
+// Whether no part of the stretch is more than `limit` above another.
+spec fn is_level_within(back: [Height?], from: Int, to: Int, limit: Int) -> Bool {
+  every i in from..to {
+    every j in from..to { drop(back, i, j) <= limit }
+  }
+}
+
+// How far the highest part of a stretch is above its lowest, or none if the stretch has a gap.
+fn rise(back: [Height?], from: Int, to: Int) -> Int? {
+  require 0 <= from < to <= back.size
+  claim (result is not none) == is_unbroken(back, from, to)
+  claim if result is some(found) {
+    is_level_within(back, from, to, found) and not is_level_within(back, from, to, found - 1)
+  }
+
+  var low = try back[from]
+  var high = low
+  for i in from..to {
+    invariant every k in from..i { back[k] is some(seen) and low <= seen <= high }
+    invariant any k in from..to { back[k] == low }
+    invariant any k in from..to { back[k] == high }
+
+    height = try back[i]
+    low = min(low, height)
+    high = max(high, height)
+  }
+
+  high - low
+}
+
+pub data Seat { stretch: Stretch, rise: Int }
+
+// Of several stretches that are equally flat, this picks the one nearest to the column `middle`.
+pub fn flattest(back: [Height?], length: Size, middle: Size) -> Seat? {
+  require length >= 1
+
+  // The baby gets a seat whenever there's one to be had.
+  claim (result is none) == not any from in 0..back.size { is_unbroken(back, from, from + length) }
+
+  // The seat is as long as the baby needs, and no part of it is over a neck, a tail or thin air.
+  claim if result is some(seat) {
+    seat.stretch.to - seat.stretch.from == length
+      and is_unbroken(back, seat.stretch.from, seat.stretch.to)
+      and is_level_within(back, seat.stretch.from, seat.stretch.to, seat.rise)
+  }
+
+  // No stretch of that length or more is flatter.
+  claim if result is some(seat) {
+    every from in 0..back.size {
+      every to in from + length..=back.size {
+        if is_unbroken(back, from, to) { not is_level_within(back, from, to, seat.rise - 1) }
+      }
+    }
+  }
+
+  var best: Seat? = none
+  for from in 0..back.size - length + 1 {
+    stretch = Stretch { from, to: from + length }
+    seat = Seat { stretch, rise: rise(back, stretch.from, stretch.to) else continue }
+    if best is some(other) and other.rank(middle) <= seat.rank(middle) { continue }
+    best = seat
+  }
+
+  best
+}
+
+fn Seat.rank(self, middle: Int) -> (Int, Int) {
+  (@rise, (@stretch.from + @stretch.to - 2 * middle).abs())
+}
+
+// The length of the longest stretch that has no gap.
+pub fn longest_stretch(back: [Height?]) -> Int {
+  var longest = 0, run = 0
+  for height in back {
+    run = if height is none { 0 } else { run + 1 }
+    longest = max(longest, run)
+  }
+
+  longest
+}
