@@ -1,0 +1,139 @@
+// The solid shape that the outline encloses, and how thick it is in each place.
+import ./drawing { Stroke }
+import ./gaps { Bridge, find_bridges }
+import ./geometry { Point, Rect }
+import ./grid { Grid, sides }
+import ./spread { distances }
+
+// A gap of up to this many cells is always closed.
+const slip_cells = 4.0
+
+// A longer gap is closed if the room behind it is this many times as wide as it is.
+const room_to_gap = 1.2
+
+// A shape that's nowhere this thick, in cells, is only lines.
+const thinnest_body = 6.0
+
+pub data Silhouette {
+  grid: Grid,
+  bounds: Rect,
+  // Where the pen, or a bridge over a gap, passed through each cell.
+  ink: List<Point?>,
+  // The radius of the largest circle round each cell that fits inside. It's 0 outside.
+  thickness: List<F64>,
+}
+
+// It's none if the outline encloses nothing that could be a body.
+pub fn Silhouette.of(outline: [Stroke]) -> Silhouette? {
+  lines = outline.map(stroke => stroke.points())
+  bounds = try Rect.around(lines.flatten())
+  grid = Grid.over(bounds)
+  ink = closed_ink(grid, lines)
+
+  // The first cell is in the margin, so the first region is the outside.
+  thickness = distances(grid, grid.regions(cell => ink[cell] is none)[0])
+  if thickness.all(radius => radius < thinnest_body * grid.cell_size) { return none }
+  Silhouette { grid, bounds, ink, thickness }
+}
+
+pub fn Silhouette.is_solid(self, cell: Int) -> Bool { @thickness[cell] > 0.0 }
+
+fn closed_ink(grid: Grid, lines: [List<Point>]) -> List<Point?> {
+  var ink = List<Point?>.filled(grid.count(), none)
+  for line in lines {
+    for i, p in line { draw(edit ink, grid, line[max(i - 1, 0)], p) }
+  }
+
+  bridges = find_bridges(lines, slip_cells * grid.cell_size)
+  for bridge in bridges.sure { draw(edit ink, grid, bridge.from, bridge.to) }
+  for bridge in over_leaks(bridges.possible, grid, ink) {
+    draw(edit ink, grid, bridge.from, bridge.to)
+  }
+
+  ink
+}
+
+fn draw(edit ink: List<Point?>, grid: Grid, from: Point, to: Point) {
+  for p in grid.points_along(from, to) {
+    cell = grid.cell_at(p)
+    if ink[cell] is none { ink[cell] = p }
+  }
+}
+
+// Keeps the bridges that shut a room wider than themselves. A gap in a belly does that, but the
+// space between two stick legs is no wider than its mouth.
+fn over_leaks(possible: [Bridge], grid: Grid, ink: [Point?]) -> List<Bridge> {
+  bridges = possible.filter(bridge => not crosses_ink(bridge, grid, ink))
+  if bridges.is_empty() { return [] }
+
+  var bridged = ink.list()
+  for bridge in bridges { draw(edit bridged, grid, bridge.from, bridge.to) }
+  clearance = distances(grid, grid.cells_where(cell => ink[cell] is not none))
+  var room_width = List.filled(grid.count(), 0.0)
+  for room in grid.regions(cell => bridged[cell] is none)[1..] {
+    width = 2.0 * (room.map(cell => clearance[cell]).max() else 0.0)
+    for cell in room { room_width[cell] = width }
+  }
+
+  bridges.filter(bridge => {
+    middle = bridge.from.mix(bridge.to, 0.5)
+    aside = (bridge.to - bridge.from).normalize_or_zero().perpendicular() * (1.5 * grid.cell_size)
+    [middle + aside, middle - aside].any(
+      p => room_width[grid.cell_at(p)] >= room_to_gap * bridge.length()
+    )
+  })
+}
+
+fn crosses_ink(bridge: Bridge, grid: Grid, ink: [Point?]) -> Bool {
+  grid.points_along(bridge.from, bridge.to).any(p => {
+    from_ends = min((p - bridge.from).length(), (p - bridge.to).length())
+    from_ends > slip_cells * grid.cell_size and ink[grid.cell_at(p)] is not none
+  })
+}
+
+// The closed lines that go round the wanted cells. They follow the pen wherever it passed, so that
+// a color which fills them meets the outline exactly.
+pub fn Silhouette.borders(self, is_wanted: fn(Int) -> Bool) -> List<List<Point>> {
+  is_in = List.filled_by(@grid.count(), cell => @is_solid(cell) and is_wanted(cell))
+  var is_top_traced = List.filled(@grid.count(), false)
+  var borders = List<List<Point>>()
+  for cell in 0..@grid.count() {
+    if is_in[cell] and not is_in[cell - @grid.columns] and not is_top_traced[cell] {
+      borders.push(@trace_border(cell, is_in, edit is_top_traced))
+    }
+  }
+
+  borders
+}
+
+// Walks clockwise along the cells' sides, from the top side of `start` and back to it.
+fn Silhouette.trace_border(
+  self,
+  start: Int,
+  is_in: [Bool],
+  edit is_top_traced: List<Bool>,
+) -> List<Point> {
+  offsets = sides.map(((across, down)) => @grid.cell(across, down))
+  var border = List<Point>(), cell = start, side = 0
+  loop {
+    if side == 0 { is_top_traced[cell] = true }
+    outside = cell + offsets[side]
+    middle = @grid.center(cell).mix(@grid.center(outside), 0.5)
+    border.push(if @is_solid(outside) { middle } else { @ink[cell] else middle })
+
+    forward = offsets[(side + 1) % 4]
+    if is_in[outside + forward] {
+      cell = outside + forward
+      side = (side + 3) % 4
+    } else if is_in[cell + forward] {
+      cell += forward
+    } else {
+      side = (side + 1) % 4
+    }
+
+    if cell == start and side == 0 { break }
+  }
+
+  border.dedup()
+  border
+}

@@ -1,0 +1,54 @@
+import ./geometry { point }
+import ./sketches { encloses, oval, through }
+
+fn shape_of(outline: [Stroke]) -> Silhouette {
+  Silhouette.of(outline) else panic("there's no body")
+}
+
+fn Silhouette.has(self, x: F64, y: F64) -> Bool { @is_solid(@grid.cell_at(point(x, y))) }
+
+test "a box is as thick in the middle as half its height" {
+  box = shape_of([through([(0, 0), (900, 0), (900, 400), (0, 400), (0, 0)])])
+  expect box.thickness[box.grid.cell_at(point(450.0, 200.0))].is_near(200.0, 8.0)
+  expect box.thickness[box.grid.cell_at(point(450.0, 50.0))].is_near(50.0, 8.0)
+  expect not box.has(450.0, 420.0)
+}
+
+test "dots, lines and shallow curves have no body" {
+  expect Silhouette.of([]) is none
+  expect Silhouette.of([through([(5, 5)])]) is none
+  expect Silhouette.of([through([(0, 0), (900, 300)]), through([(0, 300), (900, 0)])]) is none
+  expect Silhouette.of([oval(0.0, 0.0, 400.0, 300.0, share: 0.45)]) is none
+}
+
+test "an outline that stops short is closed" {
+  expect shape_of([oval(0.0, 0.0, 400.0, 300.0, share: each(0.99, 0.95, 0.85))]).has(0.0, 0.0)
+}
+
+test "an outline in four pieces with gaps between them is closed" {
+  pieces = [
+    through([(60, 0), (840, 0)]),
+    through([(900, 60), (900, 440)]),
+    through([(840, 500), (60, 500)]),
+    through([(0, 440), (0, 60)]),
+  ]
+  expect shape_of(pieces).has(450.0, 250.0)
+}
+
+test "a gap in the body is closed, and the space between stick legs isn't" {
+  beast = shape_of([
+    oval(0.0, 0.0, 400.0, 250.0, share: 0.92),
+    through([(-150, 230), (-150, 700)]),
+    through([(-50, 245), (-50, 700)]),
+  ])
+  expect beast.has(0.0, 0.0) and beast.has(-150.0, 600.0)
+  expect not beast.has(-100.0, 500.0)
+}
+
+test "the border follows the pen, and goes round each separate piece" {
+  pair = shape_of([oval(0.0, 0.0, 300.0, 300.0), oval(800.0, 0.0, 100.0, 100.0)])
+  borders = pair.borders(_ => true)
+  expect borders.size == 2
+  expect borders[0].all(p => p.length().is_near(300.0, 2.0))
+  expect encloses(borders, point(800.0, 90.0)) and not encloses(borders, point(500.0, 0.0))
+}

@@ -1,0 +1,33 @@
+// Simple strokes for tests to draw with.
+import math { tau }
+import ./drawing { Dot, Ink, Stroke, Tip }
+import ./geometry { Point, point }
+
+pub fn through(corners: [(Int, Int)], tip: Tip = :pen) -> Stroke {
+  Stroke { ink: Ink { tip, color: :ink }, dots: corners.map(((x, y)) => Dot { x, y }) }
+}
+
+// An ellipse, which starts at its right and goes `share` of the way round.
+pub fn oval(x: F64, y: F64, across: F64, down: F64, share: F64 = 1.0) -> Stroke {
+  dots = List.filled_by(61, i => {
+    angle = tau * share * F64(i) / 60.0
+    Dot.near(point(x + across * angle.cos(), y + down * angle.sin()))
+  })
+
+  Stroke { ink: Ink { tip: :pen, color: :ink }, dots }
+}
+
+// Whether a point is inside some closed lines, by counting those that pass to its right.
+pub fn encloses(borders: [List<Point>], p: Point) -> Bool {
+  var crossings = 0
+  for border in borders {
+    for i, a in border {
+      b = border[(i + 1) % border.size]
+      if (a.y > p.y) != (b.y > p.y) and p.x < a.x + (b.x - a.x) * (p.y - a.y) / (b.y - a.y) {
+        crossings += 1
+      }
+    }
+  }
+
+  crossings % 2 == 1
+}
