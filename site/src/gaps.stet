@@ -26,7 +26,14 @@ pub fn find_bridges(lines: [List<Point>], slip: F64) -> Bridges {
 
   for end in loose_ends {
     others = loose_ends.filter(other => other != end).sorted_by(other => distance(other, end))
-    for other in others.first_items(2) { bridges.possible.push(Bridge { from: end, to: other }) }
+    nearest = distance(others.first() else continue, end)
+
+    // The nearest end may be a whisker's, so a close second is tried too.
+    for other in others.first_items(2) {
+      if distance(other, end) <= 1.5 * nearest {
+        bridges.possible.push(Bridge { from: end, to: other })
+      }
+    }
   }
 
   bridges

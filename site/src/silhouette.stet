@@ -1,15 +1,12 @@
 // The solid shape that the outline encloses, and how thick it is in each place.
 import ./drawing { Stroke }
 import ./gaps { Bridge, find_bridges }
-import ./geometry { Point, Rect }
+import ./geometry { Point, Rect, point }
 import ./grid { Grid, sides }
 import ./spread { distances }
 
 // A gap of up to this many cells is always closed.
 const slip_cells = 4.0
-
-// A longer gap is closed if the room behind it is this many times as wide as it is.
-const room_to_gap = 1.2
 
 // A shape that's nowhere this thick, in cells, is only lines.
 const thinnest_body = 6.0
@@ -53,10 +50,15 @@ fn closed_ink(grid: Grid, lines: [List<Point>]) -> List<Point?> {
   ink
 }
 
+// A diagonal step inks the corner too, so that even a stick leg's cells are joined side to side.
 fn draw(edit ink: List<Point?>, grid: Grid, from: Point, to: Point) {
+  var last = from
   for p in grid.points_along(from, to) {
-    cell = grid.cell_at(p)
-    if ink[cell] is none { ink[cell] = p }
+    for cell in [grid.cell_at(point(p.x, last.y)), grid.cell_at(p)] {
+      if ink[cell] is none { ink[cell] = p }
+    }
+
+    last = p
   }
 }
 
@@ -75,12 +77,14 @@ fn over_leaks(possible: [Bridge], grid: Grid, ink: [Point?]) -> List<Bridge> {
     for cell in room { room_width[cell] = width }
   }
 
+  widest = room_width.max() else 0.0
   bridges.filter(bridge => {
     middle = bridge.from.mix(bridge.to, 0.5)
-    aside = (bridge.to - bridge.from).normalize_or_zero().perpendicular() * (1.5 * grid.cell_size)
-    [middle + aside, middle - aside].any(
-      p => room_width[grid.cell_at(p)] >= room_to_gap * bridge.length()
-    )
+    aside = (bridge.to - bridge.from).normalize_or_zero().perpendicular() * (2.5 * grid.cell_size)
+    width = max(room_width[grid.cell_at(middle + aside)], room_width[grid.cell_at(middle - aside)])
+
+    // A small room is likelier to be between two feet, so its gap has to be narrower.
+    width >= bridge.length() * (if width >= widest / 2.0 { 1.2 } else { 2.5 })
   })
 }
 

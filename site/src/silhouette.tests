@@ -52,3 +52,12 @@ test "the border follows the pen, and goes round each separate piece" {
   expect borders[0].all(p => p.length().is_near(300.0, 2.0))
   expect encloses(borders, point(800.0, 90.0)) and not encloses(borders, point(500.0, 0.0))
 }
+
+test "the space between two feet that point at each other isn't closed" {
+  beast = shape_of([
+    oval(0.0, 0.0, 400.0, 250.0),
+    through([(-160, 230), (-160, 700), (-110, 700)]),
+    through([(0, 250), (0, 700)]),
+  ])
+  expect not beast.has(-80.0, 500.0)
+}

@@ -1,7 +1,9 @@
 // Simple strokes for tests to draw with.
 import math { tau }
-import ./drawing { Dot, Ink, Stroke, Tip }
+import ./anatomy { Anatomy }
+import ./drawing { Dot, Drawing, Ink, Stroke, Tip }
 import ./geometry { Point, point }
+import ./silhouette { Silhouette }
 
 pub fn through(corners: [(Int, Int)], tip: Tip = :pen) -> Stroke {
   Stroke { ink: Ink { tip, color: :ink }, dots: corners.map(((x, y)) => Dot { x, y }) }
@@ -30,4 +32,11 @@ pub fn encloses(borders: [List<Point>], p: Point) -> Bool {
   }
 
   crossings % 2 == 1
+}
+
+// The parts of a drawing that has a body, and a head that's been tapped.
+pub fn anatomy_of(drawing: Drawing) -> Anatomy {
+  shape = Silhouette.of(drawing.outline()) else panic("there's no body")
+  tap = drawing.head else panic("there's no head")
+  Anatomy.find(shape, tap.point()) else panic("the tap missed")
 }

@@ -1,0 +1,133 @@
+// Divides an animal into its parts. The head and the body are thick, and each thin piece that
+// sticks out from them is named by where it's joined on and which way it points.
+import ./core { Circle, Core }
+import ./geometry { Point, Rect, distance, point }
+import ./grid { Grid }
+import ./silhouette { Silhouette }
+import ./spread { Spread, spread }
+
+// A piece is a limb if it sticks out by this share of the radius of what it's joined to.
+const shortest_limb = 0.3
+
+// Crossing empty paper costs this many times as much as going through the animal.
+const air_toll = 8
+
+// A crest is anything else on the body, such as a spike, a fin or a wing.
+pub type Kind = body | head | neck | snout | ear | leg | tail | crest
+
+// A limb is joined on at its root. The head and the body have their centers for both ends.
+pub data Part { kind: Kind, root: Point, tip: Point }
+
+pub const body_part = 0
+pub const head_part = 1
+
+pub data Anatomy {
+  shape: Silhouette,
+  head: Circle,
+  body: Circle,
+  parts: List<Part>,
+  // The number of each cell's part. A cell outside the animal has the nearest part's.
+  part_of: List<Int>,
+}
+
+// It's none if the tap missed the animal.
+pub fn Anatomy.find(take shape: Silhouette, tap: Point) -> Anatomy? {
+  core = try Core.find(shape, tap)
+  grid = shape.grid
+  owners = List.filled_by(grid.count(), cell => core_part(core, shape, cell))
+  depth = spread_through(shape, grid.cells_where(cell => owners[cell] is not none))
+  limbs = find_limbs(shape, core, depth)
+
+  var seeds = copy owners
+  var parts: List<Part> = [
+    Part { kind: :body, root: core.body.center, tip: core.body.center },
+    Part { kind: :head, root: core.head.center, tip: core.head.center },
+  ]
+  for limb in limbs {
+    for cell in limb.cells { seeds[cell] = parts.size }
+    parts.push(Part { kind: kind_of(limb, core), root: limb.root, tip: limb.tip })
+  }
+
+  nearest = spread_through(shape, grid.cells_where(cell => seeds[cell] is not none)).source
+  part_of = nearest.map(cell => seeds[cell] else panic("every source is a seed"))
+  Anatomy { shape, head: core.head, body: core.body, parts, part_of }
+}
+
+pub fn Anatomy.kind_at(self, p: Point) -> Kind { @parts[@part_of[@shape.grid.cell_at(p)]].kind }
+
+// This is 1 if the animal faces right, and -1 if it faces left.
+pub fn Anatomy.facing(self) -> F64 { facing(@head, @body) }
+
+fn facing(head: Circle, body: Circle) -> F64 {
+  if head.center.x < body.center.x { -1.0 } else { 1.0 }
+}
+
+fn core_part(core: Core, shape: Silhouette, cell: Int) -> Int? {
+  if not shape.is_solid(cell) { return none }
+  if core.head.has(shape.grid.center(cell)) { return head_part }
+  if core.is_body[cell] { body_part } else { none }
+}
+
+fn spread_through(shape: Silhouette, sources: [Int]) -> Spread {
+  spread(shape.grid, sources, _ => 0.0, cell => if shape.is_solid(cell) { 1 } else { air_toll })
+}
+
+type Joint = head | body | both
+
+type Limb { cells: List<Int>, root: Point, tip: Point, joint: Joint }
+
+fn find_limbs(shape: Silhouette, core: Core, depth: Spread) -> List<Limb> {
+  grid = shape.grid
+  is_off_head = depth.source.map(cell => core.head.has(grid.center(cell)))
+  pieces = grid.regions(cell => {
+    radius = if is_off_head[cell] { core.head.radius } else { core.body.radius }
+    shape.is_solid(cell)
+      and depth.distance[cell] > max(shortest_limb * radius, 2.0 * grid.cell_size)
+  })
+
+  pieces.filter(cells => cells.size >= 4).map(cells => limb_of(cells, grid, depth, is_off_head))
+}
+
+fn limb_of(cells: [Int], grid: Grid, depth: Spread, is_off_head: [Bool]) -> Limb {
+  by_depth = cells.sorted_by(cell => depth.distance[cell])
+  base = by_depth.first_items(cells.size / 8 + 1).map(cell => depth.source[cell])
+  off_head = cells.count(cell => is_off_head[cell])
+  joint = if off_head * 8 < cells.size {
+    Joint.body
+  } else if off_head * 8 > cells.size * 7 {
+    :head
+  } else {
+    :both
+  }
+
+  Limb {
+    cells: cells.list(),
+    root: middle_of(base, grid),
+    tip: middle_of(by_depth.last_items(base.size), grid),
+    joint,
+  }
+}
+
+fn middle_of(cells: [Int], grid: Grid) -> Point {
+  point(cells.sum(cell => grid.center(cell).x), cells.sum(cell => grid.center(cell).y))
+    / F64(cells.size)
+}
+
+fn kind_of(limb: Limb, core: Core) -> Kind {
+  forward = facing(core.head, core.body)
+  match limb.joint {
+    :both => :neck
+    :head => {
+      out = (limb.tip - core.head.center).normalize_or_zero()
+      if out.y > -0.5 and out.x * forward > -0.3 { :snout } else { :ear }
+    }
+    :body => {
+      out = (limb.tip - limb.root).normalize_or_zero()
+      from_middle = (limb.root - core.body.center) / core.body.radius
+      if from_middle.y > 0.3 and out.y > 0.6 { return :leg }
+      is_at_rear =
+        from_middle.x * forward < -0.6 and (from_middle.y > -0.6 or out.x * forward < -0.5)
+      if is_at_rear { :tail } else { :crest }
+    }
+  }
+}

@@ -1,0 +1,60 @@
+import ./drawing { Dot, Drawing }
+import ./examples { Example }
+import ./sketches { anatomy_of, oval, through }
+
+fn limbs(anatomy: Anatomy) -> Text {
+  anatomy.parts[2..]
+    .map(part => part.kind)
+    .sorted_by(kind => Int(kind))
+    .map(kind => "{kind.name}")
+    .join(" ")
+}
+
+test "each example has the limbs that a person would see" {
+  expect limbs(anatomy_of(Example.anteater.drawing())) == "snout ear leg leg leg leg tail"
+  expect limbs(anatomy_of(Example.giraffe.drawing())) == "neck snout ear ear leg leg leg leg tail"
+  expect limbs(anatomy_of(Example.elephant.drawing())) == "snout leg leg leg leg tail"
+  expect limbs(anatomy_of(Example.dinosaur.drawing())) == "neck snout leg leg tail"
+  expect limbs(anatomy_of(Example.cat.drawing())) == "ear ear leg leg leg leg tail"
+}
+
+test "the anteater's parts are where they were drawn" {
+  anteater = anatomy_of(Example.anteater.drawing())
+  places = [(1000.0, 600.0), (1600.0, 600.0), (1850.0, 700.0), (730.0, 980.0), (300.0, 600.0)]
+  expect places.map(((x, y)) => anteater.kind_at(point(x, y)))
+    == [:body, :head, :snout, :leg, :tail]
+  expect anteater.facing() == 1.0
+  expect anatomy_of(Example.elephant.drawing()).facing() == -1.0
+}
+
+test "a tap on the snout, the ear or the cheek finds the same head" {
+  (x, y) = each((1900, 740), (1530, 430), (1600, 660))
+  anteater = anatomy_of(Drawing { ..Example.anteater.drawing(), head: Dot { x, y } })
+  expect anteater.kind_at(point(1570.0, 590.0)) == :head
+  expect anteater.kind_at(point(1100.0, 600.0)) == :body
+}
+
+test "a tap on empty paper finds no head" {
+  shape = Silhouette.of(Example.anteater.drawing().outline()) else panic("there's no body")
+  expect Anatomy.find(shape, point(1750.0, 950.0)) is none
+}
+
+test "a head that's larger than the body, or not joined to it, is still the head" {
+  body = oval(1000.0, 800.0, 200.0, 150.0)
+  head = oval(1000.0, each(400.0, 300.0), 280.0, 260.0)
+  bear = anatomy_of(Drawing { strokes: [body, head], head: Dot { x: 1100, y: 350 } })
+  expect bear.kind_at(point(900.0, 300.0)) == :head and bear.kind_at(point(1000.0, 820.0)) == :body
+}
+
+test "a ball has a head on the side that was tapped" {
+  ball =
+    anatomy_of(Drawing { strokes: [oval(0.0, 0.0, 400.0, 400.0)], head: Dot { x: -250, y: 0 } })
+  expect ball.kind_at(point(-300.0, 0.0)) == :head and ball.kind_at(point(100.0, 0.0)) == :body
+}
+
+test "a fish's fin is neither a leg nor a tail" {
+  fin = through([(-100, -215), (-120, -400), (100, -215)])
+  tail = through([(-500, 0), (-750, -200), (-750, 200), (-500, 0)])
+  fish = Drawing { strokes: [oval(0.0, 0.0, 500.0, 220.0), fin, tail], head: Dot { x: 380, y: 0 } }
+  expect limbs(anatomy_of(fish)) == "tail crest"
+}

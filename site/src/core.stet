@@ -1,0 +1,91 @@
+// The thick parts of an animal: its head and its body. Each is made of circles that fit inside the
+// outline, so the thin parts are whatever those circles can't reach.
+import ./geometry { Point, distance }
+import ./silhouette { Silhouette }
+import ./spread { spread }
+
+// The body is where the animal is at least this thick, as a share of its thickest.
+const body_thickness = 0.62
+
+// A tap on something thinner than this share of the animal is on a snout, an ear or a horn.
+const thinnest_head = 0.4
+
+// A tap may miss the animal by this share of its size.
+const tap_slack = 0.025
+
+pub data Circle { center: Point, radius: F64 }
+
+pub fn Circle.has(self, p: Point) -> Bool { distance(p, @center) <= @radius }
+
+pub data Core { head: Circle, body: Circle, is_body: List<Bool> }
+
+// It's none if the tap missed the animal.
+pub fn Core.find(shape: Silhouette, tap: Point) -> Core? {
+  solid = shape.grid.cells_where(cell => shape.is_solid(cell))
+  circles = solid.map(cell => circle_at(shape, cell))
+  touched = try circles.min_by(circle => distance(circle.center, tap))
+  if distance(touched.center, tap) > tap_slack * shape.bounds.longest_side() { return none }
+
+  thickest = try circles.max_by(circle => circle.radius)
+  var head = head_near(touched, circles, thickest.radius)
+  var body = body_apart_from(head, circles) else thickest
+
+  // An animal that's one round lump has no second thick part, so its head is a patch of its body.
+  if body.radius < 0.3 * head.radius or body == thickest and head.has(body.center) {
+    body = thickest
+    head = Circle { center: touched.center, radius: 0.5 * thickest.radius }
+  }
+
+  Core { head, body, is_body: body_cells(shape, head, body) }
+}
+
+fn circle_at(shape: Silhouette, cell: Int) -> Circle {
+  Circle { center: shape.grid.center(cell), radius: shape.thickness[cell] }
+}
+
+// Moves from the tap to ever larger circles. If those lead into the body, the head widens into the
+// shoulders with no neck, and then it's the first circle that's large enough to be a head.
+fn head_near(touched: Circle, circles: [Circle], thickest: F64) -> Circle {
+  smallest = climb(touched, circles, thinnest_head * thickest)
+  summit = climb(smallest, circles, thickest)
+  is_head = summit.radius < 0.8 * thickest
+    and distance(summit.center, smallest.center) < 2.0 * summit.radius
+  if is_head { summit } else { largest_round(smallest, circles, 0.5) }
+}
+
+fn climb(start: Circle, circles: [Circle], enough: F64) -> Circle {
+  var circle = start
+  while circle.radius < enough {
+    larger = largest_round(circle, circles, 0.9)
+    if larger.radius <= circle.radius { break }
+    circle = larger
+  }
+
+  circle
+}
+
+// The largest circle that has the center of `start` within `reach` times its radius.
+fn largest_round(start: Circle, circles: [Circle], reach: F64) -> Circle {
+  near = circles.filter(circle => distance(circle.center, start.center) <= reach * circle.radius)
+  near.max_by(circle => circle.radius) else start
+}
+
+// A bushy tail can be as thick as a body, so this favors the middle of the animal.
+fn body_apart_from(head: Circle, circles: [Circle]) -> Circle? {
+  middle = circles.sum(circle => circle.center.x) / F64(circles.size)
+  apart = circles.filter(circle => not head.has(circle.center))
+  try apart.max_by(circle => circle.radius - 0.2 * (circle.center.x - middle).abs())
+}
+
+// The cells that a large circle can cover by rolling from the body's middle, short of the head.
+fn body_cells(shape: Silhouette, head: Circle, body: Circle) -> List<Bool> {
+  grid = shape.grid
+  start = grid.cell_at(body.center)
+  ridges = grid.regions(cell => {
+    is_thick = shape.thickness[cell] >= body_thickness * body.radius
+    cell == start or is_thick and not head.has(grid.center(cell))
+  })
+
+  ridge = ridges.first_where(cells => cells.has(start)) else panic("the start is in a region")
+  spread(grid, ridge, cell => shape.thickness[cell], _ => 1).distance.map(beyond => beyond <= 0.0)
+}
