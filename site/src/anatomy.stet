@@ -1,7 +1,7 @@
 // Divides an animal into its parts. The head and the body are thick, and each thin piece that
 // sticks out from them is named by where it's joined on and which way it points.
 import ./core { Circle, Core }
-import ./geometry { Point, Rect, distance, point }
+import ./geometry { Point, mean }
 import ./grid { Grid }
 import ./silhouette { Silhouette }
 import ./spread { Spread, spread }
@@ -108,10 +108,7 @@ fn limb_of(cells: [Int], grid: Grid, depth: Spread, is_off_head: [Bool]) -> Limb
   }
 }
 
-fn middle_of(cells: [Int], grid: Grid) -> Point {
-  point(cells.sum(cell => grid.center(cell).x), cells.sum(cell => grid.center(cell).y))
-    / F64(cells.size)
-}
+fn middle_of(cells: [Int], grid: Grid) -> Point { mean(cells.map(cell => grid.center(cell))) }
 
 fn kind_of(limb: Limb, core: Core) -> Kind {
   forward = facing(core.head, core.body)

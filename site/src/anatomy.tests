@@ -1,5 +1,6 @@
 import ./drawing { Dot, Drawing }
 import ./examples { Example }
+import ./geometry { point }
 import ./sketches { anatomy_of, oval, through }
 
 fn limbs(anatomy: Anatomy) -> Text {

@@ -9,6 +9,12 @@ pub fn distance(a: Point, b: Point) -> F64 { (a - b).length() }
 
 pub fn mix(from: F64, to: F64, share: F64) -> F64 { from + (to - from) * share }
 
+pub fn mean(points: [Point]) -> Point {
+  require not points.is_empty()
+
+  point(points.sum(p => p.x), points.sum(p => p.y)) / F64(points.size)
+}
+
 // The point between `from` and `to` that is closest to `target`.
 pub fn nearest_on_segment(target: Point, from: Point, to: Point) -> Point {
   along = to - from

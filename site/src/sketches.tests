@@ -40,3 +40,14 @@ pub fn anatomy_of(drawing: Drawing) -> Anatomy {
   tap = drawing.head else panic("there's no head")
   Anatomy.find(shape, tap.point()) else panic("the tap missed")
 }
+
+// A square-cut beast that faces right, whose back goes through these corners from x = 200 to 1400.
+pub fn beast_with_back(back: [(Int, Int)]) -> Drawing {
+  head = [(1400, 420), (1480, 420), (1480, 250), (1760, 250), (1760, 530), (1560, 530), (1500, 900)]
+  legs = [
+    (1400, 900), (1400, 1200), (1280, 1200), (1280, 900), (420, 900), (420, 1200), (300, 1200),
+    (300, 900), (200, 900),
+  ]
+  outline = back.list() + head.list() + legs.list() + [back[0]]
+  Drawing { strokes: [through(outline)], head: Dot { x: 1620, y: 390 } }
+}

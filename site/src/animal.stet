@@ -1,0 +1,44 @@
+// An animal at every age. Youth runs from 0 for the adult to 1 for the baby.
+import ./anatomy { Anatomy, body_part }
+import ./geometry { Point, Rect, point }
+import ./growth { baby_stretches }
+import ./lattice { Lattice }
+import ./net { Net }
+import ./reshape { lattice_over, reshape, toward }
+
+pub data Animal {
+  anatomy: Anatomy,
+  lattice: Lattice,
+  adult: Net,
+  baby: Net,
+  // The borders of the adult's coat.
+  coat: List<List<Point>>,
+}
+
+pub fn Animal.of(take anatomy: Anatomy) -> Animal {
+  lattice = lattice_over(anatomy.shape.bounds)
+  baby = reshape(anatomy, lattice, baby_stretches(anatomy))
+  coat = anatomy.shape.borders(_ => true)
+  Animal { anatomy, lattice, adult: lattice.at_rest(), baby, coat }
+}
+
+pub fn Animal.net_at(self, youth: F64) -> Net { toward(@adult, @baby.knots, youth) }
+
+pub fn Animal.bounds(self, net: Net) -> Rect { @bounds_of(@coat.flatten(), net) }
+
+pub fn Animal.body_bounds(self, net: Net) -> Rect {
+  shape = @anatomy.shape
+  cells =
+    shape.grid.cells_where(cell => shape.is_solid(cell) and @anatomy.part_of[cell] == body_part)
+  @bounds_of(cells.map(cell => shape.grid.center(cell)) + [@anatomy.body.center], net)
+}
+
+// The middle of the underside of the body, which is what a rider sits on.
+pub fn Animal.belly(self, net: Net) -> Point {
+  lowest = @anatomy.body.center + point(0.0, @anatomy.body.radius * 0.85)
+  point(@body_bounds(net).center().x, @lattice.carry(net, lowest).y)
+}
+
+fn Animal.bounds_of(self, points: [Point], net: Net) -> Rect {
+  Rect.around(points.map(p => @lattice.carry(net, p))) else panic("an animal has a body")
+}
