@@ -1,0 +1,109 @@
+// The whole family: who is in it, and where each of them stands.
+import ./animal { Animal }
+import ./geometry { Point, Rect, mix, point }
+import ./net { Net }
+import ./pose { Pose }
+import ./ride { Ride, baby_scale }
+
+pub const most_young = 5
+
+pub type YoungCount = Int where 1 <= it <= most_young
+
+// A youngster that had the adult's proportions would be this large.
+const grown_scale = 0.76
+
+// The space between two relatives, as a share of the adult's size.
+const gap = 0.05
+
+// `bounds` goes round it before it's posed.
+pub data Youngster { youth: F64, net: Net, bounds: Rect, pose: Pose }
+
+pub fn Youngster.placed_bounds(self) -> Rect { @pose.place_rect(@bounds) }
+
+// The adult stays where it was drawn. `young` goes from the eldest to the baby.
+pub data Family { young: List<Youngster>, ride: Ride?, bounds: Rect }
+
+// Arranges the family to suit a picture that is `aspect` times as wide as it's high.
+pub fn Family.of(animal: Animal, count: YoungCount, aspect: F64) -> Family {
+  var young = List.filled_by(count, i => youngster(animal, F64(i + 1) / F64(count)))
+  ride = Ride.on(animal)
+  if ride is some(found) { young[count - 1].pose = found.pose }
+  walkers = if ride is none { count } else { count - 1 }
+
+  var best = arranged(animal, young, ride, in_file(animal, young[..walkers]))
+
+  // A single file looks best, so rows are used only if they let the animals be a good deal larger.
+  var height_to_beat = best.picture_height(aspect) / 1.25
+  for per_row in 1..=walkers {
+    family = arranged(animal, young, ride, in_rows(animal, young[..walkers], per_row))
+    if family.picture_height(aspect) < height_to_beat {
+      height_to_beat = family.picture_height(aspect)
+      best = family
+    }
+  }
+
+  best
+}
+
+fn youngster(animal: Animal, youth: F64) -> Youngster {
+  net = animal.net_at(youth)
+  bounds = animal.bounds(net)
+  feet = point(bounds.center().x, bounds.bottom)
+  Youngster {
+    youth,
+    net,
+    bounds,
+    pose: Pose { ..Pose.unmoved(feet), scale: mix(grown_scale, baby_scale, youth) },
+  }
+}
+
+fn Family.picture_height(self, aspect: F64) -> F64 {
+  max(@bounds.height(), @bounds.width() / aspect)
+}
+
+// Stands the first of the young with their feet at `places`.
+fn arranged(animal: Animal, take young: List<Youngster>, ride: Ride?, places: [Point]) -> Family {
+  for i, place in places { young[i].pose.position = place }
+  var bounds = animal.anatomy.shape.bounds
+  for one in young { bounds = bounds.joined(one.placed_bounds()) }
+  Family { young, ride, bounds }
+}
+
+// They follow behind the adult, on the same ground.
+fn in_file(animal: Animal, walkers: [Youngster]) -> List<Point> {
+  adult = animal.anatomy.shape.bounds
+  backward = -animal.anatomy.facing()
+  rear = point(adult.center().x + backward * adult.width() / 2.0, adult.bottom)
+  line_up(walkers, rear, backward, gap * adult.longest_side())
+}
+
+// They stand in rows in front of the adult, with each row centered under it.
+fn in_rows(animal: Animal, walkers: [Youngster], per_row: Int) -> List<Point> {
+  adult = animal.anatomy.shape.bounds
+  backward = -animal.anatomy.facing()
+  space = gap * adult.longest_side()
+  var places = List<Point>(), ground = adult.bottom
+  for row in walkers.chunks(per_row) {
+    width = row.sum(one => one.placed_bounds().width() + space) + space
+    ground += space + (row.map(one => one.placed_bounds().height()).max() else 0.0)
+    places += line_up(
+      row,
+      point(adult.center().x - backward * width / 2.0, ground),
+      backward,
+      space,
+    )
+  }
+
+  places
+}
+
+fn line_up(walkers: [Youngster], start: Point, direction: F64, space: F64) -> List<Point> {
+  var places = List<Point>(), used = 0.0
+  for one in walkers {
+    width = one.placed_bounds().width()
+    places.push(start + point(direction * (used + space + width / 2.0), 0.0))
+    used += space + width
+  }
+
+  places
+}

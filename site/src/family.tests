@@ -1,0 +1,52 @@
+import ./drawing { Dot, Drawing }
+import ./examples { Example }
+import ./sketches { anatomy_of, oval }
+
+fn animal_of(example: Example) -> Animal { Animal.of(anatomy_of(example.drawing())) }
+
+fn are_apart(a: Rect, b: Rect) -> Bool {
+  a.right < b.left or b.right < a.left or a.bottom < b.top or b.bottom < a.top
+}
+
+test "each of the young is smaller than the one before, and only the smallest rides" {
+  animal = animal_of(each(Example.all))
+  for count in 1..=most_young {
+    family = Family.of(animal, count, 2.0)
+    heights = [animal.anatomy.shape.bounds.height()]
+      + family.young.map(one => one.bounds.height() * one.pose.scale)
+    expect heights.size == count + 1 and heights.reversed().is_sorted()
+    expect family.young[count - 1].pose == family.ride?.pose
+  }
+}
+
+test "those on foot don't overlap the adult or each other, in a picture of any shape" {
+  animal = animal_of(each(Example.anteater, Example.giraffe, Example.elephant))
+  for aspect in [0.4, 1.0, 2.0, 5.0] {
+    family = Family.of(animal, most_young, aspect)
+    standing =
+      [animal.anatomy.shape.bounds] + family.young[..most_young - 1].map(one => one.placed_bounds())
+    for i, a in standing {
+      expect family.bounds.joined(a) == family.bounds
+      expect standing[..i].all(b => are_apart(a, b))
+    }
+  }
+}
+
+test "the young follow behind in a wide picture, and stand in front in a tall one" {
+  (anteater, elephant) = (animal_of(:anteater), animal_of(:elephant))
+  expect Family.of(anteater, 3, 3.0).young[0].placed_bounds().right
+    < anteater.anatomy.shape.bounds.left
+  expect Family.of(elephant, 3, 3.0).young[0].placed_bounds().left
+    > elephant.anatomy.shape.bounds.right
+  expect Family.of(anteater, 3, 0.6).young[0].placed_bounds().top
+    > anteater.anatomy.shape.bounds.bottom
+}
+
+test "a baby with nowhere to sit stands on the ground" {
+  bear = [oval(1000.0, 800.0, 200.0, 200.0), oval(1000.0, 450.0, 330.0, 300.0)]
+  animal = Animal.of(anatomy_of(Drawing { strokes: bear.list(), head: Dot { x: 1000, y: 400 } }))
+  family = Family.of(animal, 1, 2.0)
+  expect family.ride is none
+  expect family.young[0].placed_bounds().bottom.is_near(1000.0, 0.01)
+  expect are_apart(family.young[0].placed_bounds(), animal.anatomy.shape.bounds)
+}
