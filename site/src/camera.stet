@@ -1,0 +1,37 @@
+// Which part of the paper the stage shows.
+import ./geometry { Point, Rect, mix, point }
+
+// A fresh sheet has this area, whatever its shape, so the pen feels the same on any screen.
+const sheet_area = 2_800_000.0
+const sheet_center = point(1000.0, 625.0)
+
+// The stage's size, in pixels.
+pub data Screen { width: F64, height: F64 }
+
+pub fn Screen.aspect(self) -> F64 { @width / @height }
+
+// Shows a fresh sheet, and more if what's been drawn doesn't fit on one.
+pub fn Screen.sheet_view(self, drawn: Rect?) -> Rect {
+  height = (sheet_area / @aspect()).sqrt()
+  sheet = centered(sheet_center, height * @aspect(), height)
+  wanted = sheet.joined(drawn else sheet)
+  zoom = max(wanted.width() / @width, wanted.height() / @height)
+  centered(wanted.center(), @width * zoom, @height * zoom)
+}
+
+// The point of the paper that's under a pixel. One beyond the stage is moved to its edge.
+pub fn Screen.point_at(self, view: Rect, x: F64, y: F64) -> Point {
+  point(
+    mix(view.left, view.right, (x / @width).clamp(0.0, 1.0)),
+    mix(view.top, view.bottom, (y / @height).clamp(0.0, 1.0)),
+  )
+}
+
+fn centered(center: Point, width: F64, height: F64) -> Rect {
+  Rect {
+    left: center.x - width / 2.0,
+    top: center.y - height / 2.0,
+    right: center.x + width / 2.0,
+    bottom: center.y + height / 2.0,
+  }
+}

@@ -1,0 +1,18 @@
+const tablet = Screen { width: 1000.0, height: 700.0 }
+
+test "a sheet has the stage's shape, and keeps still for what's drawn on it" {
+  sheet = Rect { left: 0.0, top: -75.0, right: 2000.0, bottom: 1325.0 }
+  expect tablet.sheet_view(none) == sheet
+  expect tablet.sheet_view(Rect { left: 0.0, top: 0.0, right: 900.0, bottom: 1325.0 }) == sheet
+}
+
+test "a drawing from a wider screen is shown whole" {
+  view = tablet.sheet_view(Rect { left: -1000.0, top: 0.0, right: 3000.0, bottom: 500.0 })
+  expect view == Rect { left: -1000.0, top: -775.0, right: 3000.0, bottom: 2025.0 }
+}
+
+test "a pointer is placed on the paper, and can't leave it" {
+  view = tablet.sheet_view(none)
+  expect tablet.point_at(view, 250.0, 350.0) == point(500.0, 625.0)
+  expect tablet.point_at(view, -40.0, 900.0) == point(0.0, 1325.0)
+}

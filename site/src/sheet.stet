@@ -1,0 +1,32 @@
+// The drawing, which is kept in the browser, and its history.
+import storage
+import extra/undo
+import ./drawing { Drawing }
+
+const undo_steps = 200
+
+var history = undo.History<Drawing>.new(max_steps: undo_steps)
+
+// Undo mustn't erase what was drawn in another tab.
+live saved = storage.slot("drawing", Drawing {}, on.outside_change: @history.clear())
+
+pub live drawing = @saved.value
+pub live can_undo = @history.can_undo()
+pub live can_redo = @history.can_redo()
+
+// Changes the drawing, as one step that can be undone.
+pub fn replace(next: Drawing) {
+  if next == @drawing { return }
+  @history.record(@drawing)
+  @saved.set(next)
+}
+
+pub fn undo() {
+  var earlier = copy @drawing
+  if @history.undo(edit earlier) { @saved.set(earlier) }
+}
+
+pub fn redo() {
+  var later = copy @drawing
+  if @history.redo(edit later) { @saved.set(later) }
+}

@@ -1,0 +1,40 @@
+// What the page tests do with the page, and how they read it back.
+import json
+import test_tabs { BrowserTab, css, open_blank_tab }
+import ./drawing { Drawing }
+import ./geometry { Point, point }
+
+pub fn stage() -> Text { css("#stage") }
+
+pub fn open_with(drawing: Drawing) -> BrowserTab {
+  tab = open_blank_tab()
+  tab.store(:local, "drawing", json.encode(drawing))
+  tab.visit("/")
+  tab
+}
+
+pub fn saved_drawing(tab: BrowserTab) -> Drawing {
+  json.decode<Drawing>(tab.stored(:local, "drawing") else panic("nothing is saved"))
+}
+
+// Presses at the first of some points on the paper, and drags through the rest.
+pub fn drag_through(tab: BrowserTab, corners: [(Int, Int)]) {
+  for i, (x, y) in corners {
+    tab.point_at(stage(), F64(x), F64(y))
+    if i == 0 { tab.pointer_down() }
+  }
+}
+
+pub fn draw(tab: BrowserTab, corners: [(Int, Int)]) {
+  drag_through(tab, corners)
+  tab.pointer_up()
+}
+
+// The points of the one path that matches.
+pub fn path_points(tab: BrowserTab, selector: Str) -> List<Point> {
+  path = tab.attribute(css(selector), "d") else panic("{selector} isn't a path")
+  path.words().list().filter_map(word => {
+    (x, some(y)) = word.cut(',') else return none
+    point(try x.to_float(), try y.to_float())
+  })
+}
