@@ -3,7 +3,7 @@ import ./anatomy { Anatomy, body_part }
 import ./geometry { Point, Rect, point }
 import ./growth { baby_stretches }
 import ./lattice { Lattice }
-import ./net { Net }
+import ./net { Knot, Net }
 import ./reshape { lattice_over, reshape, toward }
 
 pub data Animal {
@@ -12,13 +12,13 @@ pub data Animal {
   adult: Net,
   baby: Net,
   // The borders of the adult's coat.
-  coat: List<List<Point>>,
+  coat: List<List<Knot>>,
 }
 
 pub fn Animal.of(take anatomy: Anatomy) -> Animal {
   lattice = lattice_over(anatomy.shape.bounds)
   baby = reshape(anatomy, lattice, baby_stretches(anatomy))
-  coat = anatomy.shape.borders(_ => true)
+  coat = anatomy.shape.borders(_ => true).map(border => lattice.pin_line(border))
   Animal { anatomy, lattice, adult: lattice.at_rest(), baby, coat }
 }
 
@@ -30,7 +30,8 @@ pub fn Animal.body_bounds(self, net: Net) -> Rect {
   shape = @anatomy.shape
   cells =
     shape.grid.cells_where(cell => shape.is_solid(cell) and @anatomy.part_of[cell] == body_part)
-  @bounds_of(cells.map(cell => shape.grid.center(cell)) + [@anatomy.body.center], net)
+  points = cells.map(cell => shape.grid.center(cell)) + [@anatomy.body.center]
+  @bounds_of(points.map(p => @lattice.pin(p)), net)
 }
 
 // The middle of the underside of the body, which is what a rider sits on.
@@ -39,6 +40,6 @@ pub fn Animal.belly(self, net: Net) -> Point {
   point(@body_bounds(net).center().x, @lattice.carry(net, lowest).y)
 }
 
-fn Animal.bounds_of(self, points: [Point], net: Net) -> Rect {
-  Rect.around(points.map(p => @lattice.carry(net, p))) else panic("an animal has a body")
+fn Animal.bounds_of(self, pins: [Knot], net: Net) -> Rect {
+  Rect.around(pins.map(pin => @lattice.point(net.carry(pin)))) else panic("an animal has a body")
 }

@@ -5,6 +5,7 @@ import widgets/shortcuts
 import widgets/tooltips
 import ./drawing { Drawing }
 import ./hand
+import ./scene
 import ./sheet
 import ./stage { Stage }
 
@@ -18,6 +19,20 @@ const shortcut_list: List<shortcuts.Command<Command>> = [
 ]
 
 var listener = shortcuts.Listener()
+
+live prompt = if scene.family is some(family) {
+  if family.ride is none {
+    "Its back is too short to ride on, so the baby walks."
+  } else {
+    "Draw on the grown-up, and the whole family gets it too!"
+  }
+} else if scene.shape is not none {
+  "All drawn? Tap its head!"
+} else if sheet.drawing.strokes.is_empty() {
+  "Draw a big grown-up animal, from the side."
+} else {
+  "Keep going! Join up the line to give it a body."
+}
 
 fn run(command: Command) {
   hand.drop()
@@ -34,7 +49,10 @@ view Page() {
     on.keydown={if @listener.press(event, shortcut_list) is some(id) { run(id) }}
   >
     <Header/>
-    <main class="easel"><Stage/></main>
+    <main class="easel">
+      <Stage/>
+      <p class="prompt" role="status">{@prompt}</p>
+    </main>
     <tooltips.Tooltips/>
   </div>
 }

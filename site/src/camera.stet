@@ -5,6 +5,8 @@ import ./geometry { Point, Rect, mix, point }
 const sheet_area = 2_800_000.0
 const sheet_center = point(1000.0, 625.0)
 
+const overlay_pixels = 56.0
+
 // The stage's size, in pixels.
 pub data Screen { width: F64, height: F64 }
 
@@ -17,6 +19,17 @@ pub fn Screen.sheet_view(self, drawn: Rect?) -> Rect {
   wanted = sheet.joined(drawn else sheet)
   zoom = max(wanted.width() / @width, wanted.height() / @height)
   centered(wanted.center(), @width * zoom, @height * zoom)
+}
+
+// Shows a family as large as it can be, clear of the prompt above it and the buttons below.
+pub fn Screen.family_view(self, family: Rect) -> Rect {
+  wanted = family.padded(0.03 * family.longest_side())
+  clear_height = max(@height - 2.0 * overlay_pixels, 0.7 * @height)
+  zoom = max(wanted.width() / @width, wanted.height() / clear_height)
+
+  // A tiny drawing isn't blown up so far that the pen would be too fat to use.
+  least_zoom = 0.5 * @sheet_view(none).width() / @width
+  centered(wanted.center(), @width * max(zoom, least_zoom), @height * max(zoom, least_zoom))
 }
 
 // The point of the paper that's under a pixel. One beyond the stage is moved to its edge.

@@ -16,3 +16,12 @@ test "a pointer is placed on the paper, and can't leave it" {
   expect tablet.point_at(view, 250.0, 350.0) == point(500.0, 625.0)
   expect tablet.point_at(view, -40.0, 900.0) == point(0.0, 1325.0)
 }
+
+test "a family is shown whole and centered, on a screen of any shape" {
+  screen =
+    each(tablet, Screen { width: 360.0, height: 520.0 }, Screen { width: 800.0, height: 100.0 })
+  family = Rect { left: -1500.0, top: 100.0, right: 1900.0, bottom: 1100.0 }
+  view = screen.family_view(family)
+  expect view.joined(family) == view and (view.center() - family.center()).length() < 0.001
+  expect (view.width() / view.height()).is_near(screen.aspect(), 0.001)
+}

@@ -10,9 +10,6 @@ const body_thickness = 0.62
 // A tap on something thinner than this share of the animal is on a snout, an ear or a horn.
 const thinnest_head = 0.4
 
-// A tap may miss the animal by this share of its size.
-const tap_slack = 0.025
-
 pub data Circle { center: Point, radius: F64 }
 
 pub fn Circle.has(self, p: Point) -> Bool { distance(p, @center) <= @radius }
@@ -21,10 +18,11 @@ pub data Core { head: Circle, body: Circle, is_body: List<Bool> }
 
 // It's none if the tap missed the animal.
 pub fn Core.find(shape: Silhouette, tap: Point) -> Core? {
+  if not shape.is_touched_by(tap) { return none }
+
   solid = shape.grid.cells_where(cell => shape.is_solid(cell))
   circles = solid.map(cell => circle_at(shape, cell))
   touched = try circles.min_by(circle => distance(circle.center, tap))
-  if distance(touched.center, tap) > tap_slack * shape.bounds.longest_side() { return none }
 
   thickest = try circles.max_by(circle => circle.radius)
   var head = head_near(touched, circles, thickest.radius)

@@ -7,6 +7,8 @@ const farthest = 10_000
 // A pointer reports far more positions than a smooth line needs.
 const shortest_step = 6.0
 
+const widest_tap = 24.0
+
 pub type Coordinate = Int where -farthest <= it <= farthest
 
 pub data Dot { x: Coordinate, y: Coordinate }
@@ -55,6 +57,11 @@ pub fn Stroke.extend_to(edit self, p: Point) {
   last = @dots[@dots.size - 1]
   dot = Dot.near(p)
   if distance(last.point(), dot.point()) >= shortest_step { @dots.push(dot) }
+}
+
+// A press that hardly moved. Small hands wobble, so it may have a few dots.
+pub fn Stroke.is_tap(self) -> Bool {
+  @dots.all(dot => distance(dot.point(), @dots[0].point()) <= widest_tap)
 }
 
 pub data Drawing { strokes: List<Stroke> = [], head: Dot? = none, coat: Color = :sand }

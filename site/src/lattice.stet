@@ -1,6 +1,6 @@
 // Where the net at rest lies on the paper, and how a line on the paper is pinned to it.
 import ./geometry { Point, point }
-import ./net { Knot, Net, Spot, farthest, steps }
+import ./net { Knot, Net, Spot, area, farthest, steps }
 
 pub data Lattice { origin: Point, spacing: F64, columns: Size, rows: Size }
 
@@ -14,6 +14,20 @@ pub fn Lattice.point(self, spot: Spot) -> Point {
 
 // Where a point of the adult is on the relative that has this net.
 pub fn Lattice.carry(self, net: Net, p: Point) -> Point { @point(net.carry(@pin(p))) }
+
+// How many times as wide the net has made small spots at these pins, on average.
+pub fn magnification(net: Net, pins: [Knot]) -> F64 {
+  total = pins.sum(pin => {
+    column = (pin.x / steps).clamp(0, net.columns() - 1)
+    row = (pin.y / steps).clamp(0, net.rows() - 1)
+    (above, below) = (net.knots[row], net.knots[row + 1])
+    upper = area(above[column], above[column + 1], below[column])
+    lower = area(below[column + 1], below[column], above[column + 1])
+    (F64(upper + lower) / 2.0).sqrt() / F64(steps)
+  })
+
+  total / F64(pins.size)
+}
 
 // The knot at a position that's measured in cells.
 pub fn knot_near(cells: Point) -> Knot {

@@ -1,11 +1,37 @@
 // Strokes in the form that SVG wants.
 import ./drawing { Ink, Stroke }
 import ./geometry { Point }
+import ./lattice { Lattice, magnification }
+import ./likeness { Pinned, carry_strokes }
+import ./net { Knot, Net }
 
-pub data Line { ink: Ink, path: Text, width: F64 }
+pub data Line { ink: Ink, start: Point, path: Text, width: F64 }
+
+fn Line.through(points: [Point], ink: Ink, width: F64) -> Line {
+  Line { ink, start: points[0], path: path_through(points), width }
+}
 
 pub fn Line.as_drawn(stroke: Stroke) -> Line {
-  Line { ink: stroke.ink, path: path_through(stroke.points()), width: stroke.ink.tip.width }
+  Line.through(stroke.points(), stroke.ink, stroke.ink.tip.width)
+}
+
+// The adult's strokes, as they are on the relative that has this net. A patch of paint or an eye
+// grows and shrinks with the part that it's on.
+pub fn carried_lines(adult: [Pinned], lattice: Lattice, net: Net) -> List<Line> {
+  carried = carry_strokes(adult, net)
+  List.filled_by(adult.size, i => {
+    ink = carried[i].ink
+    growth = if ink.tip is :brush | :eye { magnification(net, adult[i].pins) } else { 1.0 }
+    Line.through(carried[i].spots.map(spot => lattice.point(spot)), ink, ink.tip.width * growth)
+  })
+}
+
+pub fn carried_region(borders: [List<Knot>], lattice: Lattice, net: Net) -> Text {
+  region_within(borders.map(pins => pins.map(pin => lattice.point(net.carry(pin)))))
+}
+
+pub fn region_within(borders: [List<Point>]) -> Text {
+  borders.map(border => "{path_through(border)} Z").join(" ")
 }
 
 // The line starts with a step of no length, so that a single point shows as a dot.

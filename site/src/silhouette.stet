@@ -5,7 +5,7 @@ import ./geometry { Point, Rect, point }
 import ./grid { Grid, sides }
 import ./spread { distances }
 
-// A gap of up to this many cells is always closed.
+// A gap of up to this many cells is always closed, and a tap may miss by as much.
 const slip_cells = 4.0
 
 // A shape that's nowhere this thick, in cells, is only lines.
@@ -34,6 +34,12 @@ pub fn Silhouette.of(outline: [Stroke]) -> Silhouette? {
 }
 
 pub fn Silhouette.is_solid(self, cell: Int) -> Bool { @thickness[cell] > 0.0 }
+
+pub fn Silhouette.is_touched_by(self, tap: Point) -> Bool {
+  near =
+    @grid.cells_where(cell => (@grid.center(cell) - tap).length() <= slip_cells * @grid.cell_size)
+  near.any(cell => @is_solid(cell))
+}
 
 fn closed_ink(grid: Grid, lines: [List<Point>]) -> List<Point?> {
   var ink = List<Point?>.filled(grid.count(), none)

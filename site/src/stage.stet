@@ -1,41 +1,92 @@
 // The paper, where the child draws and the family appears.
 import browser
-import ./camera { Screen }
-import ./figure { Strokes }
-import ./geometry { Point, Rect }
+import ./animal { Animal }
+import ./drawing { Stroke }
+import ./family { Family }
+import ./figure { Relative, Strokes }
+import ./geometry { Point }
 import ./hand
-import ./lines { Line }
+import ./likeness { pin_strokes }
+import ./lines { Line, region_within }
+import ./pose { Pose }
+import ./scene
+import ./scenery { Scenery, Shadow }
 import ./sheet
 
-var screen = Screen { width: 1200.0, height: 600.0 }
-
-live view =
-  @screen.sheet_view(Rect.around(sheet.drawing.strokes.flat_map(stroke => stroke.points())))
+live wet_strokes: List<Stroke> = if hand.wet_stroke is some(stroke) { [stroke] } else { [] }
 
 fn measure(stage: Element) {
   box = stage.get_bounding_client_rect()
-  if box.width > 0.0 and box.height > 0.0 {
-    @screen = Screen { width: box.width, height: box.height }
-  }
+  scene.resize(box.width, box.height)
 }
 
-fn under(event: PointerEvent) -> Point { @screen.point_at(@view, event.x, event.y) }
+fn under(event: PointerEvent) -> Point { scene.screen.point_at(scene.view, event.x, event.y) }
 
 pub view Stage() {
-  live dry_lines = sheet.drawing.strokes.map(stroke => Line.as_drawn(stroke))
-
   <svg
     id="stage"
-    viewBox="{@view.left} {@view.top} {@view.width()} {@view.height()}"
+    viewBox="{scene.view.left} {scene.view.top} {scene.view.width()} {scene.view.height()}"
     role="img"
-    aria-label="The paper"
+    aria-label={
+      if scene.family is some(family) {
+        "A grown-up animal with {family.young.size} young"
+      } else {
+        "The paper"
+      }
+    }
     on.mount={ResizeObserver(_ => measure(element)).observe(element)}
     on.pointerdown={if event.button == 0 { hand.press(event.id, under(event)) }}
     on.pointermove={hand.move(event.id, under(event))}
     on.pointerup={hand.release(event.id)}
     on.pointercancel={hand.cancel(event.id)}
   >
-    <Strokes lines={@dry_lines}/>
-    if hand.wet_stroke is some(stroke) { <Strokes lines={[Line.as_drawn(stroke)]}/> }
+    if scene.animal is some(animal) and scene.family is some(family) {
+      <Portrait animal={animal} family={family}/>
+    } else {
+      <Sketch/>
+    }
   </svg>
+}
+
+// The drawing by itself. A pale wash shows that its outline has closed.
+view Sketch() {
+  live inside = scene.shape.map(shape => region_within(shape.borders(_ => true)))
+  live dry_lines = sheet.drawing.strokes.map(stroke => Line.as_drawn(stroke))
+
+  if @inside is some(inside) {
+    <path class="coat" d={inside} fill={sheet.drawing.coat.hex} opacity="0.3"/>
+  }
+  <Strokes lines={@dry_lines}/>
+  <Strokes lines={@wet_strokes.map(stroke => Line.as_drawn(stroke))}/>
+}
+
+view Portrait(animal: Animal, family: Family) {
+  live dry = pin_strokes(sheet.drawing.strokes, animal.lattice)
+  live wet = pin_strokes(@wet_strokes, animal.lattice)
+  live bounds = animal.anatomy.shape.bounds
+
+  <Scenery view={scene.view} horizon={@bounds.bottom - 0.22 * @bounds.height()}/>
+  <Shadow under={@bounds}/>
+  <Relative
+    name="adult"
+    animal={animal}
+    net={animal.adult}
+    pose={Pose.unmoved(@bounds.center())}
+    dry={@dry}
+    wet={@wet}
+    coat={sheet.drawing.coat}
+  />
+  for i, one in family.young key i {
+    is_baby = i == family.young.size - 1
+    if not is_baby or family.ride is none { <Shadow under={one.placed_bounds()}/> }
+    <Relative
+      name={if is_baby { "baby" } else { "young-{i + 1}" }}
+      animal={animal}
+      net={one.net}
+      pose={one.pose}
+      dry={@dry}
+      wet={@wet}
+      coat={sheet.drawing.coat}
+    />
+  }
 }

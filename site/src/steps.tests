@@ -38,3 +38,10 @@ pub fn path_points(tab: BrowserTab, selector: Str) -> List<Point> {
     point(try x.to_float(), try y.to_float())
   })
 }
+
+pub fn tap_at(tab: BrowserTab, x: Int, y: Int) { draw(tab, [(x, y)]) }
+
+pub fn prompt(tab: BrowserTab) -> Text { tab.texts(css(".prompt"))[0] }
+
+// Names one of the family in a selector: "adult", "young-1" and so on, or "baby".
+pub fn relative(name: Str) -> Text { "[data-name={name}]" }

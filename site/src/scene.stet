@@ -1,0 +1,36 @@
+// What's worked out from the drawing, and how it's framed. Finding the parts takes a moment, so it
+// depends on the outline and the head alone, and a new marking doesn't set it off.
+import ./anatomy { Anatomy }
+import ./animal { Animal }
+import ./camera { Screen }
+import ./family { Family }
+import ./geometry { Point, Rect }
+import ./sheet
+import ./silhouette { Silhouette }
+
+pub var screen = Screen { width: 1200.0, height: 600.0 }
+
+live outline = sheet.drawing.outline()
+live head = sheet.drawing.head
+live inked = Rect.around(sheet.drawing.strokes.flat_map(stroke => stroke.points()))
+
+pub live shape = Silhouette.of(@outline)
+pub live animal = find_animal()
+pub live family = @animal.map(found => Family.of(found, 3, @screen.aspect()))
+
+// The part of the paper that the stage shows.
+pub live view = match @family {
+  some(found) => @screen.family_view(found.bounds.joined(@inked else found.bounds))
+  none => @screen.sheet_view(@inked)
+}
+
+fn find_animal() -> Animal? {
+  tap = try @head
+  Animal.of(try Anatomy.find(try @shape, tap.point()))
+}
+
+pub fn is_on_animal(p: Point) -> Bool { @shape is some(shape) and shape.is_touched_by(p) }
+
+pub fn resize(width: F64, height: F64) {
+  if width > 0.0 and height > 0.0 { @screen = Screen { width, height } }
+}

@@ -1,0 +1,52 @@
+import test_tabs { BrowserTab, css }
+import ./drawing { Dot, Drawing }
+import ./sketches { oval }
+import ./steps { draw, open_with, prompt, relative, tap_at }
+
+with test_tabs
+
+// Its back is level from x = 300 to 850, and humped after that.
+fn draw_beast(tab: BrowserTab) {
+  draw(tab, [(300, 450), (850, 450), (1000, 560), (1150, 430), (1300, 520), (1450, 450)])
+  draw(tab, [
+    (1450, 450), (1480, 250), (1760, 250), (1760, 530), (1560, 530), (1500, 850), (1400, 850),
+  ])
+  draw(tab, [
+    (1400, 850), (1400, 1120), (1280, 1120), (1280, 850), (520, 850), (520, 1120), (400, 1120),
+    (400, 850), (300, 850), (300, 480),
+  ])
+}
+
+test "the page leads a child from a blank sheet to a family" {
+  tab = open_with(Drawing {})
+  expect prompt(tab) == "Draw a big grown-up animal, from the side."
+  draw(tab, [(300, 450), (500, 450)])
+  expect prompt(tab) == "Keep going! Join up the line to give it a body."
+  draw_beast(tab)
+  expect prompt(tab) == "All drawn? Tap its head!"
+  expect tab.count(css(".relative")) == 0
+
+  tap_at(tab, 1620, 390)
+  expect prompt(tab) == "Draw on the grown-up, and the whole family gets it too!"
+  expect tab.count(css(".relative")) == 4
+  expect tab.count(css("{relative("baby")} .stroke")) == 4
+
+  tab.click("Undo")
+  expect prompt(tab) == "All drawn? Tap its head!"
+  expect tab.count(css(".stroke")) == 4
+}
+
+test "a tap beside the animal is only a dot, and a wobbly tap on it is still a tap" {
+  tab = open_with(Drawing {})
+  draw_beast(tab)
+  tap_at(tab, 900, 1050)
+  expect tab.count(css(".stroke")) == 4 and tab.count(css(".relative")) == 0
+  draw(tab, [(1620, 390), (1630, 398), (1615, 400)])
+  expect tab.count(css(".relative")) == 4
+}
+
+test "the page says why a baby isn't riding" {
+  bear = [oval(1000.0, 800.0, 200.0, 200.0), oval(1000.0, 450.0, 330.0, 300.0)]
+  tab = open_with(Drawing { strokes: bear.list(), head: Dot { x: 1000, y: 400 } })
+  expect prompt(tab) == "Its back is too short to ride on, so the baby walks."
+}
