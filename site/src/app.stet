@@ -8,6 +8,8 @@ import ./hand
 import ./scene
 import ./sheet
 import ./stage { Stage }
+import ./tools
+import ./tray { Tray }
 
 const config = site.Config { base: "./" }
 
@@ -21,11 +23,13 @@ const shortcut_list: List<shortcuts.Command<Command>> = [
 var listener = shortcuts.Listener()
 
 live prompt = if scene.family is some(family) {
-  if family.ride is none {
+  if family.ride is none and tools.tool == :brush {
     "Its back is too short to ride on, so the baby walks."
   } else {
-    "Draw on the grown-up, and the whole family gets it too!"
+    tools.tool.hint
   }
+} else if tools.tool == :eraser {
+  "Rub a line to take it away."
 } else if scene.shape is not none {
   "All drawn? Tap its head!"
 } else if sheet.drawing.strokes.is_empty() {
@@ -39,7 +43,10 @@ fn run(command: Command) {
   match command {
     :undo => sheet.undo()
     :redo => sheet.redo()
-    :start_over => sheet.replace(Drawing {})
+    :start_over => {
+      sheet.replace(Drawing {})
+      tools.reset()
+    }
   }
 }
 
@@ -53,6 +60,7 @@ view Page() {
       <Stage/>
       <p class="prompt" role="status">{@prompt}</p>
     </main>
+    <Tray/>
     <tooltips.Tooltips/>
   </div>
 }

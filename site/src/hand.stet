@@ -1,46 +1,84 @@
 // What the child's hand is doing, from pressing on the paper to letting go.
 import ./drawing { Dot, Drawing, Ink, Stroke }
+import ./eraser
 import ./geometry { Point }
 import ./scene
 import ./sheet
+import ./tools
 
-// The pointer that's drawing. Any other, such as a resting palm, is ignored.
-var pointer: Int? = none
+// A rub keeps the strokes that it has touched, and not their places, which another tab may change.
+type Work = draw(Stroke) | rub(last: Point, touched: List<Stroke>) | fill | move_head(Dot)
 
-pub var wet_stroke: Stroke? = none
+// Only one pointer works at a time. Any other, such as a resting palm, is ignored.
+type Gesture { pointer: Int, work: Work }
 
-pub fn press(id: Int, p: Point) {
-  if @pointer is some(other) and other != id { return }
-  @pointer = id
-  @wet_stroke = Stroke { ink: Ink { tip: :pen, color: :ink }, dots: [Dot.near(p)] }
+var gesture: Gesture? = none
+
+// The stroke that's still being drawn, if there is one.
+pub live wet_strokes: List<Stroke> = if @gesture?.work is some(:draw(stroke)) {
+  [stroke]
+} else {
+  []
 }
 
-pub fn move(id: Int, p: Point) {
-  if @pointer != id { return }
-  if edit @wet_stroke is some(stroke) { stroke.extend_to(p) }
+live touched: List<Stroke> = if @gesture?.work is some(:rub(_, strokes)) { strokes } else { [] }
+
+// The finished strokes, less any that the eraser is about to take.
+pub live dry_strokes = eraser.remaining(sheet.drawing.strokes, @touched)
+
+pub fn press(pointer: Int, p: Point) {
+  if @gesture is some(gesture) and gesture.pointer != pointer { return }
+  @gesture = work_at(p).map(work => Gesture { pointer, work })
 }
 
-pub fn release(id: Int) {
-  if @pointer != id { return }
-  if @wet_stroke is some(stroke) { finish(stroke) }
-  drop()
+fn work_at(p: Point) -> Work? {
+  if tools.tool.tip is some(tip) {
+    return :draw(Stroke { ink: Ink { tip, color: try tools.color }, dots: [Dot.near(p)] })
+  }
+
+  if tools.tool == :eraser { return :rub(p, eraser.touched(sheet.drawing.strokes, p, p)) }
+  if not scene.is_on_animal(p) { return none }
+  if tools.tool == :fill { :fill } else { :move_head(Dot.near(p)) }
 }
 
-// Until there's a family, a tap on the animal says where its head is.
-fn finish(stroke: Stroke) {
-  if scene.animal is none and stroke.is_tap() and scene.is_on_animal(stroke.dots[0].point()) {
-    sheet.replace(Drawing { ..sheet.drawing, head: stroke.dots[0] })
-  } else {
-    sheet.replace(Drawing { ..sheet.drawing, strokes: sheet.drawing.strokes + [stroke] })
+pub fn move(pointer: Int, p: Point) {
+  if edit @gesture is some(gesture) and gesture.pointer == pointer {
+    match edit gesture.work {
+      :draw(stroke) => if stroke.ink.tip != :eye { stroke.extend_to(p) }
+      :rub(last, touched) => {
+        for stroke in eraser.touched(sheet.drawing.strokes, last, p) { touched.push_unique(stroke) }
+        last = p
+      }
+      :fill | :move_head(_) => {}
+    }
   }
 }
 
-pub fn cancel(id: Int) {
-  if @pointer == id { drop() }
+pub fn release(pointer: Int) {
+  if @gesture is some(gesture) and gesture.pointer == pointer {
+    sheet.replace(finished(gesture.work, sheet.drawing))
+    drop()
+  }
 }
 
-// Abandons whatever was being drawn.
-pub fn drop() {
-  @pointer = none
-  @wet_stroke = none
+fn finished(work: Work, drawing: Drawing) -> Drawing {
+  match work {
+    :draw(stroke) if is_head_tap(stroke) => Drawing { ..drawing, head: stroke.dots[0] }
+    :draw(stroke) => Drawing { ..drawing, strokes: drawing.strokes + [stroke] }
+    :rub(_, touched) => Drawing { ..drawing, strokes: eraser.remaining(drawing.strokes, touched) }
+    :fill => Drawing { ..drawing, coat: tools.color_of(:fill) else drawing.coat }
+    :move_head(head) => Drawing { ..drawing, head }
+  }
 }
+
+// Until there's a family, a tap on the animal says where its head is.
+fn is_head_tap(stroke: Stroke) -> Bool {
+  scene.animal is none and stroke.is_tap() and scene.is_on_animal(stroke.dots[0].point())
+}
+
+pub fn cancel(pointer: Int) {
+  if @gesture?.pointer == pointer { drop() }
+}
+
+// Abandons whatever was being done.
+pub fn drop() { @gesture = none }

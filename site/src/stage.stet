@@ -1,9 +1,8 @@
 // The paper, where the child draws and the family appears.
 import browser
 import ./animal { Animal }
-import ./drawing { Stroke }
 import ./family { Family }
-import ./figure { Relative, Strokes }
+import ./figure { Artwork, Relative }
 import ./geometry { Point }
 import ./hand
 import ./likeness { pin_strokes }
@@ -12,8 +11,6 @@ import ./pose { Pose }
 import ./scene
 import ./scenery { Scenery, Shadow }
 import ./sheet
-
-live wet_strokes: List<Stroke> = if hand.wet_stroke is some(stroke) { [stroke] } else { [] }
 
 fn measure(stage: Element) {
   box = stage.get_bounding_client_rect()
@@ -51,24 +48,28 @@ pub view Stage() {
 // The drawing by itself. A pale wash shows that its outline has closed.
 view Sketch() {
   live inside = scene.shape.map(shape => region_within(shape.borders(_ => true)))
-  live dry_lines = sheet.drawing.strokes.map(stroke => Line.as_drawn(stroke))
+  live dry_lines = hand.dry_strokes.map(stroke => Line.as_drawn(stroke))
 
   if @inside is some(inside) {
     <path class="coat" d={inside} fill={sheet.drawing.coat.hex} opacity="0.3"/>
   }
-  <Strokes lines={@dry_lines}/>
-  <Strokes lines={@wet_strokes.map(stroke => Line.as_drawn(stroke))}/>
+  <Artwork
+    number={0}
+    inside={@inside}
+    dry={@dry_lines}
+    wet={hand.wet_strokes.map(stroke => Line.as_drawn(stroke))}
+  />
 }
 
 view Portrait(animal: Animal, family: Family) {
-  live dry = pin_strokes(sheet.drawing.strokes, animal.lattice)
-  live wet = pin_strokes(@wet_strokes, animal.lattice)
+  live dry = pin_strokes(hand.dry_strokes, animal.lattice)
+  live wet = pin_strokes(hand.wet_strokes, animal.lattice)
   live bounds = animal.anatomy.shape.bounds
 
   <Scenery view={scene.view} horizon={@bounds.bottom - 0.22 * @bounds.height()}/>
   <Shadow under={@bounds}/>
   <Relative
-    name="adult"
+    number={0}
     animal={animal}
     net={animal.adult}
     pose={Pose.unmoved(@bounds.center())}
@@ -80,10 +81,11 @@ view Portrait(animal: Animal, family: Family) {
     is_baby = i == family.young.size - 1
     if not is_baby or family.ride is none { <Shadow under={one.placed_bounds()}/> }
     <Relative
-      name={if is_baby { "baby" } else { "young-{i + 1}" }}
+      number={i + 1}
       animal={animal}
       net={one.net}
       pose={one.pose}
+      youth={one.youth}
       dry={@dry}
       wet={@wet}
       coat={sheet.drawing.coat}

@@ -1,7 +1,7 @@
 import test_tabs { BrowserTab, css }
 import ./drawing { Dot, Drawing }
 import ./sketches { oval }
-import ./steps { draw, open_with, prompt, relative, tap_at }
+import ./steps { baby, draw, open_with, prompt, tap_at }
 
 with test_tabs
 
@@ -27,9 +27,9 @@ test "the page leads a child from a blank sheet to a family" {
   expect tab.count(css(".relative")) == 0
 
   tap_at(tab, 1620, 390)
-  expect prompt(tab) == "Draw on the grown-up, and the whole family gets it too!"
+  expect prompt(tab) == "Paint a stripe on the grown-up, and everyone gets one!"
   expect tab.count(css(".relative")) == 4
-  expect tab.count(css("{relative("baby")} .stroke")) == 4
+  expect tab.count(css("{baby} .stroke")) == 4
 
   tab.click("Undo")
   expect prompt(tab) == "All drawn? Tap its head!"

@@ -43,5 +43,7 @@ pub fn tap_at(tab: BrowserTab, x: Int, y: Int) { draw(tab, [(x, y)]) }
 
 pub fn prompt(tab: BrowserTab) -> Text { tab.texts(css(".prompt"))[0] }
 
-// Names one of the family in a selector: "adult", "young-1" and so on, or "baby".
-pub fn relative(name: Str) -> Text { "[data-name={name}]" }
+// Selectors for a family that has three young.
+pub const adult: Text = "[data-number='0']"
+pub const baby: Text = "[data-number='3']"
+pub const everyone: List<Text> = [adult, "[data-number='1']", "[data-number='2']", baby]

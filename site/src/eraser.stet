@@ -1,0 +1,39 @@
+// The eraser takes whole strokes.
+import ./drawing { Stroke }
+import ./geometry { Point, distance, nearest_on_line }
+
+const radius = 16.0
+
+// The strokes that the eraser touches on its way from one point to another.
+pub fn touched(strokes: [Stroke], from: Point, to: Point) -> List<Stroke> {
+  pieces = (distance(from, to) / radius).to_int_clamped(0) + 1
+  way = List.filled_by(pieces + 1, i => from.mix(to, F64(i) / F64(pieces)))
+  strokes.filter(stroke => {
+    line = stroke.points()
+    way.any(
+      p => nearest_on_line(p, line) is some(near)
+        and distance(near, p) <= radius + stroke.ink.tip.width / 2.0
+    )
+  })
+}
+
+// A stripe often runs up to the outline, and losing that would break up the family. So the outline
+// goes only if the eraser touched nothing else.
+pub fn remaining(strokes: [Stroke], touched: [Stroke]) -> List<Stroke> {
+  claim every stroke in strokes {
+    if not touched.has(stroke) { result.has(stroke) }
+  }
+
+  claim every stroke in touched {
+    if not stroke.is_outline() { not result.has(stroke) }
+  }
+
+  claim if touched.any(stroke => not stroke.is_outline()) {
+    every stroke in strokes {
+      if stroke.is_outline() { result.has(stroke) }
+    }
+  }
+
+  spares_outline = touched.any(stroke => not stroke.is_outline())
+  strokes.filter(stroke => spares_outline and stroke.is_outline() or not touched.has(stroke))
+}
