@@ -3,7 +3,10 @@ import icons { Icon }
 import site
 import widgets/shortcuts
 import widgets/tooltips
+import ./controls { Controls }
 import ./drawing { Drawing }
+import ./examples { Example }
+import ./gallery { Gallery }
 import ./hand
 import ./scene
 import ./sheet
@@ -13,7 +16,7 @@ import ./tray { Tray }
 
 const config = site.Config { base: "./" }
 
-type Command = undo | redo | start_over
+type Command = undo | redo | start_over | open(Example)
 
 const shortcut_list: List<shortcuts.Command<Command>> = [
   shortcuts.Command { id: Command.undo, label: "Undo", keys: "mod+z" },
@@ -21,6 +24,7 @@ const shortcut_list: List<shortcuts.Command<Command>> = [
 ]
 
 var listener = shortcuts.Listener()
+var is_picking = false
 
 live prompt = if scene.family is some(family) {
   if family.ride is none and tools.tool == :brush {
@@ -43,11 +47,15 @@ fn run(command: Command) {
   match command {
     :undo => sheet.undo()
     :redo => sheet.redo()
-    :start_over => {
-      sheet.replace(Drawing {})
-      tools.reset()
-    }
+    :start_over => start_from(Drawing {})
+    :open(example) => start_from(example.drawing())
   }
+}
+
+fn start_from(drawing: Drawing) {
+  sheet.replace(drawing)
+  tools.reset()
+  @is_picking = false
 }
 
 view Page() {
@@ -59,8 +67,12 @@ view Page() {
     <main class="easel">
       <Stage/>
       <p class="prompt" role="status">{@prompt}</p>
+      if scene.family is not none { <Controls/> }
     </main>
     <Tray/>
+    if @is_picking {
+      <Gallery on.pick={run(:open(value))} on.close={@is_picking = false}/>
+    }
     <tooltips.Tooltips/>
   </div>
 }
@@ -85,6 +97,9 @@ view Header() {
       on.click={run(:redo)}
     >
       <Icon name={icons.redo_2}/>
+    </button>
+    <button aria-label="Animals" on.click={@is_picking = true}>
+      <Icon name={icons.paw_print}/><span class="caption">"Animals"</span>
     </button>
     <button class="primary" disabled={sheet.drawing.strokes.is_empty()} on.click={run(:start_over)}>
       <Icon name={icons.pencil}/>"Draw my own"

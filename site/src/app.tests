@@ -1,6 +1,6 @@
 import test_tabs { css, open_tab }
 import ./geometry { distance, point }
-import ./steps { drag_through, draw, open_with, path_points, stage }
+import ./steps { baby, drag_through, draw, open_with, path_points, saved_drawing, stage }
 
 with test_tabs
 
@@ -71,4 +71,34 @@ test "drawing goes on when the browser can't save" {
   draw(tab, [(300, 300), (900, 300)])
   draw(tab, [(300, 500), (900, 500)])
   expect tab.count(css(".stroke")) == 2
+}
+
+test "a first visit shows the anteater's family" {
+  tab = open_tab("/")
+  expect tab.count(css(".relative")) == 4
+  expect tab.count(css("{baby} .stroke")) == Example.anteater.drawing().strokes.size
+}
+
+test "an example can be picked, or not, and Undo brings back the child's own" {
+  tab = open_with(Drawing {})
+  draw(tab, [(300, 300), (900, 300)])
+  tab.click("Animals")
+  tab.click("Keep mine")
+  expect tab.count(css(".stroke")) == 1
+  tab.click("Animals")
+  tab.click("Giraffe")
+  expect saved_drawing(tab) == Example.giraffe.drawing() and tab.count(css("dialog")) == 0
+  tab.click("Undo")
+  expect tab.count(css(".stroke")) == 1
+}
+
+test "the family has from one to five young, and keeps its size after a reload" {
+  tab = open_tab("/")
+  tab.click("More young")
+  tab.click("More young")
+  expect tab.count(css(".relative")) == 6 and tab.is_disabled("More young")
+  tab.reload()
+  expect tab.is_visible("5 young")
+  for _ in 0..4 { tab.click("Fewer young") }
+  expect tab.count(css(".relative")) == 2 and tab.is_disabled("Fewer young")
 }

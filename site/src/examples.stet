@@ -8,7 +8,7 @@ pub table Example | label: Str {
   giraffe         | "Giraffe"
   elephant        | "Elephant"
   dinosaur        | "Dinosaur"
-  cat             | "Stick-legged cat"
+  cat             | "Cat"
 }
 
 pub fn Example.drawing(self) -> Drawing {
@@ -32,7 +32,7 @@ fn anteater() -> Drawing {
       """),
     stroke(:brush, :white, "150,68 140,60 126,54 111,49 96,46 108,56 122,68 136,78 142,80"),
     stroke(:brush, :ink, "148,71 138,63 125,57 112,52 102,49 112,56 124,65 136,73 143,76"),
-    stroke(:brush, :ink, "144,72 134,66 124,61"),
+    stroke(:brush, :ink, "146,73 135,67 124,60 114,55"),
     stroke(:brush, :ink, "113,95 122,95"),
     stroke(:brush, :ink, "135,95 143,94"),
     stroke(:brush, :ink, "192,72 189,76"),

@@ -29,7 +29,7 @@ pub fn baby_stretches(anatomy: Anatomy) -> List<Stretch> {
       :head => Stretch { axis, along: head, across: head }
       :ear => Stretch { axis, along: head * 0.8, across: head }
       :snout => Stretch { axis, along: 0.66, across: head * 0.72 }
-      :neck => Stretch { axis, along: 0.5, across: 1.15 }
+      :neck => Stretch { axis, along: 0.42, across: 1.15 }
       :tail => Stretch { axis, along: 0.55, across: 0.8 }
       :crest => Stretch { axis, along: 0.65, across: 0.85 }
       // Every leg loses the same height, so that the feet stay level.

@@ -5,13 +5,13 @@ import ./geometry { Point, mean, point }
 import ./pose { Pose }
 import ./seat { Height, Stretch, flattest, longest_stretch }
 
-pub const baby_scale = 0.37
+pub const baby_scale = 0.4
 
 // A baby is made smaller to fit a short back, but no smaller than this.
 const tiniest_baby = 0.2
 
 // It takes up no more than this share of the back, so that it can keep off the slopes at the ends.
-const most_of_back = 0.7
+const most_of_back = 0.75
 
 const steepest_degrees = 25.0
 

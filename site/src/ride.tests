@@ -22,7 +22,7 @@ test "a level ledge that's too short is passed over for a gentle slope that's lo
 
   // The least rise comes from starting just before the crest at x = 700, and ending as far below
   // it.
-  expect ride.lies_between(660.0, 1100.0)
+  expect ride.lies_between(660.0, 1130.0)
   expect 2.0 < ride.pose.degrees < 5.0
 }
 

@@ -1,14 +1,18 @@
 // What's worked out from the drawing, and how it's framed. Finding the parts takes a moment, so it
 // depends on the outline and the head alone, and a new marking doesn't set it off.
+import storage
 import ./anatomy { Anatomy }
 import ./animal { Animal }
 import ./camera { Screen }
-import ./family { Family }
+import ./family { Family, YoungCount }
 import ./geometry { Point, Rect }
 import ./sheet
 import ./silhouette { Silhouette }
 
 pub var screen = Screen { width: 1200.0, height: 600.0 }
+
+live saved_count = storage.slot<YoungCount>("young", 3)
+pub live young_count = @saved_count.value
 
 live outline = sheet.drawing.outline()
 live head = sheet.drawing.head
@@ -16,7 +20,7 @@ live inked = Rect.around(sheet.drawing.strokes.flat_map(stroke => stroke.points(
 
 pub live shape = Silhouette.of(@outline)
 pub live animal = find_animal()
-pub live family = @animal.map(found => Family.of(found, 3, @screen.aspect()))
+pub live family = @animal.map(found => Family.of(found, @young_count, @screen.aspect()))
 
 // The part of the paper that the stage shows.
 pub live view = match @family {
@@ -30,6 +34,10 @@ fn find_animal() -> Animal? {
 }
 
 pub fn is_on_animal(p: Point) -> Bool { @shape is some(shape) and shape.is_touched_by(p) }
+
+pub fn add_young(more: Int) {
+  @saved_count.set(YoungCount.of(@young_count + more) else return)
+}
 
 pub fn resize(width: F64, height: F64) {
   if width > 0.0 and height > 0.0 { @screen = Screen { width, height } }

@@ -2,13 +2,15 @@
 import storage
 import extra/undo
 import ./drawing { Drawing }
+import ./examples { Example }
 
 const undo_steps = 200
 
 var history = undo.History<Drawing>.new(max_steps: undo_steps)
 
-// Undo mustn't erase what was drawn in another tab.
-live saved = storage.slot("drawing", Drawing {}, on.outside_change: @history.clear())
+// A first visit shows the anteater. Undo mustn't erase what was drawn in another tab.
+live saved =
+  storage.slot("drawing", Example.anteater.drawing(), on.outside_change: @history.clear())
 
 pub live drawing = @saved.value
 pub live can_undo = @history.can_undo()

@@ -1,0 +1,23 @@
+.controls {
+  position: absolute;
+  inset: auto 6px 10px;
+  display: flex;
+  justify-content: center;
+  gap: 8px;
+  font-weight: 700;
+  white-space: nowrap;
+  pointer-events: none;
+}
+
+.controls > * {
+  min-height: 44px;
+  border: 0;
+  border-radius: 22px;
+  background: var(--paper);
+  box-shadow: 0 2px 0 #33292b30;
+  font: inherit;
+  pointer-events: auto;
+}
+
+.stepper { display: flex; align-items: center; }
+.stepper button { width: 44px; height: 44px; border-radius: 22px; }

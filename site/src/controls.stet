@@ -1,0 +1,28 @@
+// The buttons that lie on the grass, once there's a family.
+import icons { Icon }
+import ./family { most_young }
+import ./scene
+
+pub view Controls() {
+  <div class="controls">
+    <div class="stepper" role="group" aria-label="Size of the family">
+      <button
+        class="ghost icon"
+        aria-label="Fewer young"
+        disabled={scene.young_count == 1}
+        on.click={scene.add_young(-1)}
+      >
+        <Icon name={icons.minus}/>
+      </button>
+      <span aria-live="polite">"{scene.young_count} young"</span>
+      <button
+        class="ghost icon"
+        aria-label="More young"
+        disabled={scene.young_count == most_young}
+        on.click={scene.add_young(1)}
+      >
+        <Icon name={icons.plus}/>
+      </button>
+    </div>
+  </div>
+}
