@@ -65,3 +65,11 @@ h1 { margin: 0 auto 0 4px; font-size: 1.6rem; font-weight: 800; white-space: now
   cursor: crosshair;
   touch-action: none;
 }
+
+@media (prefers-reduced-motion: no-preference) {
+  .scenery { animation: appear 0.9s; }
+}
+
+@keyframes appear {
+  from { opacity: 0; }
+}

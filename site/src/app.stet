@@ -8,6 +8,7 @@ import ./drawing { Drawing }
 import ./examples { Example }
 import ./gallery { Gallery }
 import ./hand
+import ./motion
 import ./scene
 import ./sheet
 import ./stage { Stage }
@@ -55,6 +56,7 @@ fn run(command: Command) {
 fn start_from(drawing: Drawing) {
   sheet.replace(drawing)
   tools.reset()
+  motion.arrive_again()
   @is_picking = false
 }
 

@@ -65,3 +65,12 @@ pub fn Rect.joined(self, other: Rect) -> Rect {
     bottom: max(@bottom, other.bottom),
   }
 }
+
+pub fn Rect.toward(self, other: Rect, share: F64) -> Rect {
+  Rect {
+    left: mix(@left, other.left, share),
+    top: mix(@top, other.top, share),
+    right: mix(@right, other.right, share),
+    bottom: mix(@bottom, other.bottom, share),
+  }
+}

@@ -14,6 +14,8 @@ type Gesture { pointer: Int, work: Work }
 
 var gesture: Gesture? = none
 
+pub live is_busy = @gesture is not none
+
 // The stroke that's still being drawn, if there is one.
 pub live wet_strokes: List<Stroke> = if @gesture?.work is some(:draw(stroke)) {
   [stroke]

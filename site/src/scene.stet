@@ -22,8 +22,8 @@ pub live shape = Silhouette.of(@outline)
 pub live animal = find_animal()
 pub live family = @animal.map(found => Family.of(found, @young_count, @screen.aspect()))
 
-// The part of the paper that the stage shows.
-pub live view = match @family {
+// The part of the paper that the stage should show.
+pub live framing = match @family {
   some(found) => @screen.family_view(found.bounds.joined(@inked else found.bounds))
   none => @screen.sheet_view(@inked)
 }

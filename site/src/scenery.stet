@@ -1,5 +1,5 @@
 // The meadow that the family stands in.
-import ./geometry { Rect }
+import ./geometry { Point, Rect }
 
 const tuft = "M 0 0 q -1 -9 -7 -14 M 0 0 q 0 -11 1 -19 M 0 0 q 2 -8 8 -13"
 
@@ -67,12 +67,12 @@ fn hills(width: F64, top: F64, bottom: F64, span: F64, rise: F64) -> Text {
   "M {-span / 3.0} {bottom} V {top} q {span / 2.0} {-rise} {span} 0{more} V {bottom} Z"
 }
 
-pub view Shadow(under: Rect) {
+pub view Shadow(under: Point, width: F64) {
   <ellipse
-    cx={under.center().x}
-    cy={under.bottom}
-    rx={under.width() * 0.42}
-    ry={under.longest_side() * 0.028}
+    cx={under.x}
+    cy={under.y}
+    rx={width * 0.62}
+    ry={width * 0.06}
     fill="#33292b"
     opacity="0.12"
   />

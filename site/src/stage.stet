@@ -1,15 +1,12 @@
 // The paper, where the child draws and the family appears.
 import browser
-import ./animal { Animal }
-import ./family { Family }
-import ./figure { Artwork, Relative }
+import ./figure { Artwork }
 import ./geometry { Point }
 import ./hand
-import ./likeness { pin_strokes }
 import ./lines { Line, region_within }
-import ./pose { Pose }
+import ./motion
+import ./portrait { Portrait }
 import ./scene
-import ./scenery { Scenery, Shadow }
 import ./sheet
 
 fn measure(stage: Element) {
@@ -17,12 +14,12 @@ fn measure(stage: Element) {
   scene.resize(box.width, box.height)
 }
 
-fn under(event: PointerEvent) -> Point { scene.screen.point_at(scene.view, event.x, event.y) }
+fn under(event: PointerEvent) -> Point { scene.screen.point_at(motion.view, event.x, event.y) }
 
 pub view Stage() {
   <svg
     id="stage"
-    viewBox="{scene.view.left} {scene.view.top} {scene.view.width()} {scene.view.height()}"
+    viewBox="{motion.view.left} {motion.view.top} {motion.view.width()} {motion.view.height()}"
     role="img"
     aria-label={
       if scene.family is some(family) {
@@ -59,36 +56,4 @@ view Sketch() {
     dry={@dry_lines}
     wet={hand.wet_strokes.map(stroke => Line.as_drawn(stroke))}
   />
-}
-
-view Portrait(animal: Animal, family: Family) {
-  live dry = pin_strokes(hand.dry_strokes, animal.lattice)
-  live wet = pin_strokes(hand.wet_strokes, animal.lattice)
-  live bounds = animal.anatomy.shape.bounds
-
-  <Scenery view={scene.view} horizon={@bounds.bottom - 0.22 * @bounds.height()}/>
-  <Shadow under={@bounds}/>
-  <Relative
-    number={0}
-    animal={animal}
-    net={animal.adult}
-    pose={Pose.unmoved(@bounds.center())}
-    dry={@dry}
-    wet={@wet}
-    coat={sheet.drawing.coat}
-  />
-  for i, one in family.young key i {
-    is_baby = i == family.young.size - 1
-    if not is_baby or family.ride is none { <Shadow under={one.placed_bounds()}/> }
-    <Relative
-      number={i + 1}
-      animal={animal}
-      net={one.net}
-      pose={one.pose}
-      youth={one.youth}
-      dry={@dry}
-      wet={@wet}
-      coat={sheet.drawing.coat}
-    />
-  }
 }

@@ -1,6 +1,6 @@
 // What the page tests do with the page, and how they read it back.
 import json
-import test_tabs { BrowserTab, css, open_blank_tab }
+import test_tabs { BrowserTab, css, open_blank_tab, wait }
 import ./drawing { Drawing }
 import ./geometry { Point, point }
 
@@ -8,10 +8,15 @@ pub fn stage() -> Text { css("#stage") }
 
 pub fn open_with(drawing: Drawing) -> BrowserTab {
   tab = open_blank_tab()
+  tab.set_frame_rate(4)
   tab.store(:local, "drawing", json.encode(drawing))
   tab.visit("/")
+  settle()
   tab
 }
+
+// Waits for the view to stop moving, and the young to arrive.
+pub fn settle() { wait(3500ms) }
 
 pub fn saved_drawing(tab: BrowserTab) -> Drawing {
   json.decode<Drawing>(tab.stored(:local, "drawing") else panic("nothing is saved"))
