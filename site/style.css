@@ -39,24 +39,6 @@ h1 { margin: 0 auto 0 4px; font-size: 1.6rem; font-weight: 800; white-space: now
   box-shadow: 0 0 0 3px var(--ink), 0 6px 0 3px #33292b22;
 }
 
-.prompt {
-  position: absolute;
-  top: 12px;
-  left: 50%;
-  width: max-content;
-  max-width: calc(100% - 24px);
-  margin: 0;
-  padding: 8px 20px;
-  translate: -50% 0;
-  border-radius: 22px;
-  background: #fffdf7e0;
-  font-size: 1.15rem;
-  font-weight: 700;
-  line-height: 1.3;
-  text-align: center;
-  pointer-events: none;
-}
-
 #stage {
   position: absolute;
   inset: 0;

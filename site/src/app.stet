@@ -9,6 +9,7 @@ import ./examples { Example }
 import ./gallery { Gallery }
 import ./hand
 import ./motion
+import ./prompt { Prompt }
 import ./scene
 import ./sheet
 import ./stage { Stage }
@@ -26,22 +27,6 @@ const shortcut_list: List<shortcuts.Command<Command>> = [
 
 var listener = shortcuts.Listener()
 var is_picking = false
-
-live prompt = if scene.family is some(family) {
-  if family.ride is none and tools.tool == :brush {
-    "Its back is too short to ride on, so the baby walks."
-  } else {
-    tools.tool.hint
-  }
-} else if tools.tool == :eraser {
-  "Rub a line to take it away."
-} else if scene.shape is not none {
-  "All drawn? Tap its head!"
-} else if sheet.drawing.strokes.is_empty() {
-  "Draw a big grown-up animal, from the side."
-} else {
-  "Keep going! Join up the line to give it a body."
-}
 
 fn run(command: Command) {
   hand.drop()
@@ -68,7 +53,7 @@ view Page() {
     <Header/>
     <main class="easel">
       <Stage/>
-      <p class="prompt" role="status">{@prompt}</p>
+      <Prompt/>
       if scene.family is not none { <Controls/> }
     </main>
     <Tray/>

@@ -1,13 +1,12 @@
 // The eraser takes whole strokes.
 import ./drawing { Stroke }
-import ./geometry { Point, distance, nearest_on_line }
+import ./geometry { Point, distance, nearest_on_line, points_along }
 
 const radius = 16.0
 
 // The strokes that the eraser touches on its way from one point to another.
 pub fn touched(strokes: [Stroke], from: Point, to: Point) -> List<Stroke> {
-  pieces = (distance(from, to) / radius).to_int_clamped(0) + 1
-  way = List.filled_by(pieces + 1, i => from.mix(to, F64(i) / F64(pieces)))
+  way = points_along([from, to], radius)
   strokes.filter(stroke => {
     line = stroke.points()
     way.any(

@@ -15,6 +15,19 @@ pub fn mean(points: [Point]) -> Point {
   point(points.sum(p => p.x), points.sum(p => p.y)) / F64(points.size)
 }
 
+// Points on a line through `corners`, with each no further than `step` from the one before.
+pub fn points_along(corners: [Point], step: F64) -> List<Point> {
+  var points = corners.first_items(1).list()
+  for i in 1..corners.size {
+    pieces = (distance(corners[i - 1], corners[i]) / step).to_int_clamped(0) + 1
+    for piece in 1..=pieces {
+      points.push(corners[i - 1].mix(corners[i], F64(piece) / F64(pieces)))
+    }
+  }
+
+  points
+}
+
 // The point between `from` and `to` that is closest to `target`.
 pub fn nearest_on_segment(target: Point, from: Point, to: Point) -> Point {
   along = to - from

@@ -1,6 +1,6 @@
 // A grid of small square cells over the drawing. A cell is named by its number, counting by rows,
 // and a list with an item for each cell is a picture of something, such as thickness.
-import ./geometry { Point, Rect, point }
+import ./geometry { Point, Rect, point, points_along }
 
 const cells_along_longest_side = 180.0
 const smallest_cell = 3.0
@@ -45,8 +45,7 @@ pub fn Grid.cells_where(self, is_wanted: fn(Int) -> Bool) -> List<Int> {
 
 // Points along a straight line, close enough together that their cells touch.
 pub fn Grid.points_along(self, from: Point, to: Point) -> List<Point> {
-  pieces = ((to - from).length() * 1.5 / @cell_size).to_int_clamped(0) + 1
-  List.filled_by(pieces + 1, i => from.mix(to, F64(i) / F64(pieces)))
+  points_along([from, to], @cell_size / 1.5)
 }
 
 // The groups of wanted cells that are joined side to side, in the order of their first cells.

@@ -4,6 +4,8 @@ import ./eraser
 import ./geometry { Point }
 import ./scene
 import ./sheet
+import ./silhouette { Silhouette }
+import ./stray { is_stray }
 import ./tools
 
 // A rub keeps the strokes that it has touched, and not their places, which another tab may change.
@@ -58,19 +60,44 @@ pub fn move(pointer: Int, p: Point) {
 
 pub fn release(pointer: Int) {
   if @gesture is some(gesture) and gesture.pointer == pointer {
-    sheet.replace(finished(gesture.work, sheet.drawing))
+    if gesture.work is :draw(stroke) and has_strayed(stroke) {
+      remind()
+    } else {
+      sheet.replace(finished(gesture.work, sheet.drawing))
+    }
+
     drop()
   }
+}
+
+fn has_strayed(stroke: Stroke) -> Bool {
+  scene.animal is some(animal) and is_stray(stroke, sheet.drawing.strokes, animal.anatomy.shape)
+}
+
+// While this runs, the prompt says where to draw.
+pub action remind() {
+  restart if running
+
+  await sleep(3s)
 }
 
 fn finished(work: Work, drawing: Drawing) -> Drawing {
   match work {
     :draw(stroke) if is_head_tap(stroke) => Drawing { ..drawing, head: stroke.dots[0] }
     :draw(stroke) => Drawing { ..drawing, strokes: drawing.strokes + [stroke] }
-    :rub(_, touched) => Drawing { ..drawing, strokes: eraser.remaining(drawing.strokes, touched) }
+    :rub(_, touched) => rubbed_out(drawing, touched)
     :fill => Drawing { ..drawing, coat: tools.color_of(:fill) else drawing.coat }
     :move_head(head) => Drawing { ..drawing, head }
   }
+}
+
+// A head that has been rubbed away is forgotten, or the next outline to pass over its place would
+// get a family before it was finished.
+fn rubbed_out(drawing: Drawing, touched: [Stroke]) -> Drawing {
+  rest = Drawing { ..drawing, strokes: eraser.remaining(drawing.strokes, touched) }
+  head = drawing.head else return rest
+  is_left = Silhouette.of(rest.outline()) is some(shape) and shape.is_touched_by(head.point())
+  if is_left { rest } else { Drawing { ..rest, head: none } }
 }
 
 // Until there's a family, a tap on the animal says where its head is.

@@ -4,6 +4,7 @@ import ./hand
 import ./scene
 
 const glide_seconds = 0.7
+const jump_seconds = 0.45
 
 // The part of the paper that the stage shows. It follows the scene's framing, but not while a line
 // is being drawn, which would bend it.
@@ -21,6 +22,16 @@ live has_family = scene.animal is not none
 pub fn arrive_again() {
   @arrived_seconds = 0.0
   @encores += 1
+}
+
+// The youngster that's jumping for joy, and how far through its jump it is.
+pub var jump: (Int, F64)? = none
+
+pub action tickle(index: Int) {
+  skip if running
+
+  await play(jump_seconds, seconds => @jump = (index, seconds / jump_seconds))
+  @jump = none
 }
 
 task follow_framing {

@@ -1,6 +1,6 @@
 // The family in its meadow.
 import ./animal { Animal }
-import ./arrival { arriving }
+import ./arrival { arriving, hopping }
 import ./family { Family }
 import ./figure { Relative }
 import ./geometry { point }
@@ -39,6 +39,12 @@ view Young(animal: Animal, family: Family, index: Int, dry: [Pinned], wet: [Pinn
   live body = animal.body_bounds(@one.net)
   live look = arriving(animal, family, index, motion.arrived_seconds)
   live youth = @look.youth
+  live pose = if motion.jump is some((jumper, share)) and jumper == index {
+    hopping(@look.pose, @one, share)
+  } else {
+    @look.pose
+  }
+
   live net = animal.net_at(@youth)
 
   if not @is_riding and @youth == @one.youth {
@@ -51,7 +57,7 @@ view Young(animal: Animal, family: Family, index: Int, dry: [Pinned], wet: [Pinn
     number={index + 1}
     animal={animal}
     net={@net}
-    pose={@look.pose}
+    pose={@pose}
     youth={@youth}
     dry={dry}
     wet={wet}

@@ -35,6 +35,11 @@ fn find_animal() -> Animal? {
 
 pub fn is_on_animal(p: Point) -> Bool { @shape is some(shape) and shape.is_touched_by(p) }
 
+pub fn youngster_at(p: Point) -> Int? {
+  if is_on_animal(p) { return none }
+  (try @family).young.find_where(one => one.placed_bounds().has(p))
+}
+
 pub fn add_young(more: Int) {
   @saved_count.set(YoungCount.of(@young_count + more) else return)
 }

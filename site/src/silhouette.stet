@@ -6,7 +6,7 @@ import ./grid { Grid, sides }
 import ./spread { distances }
 
 // A gap of up to this many cells is always closed, and a tap may miss by as much.
-const slip_cells = 4.0
+const slip_cells = 4
 
 // A shape that's nowhere this thick, in cells, is only lines.
 const thinnest_body = 6.0
@@ -36,9 +36,15 @@ pub fn Silhouette.of(outline: [Stroke]) -> Silhouette? {
 pub fn Silhouette.is_solid(self, cell: Int) -> Bool { @thickness[cell] > 0.0 }
 
 pub fn Silhouette.is_touched_by(self, tap: Point) -> Bool {
-  near =
-    @grid.cells_where(cell => (@grid.center(cell) - tap).length() <= slip_cells * @grid.cell_size)
-  near.any(cell => @is_solid(cell))
+  for down in -slip_cells..=slip_cells {
+    for across in -slip_cells..=slip_cells {
+      // The cells round the edge of the grid are empty, so a point beyond it touches nothing.
+      p = tap + point(F64(across), F64(down)) * @grid.cell_size
+      if @is_solid(@grid.cell_at(p)) { return true }
+    }
+  }
+
+  false
 }
 
 fn closed_ink(grid: Grid, lines: [List<Point>]) -> List<Point?> {
@@ -47,7 +53,7 @@ fn closed_ink(grid: Grid, lines: [List<Point>]) -> List<Point?> {
     for i, p in line { draw(edit ink, grid, line[max(i - 1, 0)], p) }
   }
 
-  bridges = find_bridges(lines, slip_cells * grid.cell_size)
+  bridges = find_bridges(lines, F64(slip_cells) * grid.cell_size)
   for bridge in bridges.sure { draw(edit ink, grid, bridge.from, bridge.to) }
   for bridge in over_leaks(bridges.possible, grid, ink) {
     draw(edit ink, grid, bridge.from, bridge.to)
@@ -97,7 +103,7 @@ fn over_leaks(possible: [Bridge], grid: Grid, ink: [Point?]) -> List<Bridge> {
 fn crosses_ink(bridge: Bridge, grid: Grid, ink: [Point?]) -> Bool {
   grid.points_along(bridge.from, bridge.to).any(p => {
     from_ends = min((p - bridge.from).length(), (p - bridge.to).length())
-    from_ends > slip_cells * grid.cell_size and ink[grid.cell_at(p)] is not none
+    from_ends > F64(slip_cells) * grid.cell_size and ink[grid.cell_at(p)] is not none
   })
 }
 

@@ -16,6 +16,16 @@ fn measure(stage: Element) {
 
 fn under(event: PointerEvent) -> Point { scene.screen.point_at(motion.view, event.x, event.y) }
 
+fn press(event: PointerEvent) {
+  // The second half of a double tap on the head mustn't leave a blob of paint.
+  is_too_soon = scene.family is not none and motion.arrived_seconds < 0.4
+  if event.button != 0 or is_too_soon { return }
+
+  p = under(event)
+  if scene.youngster_at(p) is some(index) { motion.tickle(index) }
+  hand.press(event.id, p)
+}
+
 pub view Stage() {
   <svg
     id="stage"
@@ -29,7 +39,7 @@ pub view Stage() {
       }
     }
     on.mount={ResizeObserver(_ => measure(element)).observe(element)}
-    on.pointerdown={if event.button == 0 { hand.press(event.id, under(event)) }}
+    on.pointerdown={press(event)}
     on.pointermove={hand.move(event.id, under(event))}
     on.pointerup={hand.release(event.id)}
     on.pointercancel={hand.cancel(event.id)}

@@ -1,7 +1,8 @@
-import test_tabs { BrowserTab, css }
+import test_tabs { BrowserTab, css, wait }
 import ./drawing { Dot, Drawing }
+import ./geometry { point }
 import ./sketches { oval }
-import ./steps { baby, draw, open_with, prompt, tap_at }
+import ./steps { baby, draw, open_beast, open_with, placed, prompt, settle, tap_at }
 
 with test_tabs
 
@@ -49,4 +50,40 @@ test "the page says why a baby isn't riding" {
   bear = [oval(1000.0, 800.0, 200.0, 200.0), oval(1000.0, 450.0, 330.0, 300.0)]
   tab = open_with(Drawing { strokes: bear.list(), head: Dot { x: 1000, y: 400 } })
   expect prompt(tab) == "Its back is too short to ride on, so the baby walks."
+}
+
+test "a double tap on the head leaves no paint" {
+  tab = open_with(Drawing {})
+  draw_beast(tab)
+  tap_at(tab, 1620, 390)
+  tap_at(tab, 1620, 390)
+  expect tab.count(css("{baby} .stroke")) == 3
+  settle()
+  tap_at(tab, 1620, 390)
+  expect tab.count(css("{baby} .stroke")) == 4
+}
+
+test "a youngster that's drawn on jumps, and the page says where to draw" {
+  tab = open_beast()
+  tab.set_frame_rate(30)
+  tab.click("Crayon")
+  rest = placed(tab, baby, point(900.0, 650.0))
+  tap_at(tab, rest.x.to_int_clamped(), rest.y.to_int_clamped() - 30)
+  wait(200ms)
+  expect placed(tab, baby, point(900.0, 650.0)).y < rest.y - 50.0
+  expect prompt(tab) == "The young ones copy the grown-up, so draw on the big one!"
+  expect tab.is_disabled("Undo")
+
+  wait(3s)
+  expect placed(tab, baby, point(900.0, 650.0)) == rest
+  expect prompt(tab) == "Give the grown-up a smile, whiskers or a hat."
+}
+
+test "an outline that's rubbed out and drawn again waits for its head to be tapped" {
+  tab = open_beast()
+  tab.click("Eraser")
+  tap_at(tab, 800, 500)
+  settle()
+  draw_beast(tab)
+  expect prompt(tab) == "All drawn? Tap its head!"
 }

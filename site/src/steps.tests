@@ -3,6 +3,7 @@ import json
 import test_tabs { BrowserTab, css, open_blank_tab, wait }
 import ./drawing { Drawing }
 import ./geometry { Point, point }
+import ./sketches { beast_with_back }
 
 pub fn stage() -> Text { css("#stage") }
 
@@ -52,3 +53,16 @@ pub fn prompt(tab: BrowserTab) -> Text { tab.texts(css(".prompt"))[0] }
 pub const adult: Text = "[data-number='0']"
 pub const baby: Text = "[data-number='3']"
 pub const everyone: List<Text> = [adult, "[data-number='1']", "[data-number='2']", baby]
+
+// Where a point of a relative's own is in the picture, going by its `transform` attribute.
+pub fn placed(tab: BrowserTab, relative: Str, p: Point) -> Point {
+  transform = tab.attribute(css(relative), "transform") else panic("{relative} has no transform")
+  numbers =
+    transform.replace("(", " ").replace(")", " ").words().list().filter_map(word => word.to_float())
+  [x, y, degrees, scale, back_x, back_y] = numbers else panic("the transform has another form")
+  turn = point(degrees.to_radians().cos(), degrees.to_radians().sin())
+  point(x, y) + (p + point(back_x, back_y)).rotate(turn) * scale
+}
+
+// A square-cut beast with a level back, and its family.
+pub fn open_beast() -> BrowserTab { open_with(beast_with_back([(200, 500), (1380, 500)])) }

@@ -1,14 +1,13 @@
-import test_tabs { BrowserTab, css }
+import test_tabs { css }
 import ./drawing { Color, Dot, Drawing }
 import ./geometry { point }
-import ./sketches { beast_with_back, encloses }
+import ./sketches { encloses }
 import ./steps {
-  adult, baby, drag_through, draw, everyone, open_with, path_points, prompt, saved_drawing, tap_at,
+  adult, baby, drag_through, draw, everyone, open_beast, open_with, path_points, prompt,
+  saved_drawing, tap_at,
 }
 
 with test_tabs
-
-fn open_beast() -> BrowserTab { open_with(beast_with_back([(200, 500), (1380, 500)])) }
 
 test "a stripe appears on everyone while it's being painted, in the color that was picked" {
   tab = open_beast()

@@ -1,0 +1,31 @@
+// The one sentence above the drawing, which says what to do next.
+import ./family { Family }
+import ./hand
+import ./scene
+import ./sheet
+import ./tools
+
+pub view Prompt() {
+  <p class="prompt" role="status">
+    if scene.family is some(family) { {while_decorating(family)} } else { {while_sketching()} }
+  </p>
+}
+
+fn while_sketching() -> Text {
+  if sheet.drawing.strokes.is_empty() { return "Draw a big grown-up animal, from the side." }
+  if tools.tool == :eraser { return "Rub a line to take it away." }
+  if scene.shape is none { return "Keep going! Join up the line to give it a body." }
+  "All drawn? Tap its head!"
+}
+
+fn while_decorating(family: Family) -> Text {
+  if hand.remind.running {
+    return "The young ones copy the grown-up, so draw on the big one!"
+  }
+
+  if family.ride is none and tools.tool == :brush {
+    return "Its back is too short to ride on, so the baby walks."
+  }
+
+  tools.tool.hint
+}
