@@ -9,6 +9,7 @@ import ./examples { Example }
 import ./gallery { Gallery }
 import ./hand
 import ./motion
+import ./parts
 import ./prompt { Prompt }
 import ./scene
 import ./sheet
@@ -53,7 +54,11 @@ view Page() {
     <Header/>
     <main class="easel">
       <Stage/>
-      <Prompt/>
+      if parts.are_shown and scene.animal is some(animal) and not hand.remind.running {
+        <parts.Legend animal={animal} has_seat={scene.family?.ride is not none}/>
+      } else {
+        <Prompt/>
+      }
       if scene.family is not none { <Controls/> }
     </main>
     <Tray/>

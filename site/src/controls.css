@@ -21,3 +21,6 @@
 
 .stepper { display: flex; align-items: center; }
 .stepper button { width: 44px; height: 44px; border-radius: 22px; }
+
+.controls > button { padding: 0 16px; }
+.controls > button[aria-pressed=true] { background: #ffe28a; box-shadow: 0 0 0 3px var(--ink); color: var(--ink); }

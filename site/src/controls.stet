@@ -1,6 +1,7 @@
 // The buttons that lie on the grass, once there's a family.
 import icons { Icon }
 import ./family { most_young }
+import ./parts
 import ./scene
 
 pub view Controls() {
@@ -24,5 +25,8 @@ pub view Controls() {
         <Icon name={icons.plus}/>
       </button>
     </div>
+    <button aria-pressed={parts.are_shown} on.click={parts.toggle()}>
+      <Icon name={icons.bone}/>"Parts"
+    </button>
   </div>
 }

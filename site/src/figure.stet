@@ -4,6 +4,7 @@ import ./drawing { Color }
 import ./lines { Line, carried_lines, carried_region }
 import ./likeness { Pinned }
 import ./net { Net }
+import ./parts { Region, Regions }
 import ./pose { Pose }
 
 const everywhere = "M -20000 -20000 H 20000 V 20000 H -20000 Z"
@@ -17,6 +18,7 @@ pub view Relative(
   pose: Pose,
   dry: [Pinned],
   wet: [Pinned],
+  regions: [Region],
   coat: Color,
   youth: F64 = 0.0,
 ) {
@@ -29,6 +31,7 @@ pub view Relative(
 
     // The young are paler, so that the baby stands out against its parent.
     if youth > 0.0 { <path d={@shape} fill="#fff" opacity={0.25 * youth}/> }
+    <Regions regions={regions} animal={animal} net={net}/>
     <Artwork number={number} inside={@shape} dry={@dry_lines} wet={@wet_lines} scale={pose.scale}/>
   </g>
 }

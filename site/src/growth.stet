@@ -19,13 +19,13 @@ const leg_loss = 0.52
 // One for each of the animal's parts.
 pub fn baby_stretches(anatomy: Anatomy) -> List<Stretch> {
   // A head that's already as large as the body has less need to grow.
-  head = mix(1.8, 1.3, (anatomy.head.radius / anatomy.body.radius - 0.3).clamp(0.0, 1.0))
+  head = mix(1.95, 1.35, (anatomy.head.radius / anatomy.body.radius - 0.3).clamp(0.0, 1.0))
   shortest_leg = anatomy.parts.filter(part => part.kind == :leg).map(height).min() else 0.0
 
   anatomy.parts.map(part => {
     axis = (part.tip - part.root).normalize() else sideways
     match part.kind {
-      :body => Stretch { axis: sideways, along: 0.8, across: 1.0 }
+      :body => Stretch { axis: sideways, along: 0.76, across: 1.0 }
       :head => Stretch { axis, along: head, across: head }
       :ear => Stretch { axis, along: head * 0.8, across: head }
       :snout => Stretch { axis, along: 0.66, across: head * 0.72 }

@@ -7,6 +7,7 @@ import ./geometry { point }
 import ./hand
 import ./likeness { Pinned, pin_strokes }
 import ./motion
+import ./parts { Region, Seat }
 import ./pose { Pose }
 import ./scenery { Scenery, Shadow }
 import ./sheet
@@ -14,6 +15,7 @@ import ./sheet
 pub view Portrait(animal: Animal, family: Family) {
   live dry = pin_strokes(hand.dry_strokes, animal.lattice)
   live wet = pin_strokes(hand.wet_strokes, animal.lattice)
+  live regions: List<Region> = if parts.are_shown { parts.regions_of(animal) } else { [] }
   live bounds = animal.anatomy.shape.bounds
   live body = animal.body_bounds(animal.adult)
 
@@ -26,14 +28,23 @@ pub view Portrait(animal: Animal, family: Family) {
     pose={Pose.unmoved(@bounds.center())}
     dry={@dry}
     wet={@wet}
+    regions={@regions}
     coat={sheet.drawing.coat}
   />
   for index in 0..family.young.size {
-    <Young animal={animal} family={family} index={index} dry={@dry} wet={@wet}/>
+    <Young animal={animal} family={family} index={index} dry={@dry} wet={@wet} regions={@regions}/>
   }
+  if parts.are_shown and family.ride is some(ride) { <Seat along={ride.seat}/> }
 }
 
-view Young(animal: Animal, family: Family, index: Int, dry: [Pinned], wet: [Pinned]) {
+view Young(
+  animal: Animal,
+  family: Family,
+  index: Int,
+  dry: [Pinned],
+  wet: [Pinned],
+  regions: [Region],
+) {
   live one = family.young[index]
   live is_riding = index == family.young.size - 1 and family.ride is not none
   live body = animal.body_bounds(@one.net)
@@ -61,6 +72,7 @@ view Young(animal: Animal, family: Family, index: Int, dry: [Pinned], wet: [Pinn
     youth={@youth}
     dry={dry}
     wet={wet}
+    regions={regions}
     coat={sheet.drawing.coat}
   />
 }

@@ -38,11 +38,7 @@ pub fn draw(tab: BrowserTab, corners: [(Int, Int)]) {
 
 // The points of the one path that matches.
 pub fn path_points(tab: BrowserTab, selector: Str) -> List<Point> {
-  path = tab.attribute(css(selector), "d") else panic("{selector} isn't a path")
-  path.words().list().filter_map(word => {
-    (x, some(y)) = word.cut(',') else return none
-    point(try x.to_float(), try y.to_float())
-  })
+  path_borders(tab, selector).flatten()
 }
 
 pub fn tap_at(tab: BrowserTab, x: Int, y: Int) { draw(tab, [(x, y)]) }
@@ -66,3 +62,16 @@ pub fn placed(tab: BrowserTab, relative: Str, p: Point) -> Point {
 
 // A square-cut beast with a level back, and its family.
 pub fn open_beast() -> BrowserTab { open_with(beast_with_back([(200, 500), (1380, 500)])) }
+
+// The closed lines of the one path that matches.
+pub fn path_borders(tab: BrowserTab, selector: Str) -> List<List<Point>> {
+  path = tab.attribute(css(selector), "d") else panic("{selector} isn't a path")
+  path.split('Z').list().map(points_in)
+}
+
+fn points_in(path: Str) -> List<Point> {
+  path.words().list().filter_map(word => {
+    (x, some(y)) = word.cut(',') else return none
+    point(try x.to_float(), try y.to_float())
+  })
+}
