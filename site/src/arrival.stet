@@ -40,7 +40,7 @@ pub fn arriving(animal: Animal, family: Family, index: Int, seconds: F64) -> Loo
 // Lifts a pose as it would be `share` of the way through a hop.
 pub fn hopping(pose: Pose, one: Youngster, share: F64) -> Pose {
   height = 0.45 * one.bounds.height() * pose.scale
-  Pose { ..pose, position: pose.position - point(0.0, 4.0 * share * (1.0 - share) * height) }
+  pose.lifted(4.0 * share * (1.0 - share) * height)
 }
 
 // Starts and ends gently, as `share` goes from 0 to 1.

@@ -3,6 +3,7 @@ import icons { Icon }
 import ./family { most_young }
 import ./parts
 import ./scene
+import ./walk
 
 pub view Controls() {
   <div class="controls">
@@ -25,6 +26,9 @@ pub view Controls() {
         <Icon name={icons.plus}/>
       </button>
     </div>
+    <button aria-pressed={walk.is_on} on.click={walk.toggle()}>
+      <Icon name={icons.footprints}/>"Walk"
+    </button>
     <button aria-pressed={parts.are_shown} on.click={parts.toggle()}>
       <Icon name={icons.bone}/>"Parts"
     </button>

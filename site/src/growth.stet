@@ -2,12 +2,13 @@
 import ./anatomy { Anatomy, Kind, Part }
 import ./geometry { Point, distance, mix, point }
 
-// A stretch by `along` in the direction of `axis`, and by `across` at right angles to that.
-pub data Stretch { axis: Point, along: F64, across: F64 }
+// A stretch by `along` in the direction of `axis`, and by `across` at right angles to that. A small
+// `turn`, in radians, may be added.
+pub data Stretch { axis: Point, along: F64, across: F64, turn: F64 = 0.0 }
 
 pub fn Stretch.apply(self, v: Point) -> Point {
   lengthwise = @axis * v.dot(@axis)
-  lengthwise * @along + (v - lengthwise) * @across
+  lengthwise * @along + (v - lengthwise) * @across + v.perpendicular() * @turn
 }
 
 const sideways = point(1.0, 0.0)

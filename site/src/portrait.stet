@@ -11,6 +11,13 @@ import ./parts { Region, Seat }
 import ./pose { Pose }
 import ./scenery { Scenery, Shadow }
 import ./sheet
+import ./stride { bounce }
+import ./walk
+
+const strides_a_second = 0.9
+
+// How far a walker rises at each step, as a share of its height.
+const bounce_height = 0.012
 
 pub view Portrait(animal: Animal, family: Family) {
   live dry = pin_strokes(hand.dry_strokes, animal.lattice)
@@ -18,29 +25,51 @@ pub view Portrait(animal: Animal, family: Family) {
   live regions: List<Region> = if parts.are_shown { parts.regions_of(animal) } else { [] }
   live bounds = animal.anatomy.shape.bounds
   live body = animal.body_bounds(animal.adult)
+  live strides = walk.seconds * strides_a_second
+  live lift = bounce(@strides) * bounce_height * @bounds.height()
+  live net = if walk.is_on and walk.stride is some(stride) {
+    stride.after(animal.adult, @strides)
+  } else {
+    animal.adult
+  }
 
-  <Scenery view={motion.view} horizon={@bounds.bottom - 0.22 * @bounds.height()}/>
+  <Scenery
+    view={motion.view}
+    horizon={@bounds.bottom - 0.22 * @bounds.height()}
+    travel={walk.total_seconds * animal.anatomy.facing()}
+  />
   <Shadow under={point(@body.center().x, @bounds.bottom)} width={@body.width()}/>
   <Relative
     number={0}
     animal={animal}
-    net={animal.adult}
-    pose={Pose.unmoved(@bounds.center())}
+    net={@net}
+    pose={Pose.unmoved(@bounds.center()).lifted(@lift)}
     dry={@dry}
     wet={@wet}
     regions={@regions}
     coat={sheet.drawing.coat}
   />
   for index in 0..family.young.size {
-    <Young animal={animal} family={family} index={index} dry={@dry} wet={@wet} regions={@regions}/>
+    <Young
+      animal={animal}
+      family={family}
+      index={index}
+      adult_lift={@lift}
+      dry={@dry}
+      wet={@wet}
+      regions={@regions}
+    />
   }
-  if parts.are_shown and family.ride is some(ride) { <Seat along={ride.seat}/> }
+  if parts.are_shown and family.ride is some(ride) {
+    <Seat along={ride.seat.map(p => p - point(0.0, @lift))}/>
+  }
 }
 
 view Young(
   animal: Animal,
   family: Family,
   index: Int,
+  adult_lift: F64,
   dry: [Pinned],
   wet: [Pinned],
   regions: [Region],
@@ -50,13 +79,24 @@ view Young(
   live body = animal.body_bounds(@one.net)
   live look = arriving(animal, family, index, motion.arrived_seconds)
   live youth = @look.youth
-  live pose = if motion.jump is some((jumper, share)) and jumper == index {
-    hopping(@look.pose, @one, share)
+  live standing = animal.net_at(@youth)
+
+  // Short legs have to hurry, but a rider only swings its own.
+  live strides = walk.seconds * strides_a_second / (if @is_riding { 1.0 } else { @one.pose.scale })
+  live stride = walk.stride.map(adults => adults.for_young(animal.adult, @standing, @youth))
+  live net = if walk.is_on and @stride is some(stride) {
+    stride.after(@standing, @strides)
   } else {
-    @look.pose
+    @standing
   }
 
-  live net = animal.net_at(@youth)
+  live lift = if @is_riding {
+    adult_lift
+  } else {
+    bounce(@strides) * bounce_height * @one.bounds.height()
+  }
+
+  live jump = if motion.jump is some((jumper, share)) and jumper == index { share } else { 0.0 }
 
   if not @is_riding and @youth == @one.youth {
     <Shadow
@@ -68,7 +108,7 @@ view Young(
     number={index + 1}
     animal={animal}
     net={@net}
-    pose={@pose}
+    pose={hopping(@look.pose.lifted(@lift), @one, @jump)}
     youth={@youth}
     dry={dry}
     wet={wet}

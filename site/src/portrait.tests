@@ -1,5 +1,5 @@
 // These read the family back from the page, and hold it to the rules.
-import test_tabs { BrowserTab, css }
+import test_tabs { BrowserTab, css, wait }
 import ./drawing { Drawing }
 import ./examples { Example }
 import ./geometry { Point, Rect, distance, nearest_on_line }
@@ -99,4 +99,29 @@ fn placed_box(tab: BrowserTab, relative: Str, selector: Str) -> Rect {
   box = box_round(tab, relative, selector)
   corners = [point(box.left, box.top), point(box.right, box.bottom)]
   Rect.around(corners.map(corner => placed(tab, relative, corner))) else panic("there are corners")
+}
+
+test "a walk moves everyone's legs, and they stand still again to be drawn on" {
+  tab = open_beast()
+  tab.set_frame_rate(20)
+  standing = everyone.map(who => path_points(tab, "{who} .stroke"))
+  tab.click("Walk")
+  wait(300ms)
+  for i, who in everyone {
+    walking = path_points(tab, "{who} .stroke")
+    expect walking != standing[i] and walking.size == standing[i].size
+  }
+
+  tap_at(tab, 800, 700)
+  expect tab.attribute("Walk", "aria-pressed") == "false"
+  expect everyone.map(who => path_points(tab, "{who} [data-ink=pen]")) == standing
+}
+
+test "a walk ends with the family that was taking it" {
+  tab = open_beast()
+  tab.click("Walk")
+  tab.click("Draw my own")
+  wait(1s)
+  tab.click("Undo")
+  expect tab.attribute("Walk", "aria-pressed") == "false"
 }

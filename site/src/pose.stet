@@ -22,6 +22,8 @@ pub fn Pose.place_rect(self, rect: Rect) -> Rect {
   Rect.around(corners.map(corner => @place(corner))) else panic("there are four corners")
 }
 
+pub fn Pose.lifted(self, by: F64) -> Pose { Pose { ..self, position: @position - point(0.0, by) } }
+
 pub fn Pose.toward(self, other: Pose, share: F64) -> Pose {
   Pose {
     anchor: @anchor.mix(other.anchor, share),

@@ -8,6 +8,7 @@ import ./motion
 import ./portrait { Portrait }
 import ./scene
 import ./sheet
+import ./walk
 
 fn measure(stage: Element) {
   box = stage.get_bounding_client_rect()
@@ -21,6 +22,8 @@ fn press(event: PointerEvent) {
   is_too_soon = scene.family is not none and motion.arrived_seconds < 0.4
   if event.button != 0 or is_too_soon { return }
 
+  // The adult stands still to be drawn on, so that a mark lands where it was aimed.
+  walk.stop()
   p = under(event)
   if scene.youngster_at(p) is some(index) { motion.tickle(index) }
   hand.press(event.id, p)
