@@ -1,6 +1,8 @@
 import test_tabs { css, open_tab }
 import ./geometry { distance, point }
-import ./steps { baby, drag_through, draw, open_with, path_points, saved_drawing, stage }
+import ./steps {
+  baby, drag_through, draw, open_beast, open_with, path_points, saved_drawing, stage,
+}
 
 with test_tabs
 
@@ -93,7 +95,7 @@ test "an example can be picked, or not, and Undo brings back the child's own" {
 }
 
 test "the family has from one to five young, and keeps its size after a reload" {
-  tab = open_tab("/")
+  tab = open_beast()
   tab.click("More young")
   tab.click("More young")
   expect tab.count(css(".relative")) == 6 and tab.is_disabled("More young")

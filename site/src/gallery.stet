@@ -1,7 +1,7 @@
 // A dialog of ready-made animals to start from.
 import widgets/dialog
 import ./examples { Example }
-import ./figure { Artwork }
+import ./artwork { Artwork }
 import ./lines { Line, region_within }
 import ./silhouette { Silhouette }
 

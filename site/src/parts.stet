@@ -4,6 +4,7 @@ import ./animal { Animal }
 import ./geometry { Point }
 import ./lines { carried_region, path_through }
 import ./net { Knot, Net }
+import ./scene
 
 pub var are_shown = false
 
@@ -22,10 +23,12 @@ table tint(kind: Kind) -> Literal {
 
 const seat_color: Literal = "#d6246e"
 
-pub data Region { kind: Kind, borders: List<List<Knot>> }
+data Region { kind: Kind, borders: List<List<Knot>> }
 
 // There's one for each kind of part that the animal has.
-pub fn regions_of(animal: Animal) -> List<Region> {
+live regions = scene.animal.map(animal => regions_of(animal)) else []
+
+fn regions_of(animal: Animal) -> List<Region> {
   anatomy = animal.anatomy
   kinds_in(animal).map(kind => {
     borders = anatomy.shape.borders(cell => anatomy.parts[anatomy.part_of[cell]].kind == kind)
@@ -37,8 +40,8 @@ fn kinds_in(animal: Animal) -> List<Kind> {
   Kind.all.filter(kind => animal.anatomy.parts.any(part => part.kind == kind))
 }
 
-pub view Regions(regions: [Region], animal: Animal, net: Net) {
-  for region in regions key region.kind {
+pub view Regions(animal: Animal, net: Net) {
+  for region in @regions key region.kind {
     <path
       data-part={region.kind.name}
       d={carried_region(region.borders, animal.lattice, net)}

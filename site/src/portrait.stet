@@ -2,15 +2,12 @@
 import ./animal { Animal }
 import ./arrival { arriving, hopping }
 import ./family { Family }
-import ./figure { Relative }
 import ./geometry { point }
-import ./hand
-import ./likeness { Pinned, pin_strokes }
 import ./motion
-import ./parts { Region, Seat }
+import ./parts { Seat }
 import ./pose { Pose }
+import ./relative { Relative }
 import ./scenery { Scenery, Shadow }
-import ./sheet
 import ./stride { bounce }
 import ./walk
 
@@ -20,9 +17,6 @@ const strides_a_second = 0.9
 const bounce_height = 0.012
 
 pub view Portrait(animal: Animal, family: Family) {
-  live dry = pin_strokes(hand.dry_strokes, animal.lattice)
-  live wet = pin_strokes(hand.wet_strokes, animal.lattice)
-  live regions: List<Region> = if parts.are_shown { parts.regions_of(animal) } else { [] }
   live bounds = animal.anatomy.shape.bounds
   live body = animal.body_bounds(animal.adult)
   live strides = walk.seconds * strides_a_second
@@ -44,36 +38,16 @@ pub view Portrait(animal: Animal, family: Family) {
     animal={animal}
     net={@net}
     pose={Pose.unmoved(@bounds.center()).lifted(@lift)}
-    dry={@dry}
-    wet={@wet}
-    regions={@regions}
-    coat={sheet.drawing.coat}
   />
   for index in 0..family.young.size {
-    <Young
-      animal={animal}
-      family={family}
-      index={index}
-      adult_lift={@lift}
-      dry={@dry}
-      wet={@wet}
-      regions={@regions}
-    />
+    <Young animal={animal} family={family} index={index} adult_lift={@lift}/>
   }
   if parts.are_shown and family.ride is some(ride) {
     <Seat along={ride.seat.map(p => p - point(0.0, @lift))}/>
   }
 }
 
-view Young(
-  animal: Animal,
-  family: Family,
-  index: Int,
-  adult_lift: F64,
-  dry: [Pinned],
-  wet: [Pinned],
-  regions: [Region],
-) {
+view Young(animal: Animal, family: Family, index: Int, adult_lift: F64) {
   live one = family.young[index]
   live is_riding = index == family.young.size - 1 and family.ride is not none
   live body = animal.body_bounds(@one.net)
@@ -110,9 +84,5 @@ view Young(
     net={@net}
     pose={hopping(@look.pose.lifted(@lift), @one, @jump)}
     youth={@youth}
-    dry={dry}
-    wet={wet}
-    regions={regions}
-    coat={sheet.drawing.coat}
   />
 }

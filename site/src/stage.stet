@@ -1,6 +1,6 @@
 // The paper, where the child draws and the family appears.
 import browser
-import ./figure { Artwork }
+import ./artwork { Artwork }
 import ./geometry { Point }
 import ./hand
 import ./lines { Line, region_within }
