@@ -13,7 +13,7 @@ import ./parts
 import ./prompt { Prompt }
 import ./scene
 import ./sheet
-import ./stage { Stage }
+import ./stage { Stage, save_picture }
 import ./tools
 import ./tray { Tray }
 
@@ -92,6 +92,9 @@ view Header() {
     </button>
     <button aria-label="Animals" on.click={@is_picking = true}>
       <Icon name={icons.paw_print}/><span class="caption">"Animals"</span>
+    </button>
+    <button aria-label="Save picture" disabled={scene.family is none} on.click={save_picture()}>
+      <Icon name={icons.download}/><span class="caption">"Save picture"</span>
     </button>
     <button class="primary" disabled={sheet.drawing.strokes.is_empty()} on.click={run(:start_over)}>
       <Icon name={icons.pencil}/>"Draw my own"

@@ -104,3 +104,15 @@ test "the family has from one to five young, and keeps its size after a reload" 
   for _ in 0..4 { tab.click("Fewer young") }
   expect tab.count(css(".relative")) == 2 and tab.is_disabled("Fewer young")
 }
+
+test "the saved picture has the whole family, once there is one" {
+  tab = open_beast()
+  tab.click("Save picture")
+  [file] = tab.downloads() else panic("there should be one download")
+  expect file.name == "animal-family.svg"
+  expect file.text().starts_with(`<svg xmlns="http://www.w3.org/2000/svg"`)
+  expect file.text().split_text(`data-ink="pen"`).list().size == 4 + 1
+
+  tab.click("Draw my own")
+  expect tab.is_disabled("Save picture")
+}

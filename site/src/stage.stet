@@ -29,6 +29,12 @@ fn press(event: PointerEvent) {
   hand.press(event.id, p)
 }
 
+// Saves the stage just as it looks.
+pub fn save_picture() {
+  svg = XMLSerializer().serialize_to_string(document.element("svg#stage"))
+  Files.download(File([svg], "animal-family.svg", type: "image/svg+xml"))
+}
+
 pub view Stage() {
   <svg
     id="stage"
