@@ -27,6 +27,7 @@ body { background: var(--table); }
 }
 
 .studio > header { display: flex; align-items: center; gap: 6px; }
+.studio > header svg { width: 20px; height: 20px; }
 .studio > header button { min-width: 44px; min-height: 44px; font-weight: 700; }
 
 h1 { margin: 0 auto 0 4px; font-size: 1.6rem; font-weight: 800; white-space: nowrap; }
@@ -46,6 +47,21 @@ h1 { margin: 0 auto 0 4px; font-size: 1.6rem; font-weight: 800; white-space: now
   height: 100%;
   cursor: crosshair;
   touch-action: none;
+}
+
+.suggestion { fill: none; stroke: #33292b2a; stroke-width: 14; stroke-linecap: round; stroke-dasharray: 0 34; }
+
+dialog { width: min(32rem, 100vw - 24px); max-width: none; }
+
+@media (max-width: 860px) {
+  .caption { display: none; }
+}
+
+@media (max-width: 640px), (max-height: 500px) {
+  .studio { gap: 8px; padding: 6px 10px 8px; }
+  .studio > header { gap: 2px; }
+  .studio > header button { min-width: 38px; min-height: 38px; padding: 0 8px; }
+  h1 { font-size: 1rem; line-height: 1.05; white-space: normal; }
 }
 
 @media (prefers-reduced-motion: no-preference) {

@@ -96,8 +96,13 @@ view Header() {
     <button aria-label="Save picture" disabled={scene.family is none} on.click={save_picture()}>
       <Icon name={icons.download}/><span class="caption">"Save picture"</span>
     </button>
-    <button class="primary" disabled={sheet.drawing.strokes.is_empty()} on.click={run(:start_over)}>
-      <Icon name={icons.pencil}/>"Draw my own"
+    <button
+      class="primary"
+      aria-label="Draw my own"
+      disabled={sheet.drawing.strokes.is_empty()}
+      on.click={run(:start_over)}
+    >
+      <Icon name={icons.pencil}/><span>"Draw"<span class="caption">" my own"</span></span>
     </button>
   </header>
 }

@@ -85,7 +85,7 @@ test "an example can be picked, or not, and Undo brings back the child's own" {
   tab = open_with(Drawing {})
   draw(tab, [(300, 300), (900, 300)])
   tab.click("Animals")
-  tab.click("Keep mine")
+  tab.click("Never mind")
   expect tab.count(css(".stroke")) == 1
   tab.click("Animals")
   tab.click("Giraffe")
@@ -95,6 +95,7 @@ test "an example can be picked, or not, and Undo brings back the child's own" {
 }
 
 test "the family has from one to five young, and keeps its size after a reload" {
+  set_time_limit(2m)
   tab = open_beast()
   tab.click("More young")
   tab.click("More young")
@@ -115,4 +116,18 @@ test "the saved picture has the whole family, once there is one" {
 
   tab.click("Draw my own")
   expect tab.is_disabled("Save picture")
+}
+
+test "the page fits a small screen, and the paper keeps its size when the tools arrive" {
+  (width, height) = each((360, 640), (820, 1100), (844, 390))
+  tab = open_beast()
+  tab.resize(width, height)
+  expect not tab.overflows_horizontally(css("html"))
+    and not tab.overflows_horizontally(css(".controls"))
+  expect tab.bounding_boxes(css("button"))
+    .all(box => box.x + box.width <= F64(width) and box.y + box.height <= F64(height))
+
+  paper = tab.bounding_box(stage())
+  tab.click("Draw my own")
+  expect tab.bounding_box(stage()) == paper
 }

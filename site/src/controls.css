@@ -24,3 +24,10 @@
 
 .controls > button { padding: 0 16px; }
 .controls > button[aria-pressed=true] { background: #ffe28a; box-shadow: 0 0 0 3px var(--ink); color: var(--ink); }
+
+@media (max-width: 640px), (max-height: 500px) {
+  .controls { bottom: 6px; gap: 6px; font-size: 0.85rem; }
+  .controls > * { min-height: 36px; }
+  .controls > button { padding: 0 10px; }
+  .stepper button { width: 36px; height: 36px; min-height: 0; }
+}

@@ -34,8 +34,9 @@ pub fn Family.of(animal: Animal, count: YoungCount, aspect: F64) -> Family {
 
   // A single file looks best, so rows are used only if they let the animals be a good deal larger.
   var height_to_beat = best.picture_height(aspect) / 1.25
-  for per_row in 1..=walkers {
-    family = arranged(animal, young, ride, in_rows(animal, young[..walkers], per_row))
+  for rows in 1..=walkers {
+    family =
+      arranged(animal, young, ride, in_rows(animal, young[..walkers], walkers.ceil_div(rows)))
     if family.picture_height(aspect) < height_to_beat {
       height_to_beat = family.picture_height(aspect)
       best = family

@@ -18,7 +18,7 @@ pub view Gallery(on.pick: Example, on.close) {
         </button>
       }
     </div>
-    <button on.click={on.close()}>"Keep mine"</button>
+    <button on.click={on.close()}>"Never mind"</button>
   </dialog.Dialog>
 }
 

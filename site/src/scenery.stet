@@ -23,7 +23,11 @@ pub view Scenery(view: Rect, horizon: F64, travel: F64) {
   live height = view.height() / @unit
   live grass = (horizon - view.top) / @unit
 
-  <g class="scenery" transform="translate({view.left} {view.top}) scale({@unit})" clip-path="url(#picture)">
+  <g
+    class="scenery"
+    transform="translate({view.left} {view.top}) scale({@unit})"
+    clip-path="url(#picture)"
+  >
     <clipPath id="picture"><rect width={@width} height={@height}/></clipPath>
     <Sky width={@width} height={max(@grass, 0.0) + 40.0} drift={travel * cloud_speed}/>
     <path

@@ -1,9 +1,10 @@
 // The paper, where the child draws and the family appears.
 import browser
 import ./artwork { Artwork }
-import ./geometry { Point }
+import ./examples { Example }
+import ./geometry { Point, Rect }
 import ./hand
-import ./lines { Line, region_within }
+import ./lines { Line, path_through, region_within }
 import ./motion
 import ./portrait { Portrait }
 import ./scene
@@ -66,6 +67,7 @@ view Sketch() {
   live inside = scene.shape.map(shape => region_within(shape.borders(_ => true)))
   live dry_lines = hand.dry_strokes.map(stroke => Line.as_drawn(stroke))
 
+  if @inside is none { <Suggestion view={motion.view}/> }
   if @inside is some(inside) {
     <path class="coat" d={inside} fill={sheet.drawing.coat.hex} opacity="0.3"/>
   }
@@ -74,5 +76,17 @@ view Sketch() {
     inside={@inside}
     dry={@dry_lines}
     wet={hand.wet_strokes.map(stroke => Line.as_drawn(stroke))}
+  />
+}
+
+// Until there's a body, the sheet has a faint animal on it, to trace or to take as a hint.
+view Suggestion(view: Rect) {
+  live outline = Example.anteater.drawing().outline()[0].points()
+  live scale = min(view.width() / 2300.0, view.height() / 1250.0)
+
+  <path
+    class="suggestion"
+    d={path_through(@outline)}
+    transform="translate({view.center().x} {view.center().y}) scale({@scale}) translate(-1000 -700)"
   />
 }
