@@ -55,6 +55,11 @@ pub fn Anatomy.find(take shape: Silhouette, tap: Point) -> Anatomy? {
 
 pub fn Anatomy.kind_at(self, p: Point) -> Kind { @parts[@part_of[@shape.grid.cell_at(p)]].kind }
 
+// A head that's only lines is mostly air, which has to grow with it as if it were flesh.
+pub fn Anatomy.is_firm(self, cell: Int) -> Bool {
+  @shape.is_solid(cell) or @head.has(@shape.grid.center(cell))
+}
+
 // This is 1 if the animal faces right, and -1 if it faces left.
 pub fn Anatomy.facing(self) -> F64 { facing(@head, @body) }
 
@@ -63,9 +68,8 @@ fn facing(head: Circle, body: Circle) -> F64 {
 }
 
 fn core_part(core: Core, shape: Silhouette, cell: Int) -> Int? {
-  if not shape.is_solid(cell) { return none }
   if core.head.has(shape.grid.center(cell)) { return head_part }
-  if core.is_body[cell] { body_part } else { none }
+  if core.is_body[cell] and shape.is_solid(cell) { body_part } else { none }
 }
 
 fn spread_through(shape: Silhouette, sources: [Int]) -> Spread {

@@ -59,3 +59,26 @@ test "a fish's fin is neither a leg nor a tail" {
   fish = Drawing { strokes: [oval(0.0, 0.0, 500.0, 220.0), fin, tail], head: Dot { x: 380, y: 0 } }
   expect limbs(anatomy_of(fish)) == "tail crest"
 }
+
+test "a tap on a horn that's only a line finds the head under it" {
+  horned = [
+    oval(0.0, 0.0, 400.0, 250.0),
+    oval(500.0, -250.0, 150.0, 150.0),
+    through([(500, -400), (500, -520)]),
+  ]
+  unicorn = anatomy_of(Drawing { strokes: horned.list(), head: Dot { x: 500, y: -480 } })
+  expect unicorn.head.radius.is_near(150.0, 15.0)
+}
+
+test "a head that's only lines is as large as a head should be" {
+  sticks = [oval(0.0, 0.0, 400.0, 250.0), through([(350, -120), (700, -600), (850, -560)])]
+  beast = anatomy_of(Drawing { strokes: sticks.list(), head: Dot { x: 750, y: -590 } })
+  expect beast.kind_at(point(830.0, -565.0)) == :head
+    and beast.kind_at(point(500.0, -325.0)) == :neck
+}
+
+test "a ball that's tapped on its very edge has its head inside it" {
+  ball =
+    anatomy_of(Drawing { strokes: [oval(0.0, 0.0, 400.0, 400.0)], head: Dot { x: -400, y: 0 } })
+  expect ball.head.center.x.is_near(-240.0, 15.0)
+}

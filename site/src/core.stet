@@ -10,6 +10,12 @@ const body_thickness = 0.62
 // A tap on something thinner than this share of the animal is on a snout, an ear or a horn.
 const thinnest_head = 0.4
 
+// And anything thinner than this is no more than a line.
+const thinnest_flesh = 0.2
+
+// The net is too coarse to enlarge a head whose radius is under this share of the animal's size.
+const smallest_head = 0.03
+
 pub data Circle { center: Point, radius: F64 }
 
 pub fn Circle.has(self, p: Point) -> Bool { distance(p, @center) <= @radius }
@@ -25,15 +31,18 @@ pub fn Core.find(shape: Silhouette, tap: Point) -> Core? {
   touched = try circles.min_by(circle => distance(circle.center, tap))
 
   thickest = try circles.max_by(circle => circle.radius)
-  var head = head_near(touched, circles, thickest.radius)
+  var head = head_near(touched.center, circles, thickest.radius)
   var body = body_apart_from(head, circles) else thickest
 
   // An animal that's one round lump has no second thick part, so its head is a patch of its body.
   if body.radius < 0.3 * head.radius or body == thickest and head.has(body.center) {
     body = thickest
-    head = Circle { center: touched.center, radius: 0.5 * thickest.radius }
+    inward = circles.filter(circle => circle.radius >= thinnest_head * thickest.radius)
+    patch = try inward.min_by(circle => distance(circle.center, tap))
+    head = Circle { center: patch.center, radius: 0.5 * thickest.radius }
   }
 
+  head.radius = max(head.radius, smallest_head * shape.bounds.longest_side())
   Core { head, body, is_body: body_cells(shape, head, body) }
 }
 
@@ -43,7 +52,16 @@ fn circle_at(shape: Silhouette, cell: Int) -> Circle {
 
 // Moves from the tap to ever larger circles. If those lead into the body, the head widens into the
 // shoulders with no neck, and then it's the first circle that's large enough to be a head.
-fn head_near(touched: Circle, circles: [Circle], thickest: F64) -> Circle {
+fn head_near(tap: Point, circles: [Circle], thickest: F64) -> Circle {
+  // A tap on a whisker or the tip of a horn means the flesh nearby. If there's none, the head is
+  // only lines, and it's whatever lies round the tap.
+  flesh = circles.filter(
+    circle => circle.radius >= thinnest_flesh * thickest
+      and distance(circle.center, tap) <= 0.7 * thickest
+  )
+  touched = flesh.min_by(circle => distance(circle.center, tap))
+    else return Circle { center: tap, radius: thinnest_head * thickest }
+
   smallest = climb(touched, circles, thinnest_head * thickest)
   summit = climb(smallest, circles, thickest)
   is_head = summit.radius < 0.8 * thickest

@@ -95,7 +95,7 @@ fn feel(
     for aside in [-0.375, -0.125, 0.125, 0.375] {
       cell =
         anatomy.shape.grid.cell_at(start + (edge * along + edge.perpendicular() * aside) * spacing)
-      weight = if anatomy.shape.is_solid(cell) { 1.0 } else { air_stiffness }
+      weight = if anatomy.is_firm(cell) { 1.0 } else { air_stiffness }
       wanted += stretches[anatomy.part_of[cell]].apply(edge) * weight
       stiffness += weight
     }
