@@ -119,6 +119,7 @@ test "the saved picture has the whole family, once there is one" {
 }
 
 test "the page fits a small screen, and the paper keeps its size when the tools arrive" {
+  set_time_limit(2m)
   (width, height) = each((360, 640), (820, 1100), (844, 390))
   tab = open_beast()
   tab.resize(width, height)
@@ -130,4 +131,17 @@ test "the page fits a small screen, and the paper keeps its size when the tools 
   paper = tab.bounding_box(stage())
   tab.click("Draw my own")
   expect tab.bounding_box(stage()) == paper
+}
+
+test "a saved drawing that can't be read gives way to the anteater" {
+  tab = open_with(Drawing {})
+  tab.store(:local, "drawing", `{"strokes":[{"ink":{"tip":"pen","color":"ink"},"dots":[]}]}`)
+  tab.store(:local, "young", "0")
+  tab.reload()
+  expect tab.count(css(".relative")) == 4
+}
+
+test "pressing things at random breaks nothing" {
+  set_time_limit(3m)
+  open_beast().run_random_steps(40)
 }

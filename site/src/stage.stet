@@ -53,6 +53,7 @@ pub view Stage() {
     on.pointermove={hand.move(event.id, under(event))}
     on.pointerup={hand.release(event.id)}
     on.pointercancel={hand.cancel(event.id)}
+    on.contextmenu={event.prevent_default()}
   >
     if scene.animal is some(animal) and scene.family is some(family) {
       <Portrait animal={animal} family={family}/>

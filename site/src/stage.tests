@@ -2,7 +2,9 @@ import test_tabs { BrowserTab, css, wait }
 import ./drawing { Dot, Drawing }
 import ./geometry { point }
 import ./sketches { oval }
-import ./steps { baby, draw, open_beast, open_with, placed, prompt, settle, tap_at }
+import ./steps {
+  baby, drag_through, draw, open_beast, open_with, placed, prompt, settle, stage, tap_at,
+}
 
 with test_tabs
 
@@ -86,4 +88,34 @@ test "an outline that's rubbed out and drawn again waits for its head to be tapp
   settle()
   draw_beast(tab)
   expect prompt(tab) == "All drawn? Tap its head!"
+}
+
+test "for someone who wants less motion, the baby is seated at once" {
+  tab = open_with(Drawing {})
+  tab.set_reduced_motion(true)
+  draw_beast(tab)
+  tap_at(tab, 1620, 390)
+  at_once = tab.attribute(css(baby), "transform")
+  settle()
+  expect tab.attribute(css(baby), "transform") == at_once
+}
+
+test "the view keeps still while a line is drawn, even if it was on its way somewhere" {
+  tab = open_beast()
+  tab.set_frame_rate(20)
+  tab.click("More young")
+  wait(200ms)
+  drag_through(tab, [(800, 600), (800, 700)])
+  held = tab.attribute(stage(), "viewBox")
+  wait(1s)
+  expect tab.attribute(stage(), "viewBox") == held
+  tab.pointer_up()
+  wait(1s)
+  expect tab.attribute(stage(), "viewBox") != held
+}
+
+test "the right button doesn't draw" {
+  tab = open_with(Drawing {})
+  tab.right_click(stage())
+  expect tab.is_disabled("Undo")
 }
