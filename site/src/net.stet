@@ -162,11 +162,7 @@ proof fn cells_agree(net: Net, pin: Knot, row: Int, column: Int, r: Int, c: Int)
     prove is_unfolded(net.knots, r, c)
     if c != column { sides_agree(net, row, min(c, column), pin.y - row * steps) }
     if r != row { ends_agree(net, min(r, row), c, across) }
-    prove spot == net.in_cell(row, c, across, pin.y - row * steps)
     prove spot == net.in_cell(r, c, across, down)
-    if across + down <= steps {
-      prove spot == between(above[c], above[c + 1], below[c], across, down)
-    }
 
     if across + down >= steps {
       prove spot == between(below[c + 1], below[c], above[c + 1], steps - across, steps - down)
