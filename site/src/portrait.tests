@@ -5,7 +5,8 @@ import ./examples { Example }
 import ./geometry { Point, Rect, distance, nearest_on_line }
 import ./sketches { beast_with_back, encloses }
 import ./steps {
-  adult, baby, draw, everyone, open_beast, open_with, path_borders, path_points, placed, tap_at,
+  adult, baby, drag_through, draw, everyone, open_beast, open_with, path_borders, path_points,
+  placed, tap_at,
 }
 
 with test_tabs
@@ -124,4 +125,34 @@ test "a walk ends with the family that was taking it" {
   wait(1s)
   tab.click("Undo")
   expect tab.attribute("Walk", "aria-pressed") == "false"
+}
+
+test "a stripe that's being painted is already where it will stay" {
+  tab = open_beast()
+  drag_through(tab, [(1620, 300), (800, 800)])
+  wet = everyone.map(who => path_points(tab, "{who} [data-ink=brush]"))
+  tab.pointer_up()
+  expect everyone.map(who => path_points(tab, "{who} [data-ink=brush]")) == wet
+}
+
+test "everyone's coat fills their own outline, and holds in their own paint" {
+  tab = open_beast()
+  for number, who in everyone {
+    outline = path_points(tab, "{who} [data-ink=pen]")
+    coat = path_points(tab, "{who} .coat")
+    expect coat.all(p => nearest_on_line(p, outline) is some(near) and distance(near, p) < 7.0)
+    expect tab.attribute(css("{who} [clip-path]"), "clip-path") == "url(#inside-{number})"
+    expect path_points(tab, "#inside-{number} path") == coat
+  }
+}
+
+test "the baby keeps its seat as the adult bobs along" {
+  tab = open_beast()
+  tab.set_frame_rate(20)
+  origin = point(0.0, 0.0)
+  seated = placed(tab, baby, origin)
+  tab.click("Walk")
+  wait(300ms)
+  bob = placed(tab, adult, origin)
+  expect bob.y < -5.0 and distance(placed(tab, baby, origin), seated + bob) < 0.01
 }
