@@ -92,6 +92,8 @@ fn find_limbs(shape: Silhouette, core: Core, depth: Spread) -> List<Limb> {
   pieces.filter(cells => cells.size >= 4).map(cells => limb_of(cells, grid, depth, is_off_head))
 }
 
+// The root and the tip are the middles of the shallowest and the deepest eighths of a limb. It's
+// joined to both the head and the body if an eighth or more of it is nearer to each.
 fn limb_of(cells: [Int], grid: Grid, depth: Spread, is_off_head: [Bool]) -> Limb {
   by_depth = cells.sorted_by(cell => depth.distance[cell])
   base = by_depth.first_items(cells.size / 8 + 1).map(cell => depth.source[cell])
@@ -115,20 +117,34 @@ fn limb_of(cells: [Int], grid: Grid, depth: Spread, is_off_head: [Bool]) -> Limb
 fn middle_of(cells: [Int], grid: Grid) -> Point { mean(cells.map(cell => grid.center(cell))) }
 
 fn kind_of(limb: Limb, core: Core) -> Kind {
-  forward = facing(core.head, core.body)
   match limb.joint {
-    :both => :neck
-    :head => {
-      out = (limb.tip - core.head.center).normalize_or_zero()
-      if out.y > -0.5 and out.x * forward > -0.3 { :snout } else { :ear }
-    }
-    :body => {
-      out = (limb.tip - limb.root).normalize_or_zero()
-      from_middle = (limb.root - core.body.center) / core.body.radius
-      if from_middle.y > 0.3 and out.y > 0.6 { return :leg }
-      is_at_rear =
-        from_middle.x * forward < -0.6 and (from_middle.y > -0.6 or out.x * forward < -0.5)
-      if is_at_rear { :tail } else { :crest }
+    :head => kind_on_head(limb, core)
+    :body => kind_on_body(limb, core)
+
+    // A front leg may be as near to the head as to the body, but it hangs below them both.
+    :both => {
+      is_lowest = [core.head, core.body].all(it => limb.tip.y > it.center.y + it.radius)
+      if is_lowest and limb.points_down() { :leg } else { :neck }
     }
   }
 }
+
+// A snout points forward or down, and an ear up or back.
+fn kind_on_head(limb: Limb, core: Core) -> Kind {
+  out = (limb.tip - core.head.center).normalize_or_zero()
+  if out.y > -0.5 and out.x * facing(core.head, core.body) > -0.3 { :snout } else { :ear }
+}
+
+// A leg hangs from the underside. A tail is at the rear, and one that's on top has to point back.
+fn kind_on_body(limb: Limb, core: Core) -> Kind {
+  forward = facing(core.head, core.body)
+  joint = (limb.root - core.body.center) / core.body.radius
+  if joint.y > 0.3 and limb.points_down() { return :leg }
+
+  points_back = limb.direction().x * forward < -0.5
+  if joint.x * forward < -0.6 and (joint.y > -0.6 or points_back) { :tail } else { :crest }
+}
+
+fn Limb.direction(self) -> Point { (@tip - @root).normalize_or_zero() }
+
+fn Limb.points_down(self) -> Bool { @direction().y > 0.6 }

@@ -82,3 +82,12 @@ test "a ball that's tapped on its very edge has its head inside it" {
     anatomy_of(Drawing { strokes: [oval(0.0, 0.0, 400.0, 400.0)], head: Dot { x: -400, y: 0 } })
   expect ball.head.center.x.is_near(-240.0, 15.0)
 }
+
+test "a front leg that's right under the head is a leg, and not a neck" {
+  outline = [
+    oval(0.0, 0.0, 400.0, 200.0),
+    oval(500.0, 0.0, 170.0, 170.0),
+    through([(340, 105), (330, 170), (420, 260), (430, 600)]),
+  ]
+  expect limbs(anatomy_of(Drawing { strokes: outline.list(), head: Dot { x: 520, y: 0 } })) == "leg"
+}
