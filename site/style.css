@@ -29,6 +29,7 @@ body { background: var(--table); }
 .studio > header { display: flex; align-items: center; gap: 6px; }
 .studio > header svg { width: 20px; height: 20px; }
 .studio > header button { min-width: 44px; min-height: 44px; font-weight: 700; }
+.studio > header button:not(.primary, .ghost, :hover) { background: var(--paper); }
 
 h1 { margin: 0 auto 0 4px; font-size: 1.6rem; font-weight: 800; white-space: nowrap; }
 
