@@ -1,4 +1,3 @@
-import ./drawing { Dot }
 import ./geometry { Point, distance, nearest_on_line, point }
 
 const paper = Lattice { origin: point(0.0, 0.0), spacing: 100.0, columns: 2, rows: 2 }

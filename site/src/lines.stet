@@ -18,6 +18,13 @@ pub fn Line.as_drawn(stroke: Stroke) -> Line {
 // The adult's strokes, as they are on the relative that has this net. A patch of paint or an eye
 // grows and shrinks with the part that it's on.
 pub fn carried_lines(adult: [Pinned], lattice: Lattice, net: Net) -> List<Line> {
+  // No stroke and no point of one is lost on the way to the SVG.
+  claim result.size == adult.size
+  claim every i, stroke in adult {
+    result[i].ink == stroke.ink
+      and result[i].path == path_through(stroke.pins.map(pin => lattice.point(net.carry(pin))))
+  }
+
   carried = carry_strokes(adult, net)
   List.filled_by(adult.size, i => {
     ink = carried[i].ink

@@ -17,6 +17,13 @@ const tightest_squeeze = 0.16
 const most_stiffenings = 10
 
 pub fn lattice_over(bounds: Rect) -> Lattice {
+  // This covers every drawing that has a body, so each of those is pinned where it was drawn.
+  claim if -10_000.0 <= bounds.left <= bounds.right <= 10_000.0
+      and -10_000.0 <= bounds.top <= bounds.bottom <= 10_000.0
+      and bounds.longest_side() >= 27.0 {
+    result.suits_a_drawing()
+  }
+
   spacing = bounds.longest_side() / cells_along_longest_side
   Lattice {
     origin: point(bounds.left, bounds.top) - F64(margin_cells) * spacing,

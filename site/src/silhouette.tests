@@ -61,3 +61,9 @@ test "the space between two feet that point at each other isn't closed" {
   ])
   expect not beast.has(-80.0, 500.0)
 }
+
+// The claim on `lattice_over` begins at this size.
+test "nothing that's under 27 across has a body" {
+  side = each(0..27)
+  expect Silhouette.of([through([(0, 0), (side, 0), (side, side), (0, side), (0, 0)])]) is none
+}
