@@ -25,6 +25,12 @@ pub data Family { young: List<Youngster>, ride: Ride?, bounds: Rect }
 
 // Arranges the family to suit a picture that is `aspect` times as wide as it's high.
 pub fn Family.of(animal: Animal, count: YoungCount, aspect: F64) -> Family {
+  claim result.young.size == count
+
+  // Whichever way they stand, the last of them has any seat that there is, at the size that fits.
+  claim identical(result.ride, Ride.on(animal))
+  claim if result.ride is some(ride) { identical(result.young[count - 1].pose, ride.pose) }
+
   var young = List.filled_by(count, i => youngster(animal, F64(i + 1) / F64(count)))
   ride = Ride.on(animal)
   if ride is some(found) { young[count - 1].pose = found.pose }
@@ -64,6 +70,9 @@ fn Family.picture_height(self, aspect: F64) -> F64 {
 
 // Stands the first of the young with their feet at `places`.
 fn arranged(animal: Animal, take young: List<Youngster>, ride: Ride?, places: [Point]) -> Family {
+  claim result.young.size == old young.size and identical(result.ride, ride)
+  claim every i in places.size..result.young.size { identical(result.young[i], (old young)[i]) }
+
   for i, place in places { young[i].pose.position = place }
   var bounds = animal.anatomy.shape.bounds
   for one in young { bounds = bounds.joined(one.placed_bounds()) }
@@ -80,6 +89,8 @@ fn in_file(animal: Animal, walkers: [Youngster]) -> List<Point> {
 
 // They stand in rows in front of the adult, with each row centered under it.
 fn in_rows(animal: Animal, walkers: [Youngster], per_row: Int) -> List<Point> {
+  claim result.size == walkers.size
+
   adult = animal.anatomy.shape.bounds
   backward = -animal.anatomy.facing()
   space = gap * adult.longest_side()
@@ -99,6 +110,8 @@ fn in_rows(animal: Animal, walkers: [Youngster], per_row: Int) -> List<Point> {
 }
 
 fn line_up(walkers: [Youngster], start: Point, direction: F64, space: F64) -> List<Point> {
+  claim result.size == walkers.size
+
   var places = List<Point>(), used = 0.0
   for one in walkers {
     width = one.placed_bounds().width()

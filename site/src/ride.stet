@@ -3,7 +3,7 @@ import ./anatomy { Anatomy }
 import ./animal { Animal }
 import ./geometry { Point, mean, point }
 import ./pose { Pose }
-import ./seat { Height, Stretch, flattest, longest_stretch }
+import ./seat { Height, Stretch, flattest, is_level_within, is_unbroken, longest_stretch }
 
 pub const baby_scale = 0.4
 
@@ -15,18 +15,67 @@ const most_of_back = 0.75
 
 const steepest_degrees = 25.0
 
-// `seat` runs along the top of the back, from left to right.
-pub data Ride { seat: List<Point>, pose: Pose }
+// `seat` runs along the top of the back from left to right, with a point for each of its columns.
+pub data Ride { columns: Stretch, seat: List<Point>, pose: Pose }
+
+// The length of the baby's body in columns of the grid, before it's made small.
+type BodyLength = F64 where 1.0 <= it <= 1e6
+
+// Whether a stretch of back has no gap, and is as long as the baby's body is at this scale.
+spec fn holds(back: [Height?], from: Int, to: Int, body: F64, scale: F64) -> Bool {
+  is_unbroken(back, from, to) and F64(to - from) >= scale * body
+}
 
 // It's none if no stretch of back is long enough, even for the tiniest baby.
 pub fn Ride.on(animal: Animal) -> Ride? {
+  spec heights = back_of(animal.anatomy)
+  spec body = body_length(animal)
+
+  // The baby walks only if no stretch would hold it even at half its usual size.
+  claim (result is none) == not any from in 0..heights.size {
+    any to in from..=heights.size { holds(heights, from, to, body, baby_scale / 2.0) }
+  }
+
+  // It's shown at between half and all of its usual size, and at that size its seat holds it.
+  claim if result is some(ride) {
+    baby_scale / 2.0 <= ride.pose.scale <= baby_scale
+      and holds(heights, ride.columns.from, ride.columns.to, body, ride.pose.scale)
+  }
+
+  // It's made smaller only if it would take up over three quarters of every stretch.
+  claim every from in 0..heights.size {
+    every to in from..=heights.size {
+      if holds(heights, from, to, body, 1.34 * baby_scale) { result?.pose.scale == baby_scale }
+    }
+  }
+
+  // No other stretch that would hold it is flatter.
+  claim if result is some(ride) {
+    every from in 0..heights.size {
+      every to in from..=heights.size {
+        every rise: Int {
+          if holds(heights, from, to, body, ride.pose.scale)
+              and is_level_within(heights, from, to, rise) {
+            is_level_within(heights, ride.columns.from, ride.columns.to, rise)
+          }
+        }
+      }
+    }
+  }
+
+  // Its belly is put at the middle of that stretch.
+  claim if result is some(ride) {
+    identical(ride.seat, points_of(ride.columns, heights, animal.anatomy))
+      and identical(ride.pose.position, mean(ride.seat))
+      and identical(ride.pose.anchor, animal.belly(animal.baby))
+  }
+
   grid = animal.anatomy.shape.grid
   back = back_of(animal.anatomy)
-  full_length = max(animal.body_bounds(animal.baby).width() / grid.cell_size, 1.0)
-  scale = (most_of_back * F64(longest_stretch(back)) / full_length).clamp(tiniest_baby, baby_scale)
-  length = (scale * full_length).ceil().to_int_clamped(1)
+  (scale, length) = size_to_fit(body_length(animal), longest_stretch(back))
   middle = grid.cell_at(animal.body_bounds(animal.adult).center()) % grid.columns
-  seat = points_of((try flattest(back, length, middle)).stretch, back, animal.anatomy)
+  columns = (try flattest(back, length, middle)).stretch
+  seat = points_of(columns, back, animal.anatomy)
 
   half = seat.size.ceil_div(2)
   across = mean(seat.last_items(half)) - mean(seat.first_items(half))
@@ -37,7 +86,36 @@ pub fn Ride.on(animal: Animal) -> Ride? {
     degrees: across.y.atan2(across.x).to_degrees().clamp(-steepest_degrees, steepest_degrees),
   }
 
-  Ride { seat, pose }
+  Ride { columns, seat, pose }
+}
+
+fn body_length(animal: Animal) -> BodyLength {
+  max(animal.body_bounds(animal.baby).width() / animal.anatomy.shape.grid.cell_size, 1.0)
+}
+
+// The baby's scale on a back whose longest stretch is `room`, and the columns that it then needs.
+fn size_to_fit(body: BodyLength, room: Size) -> (F64, Size) {
+  claim tiniest_baby <= result.0 <= baby_scale
+  claim 1 <= result.1 <= 1_000_001 and F64(result.1 - 1) < result.0 * body <= F64(result.1)
+  claim (result.1 <= room) == (F64(room) >= tiniest_baby * body)
+  claim if F64(room) >= 1.34 * baby_scale * body { result.0 == baby_scale }
+
+  scale = (most_of_back * F64(room) / body).clamp(tiniest_baby, baby_scale)
+  prove scale == tiniest_baby or scale * body <= F64(room)
+  prove tiniest_baby * body <= scale * body
+  (scale, whole_columns(scale * body))
+}
+
+// Rounds up. It's written without `ceil`, which the prover follows less closely.
+fn whole_columns(length: F64) -> Size {
+  require 0.1 <= length <= 1e6
+  claim 1 <= result <= 1_000_001 and F64(result - 1) < length <= F64(result)
+
+  below = length.to_int_clamped(0)
+  prove F64(below) <= length
+  prove F64(below - 1) < F64(below)
+  prove length < F64(below + 1)
+  if F64(below) < length { below + 1 } else { below }
 }
 
 fn points_of(stretch: Stretch, back: [Height?], anatomy: Anatomy) -> List<Point> {

@@ -1,6 +1,7 @@
 import ./drawing { Dot, Drawing }
 import ./examples { Example }
-import ./geometry { Rect }
+import ./family { Family }
+import ./geometry { Rect, distance, mix, nearest_on_line }
 import ./sketches { anatomy_of, beast_with_back, oval }
 
 fn ride_on(drawing: Drawing) -> Ride {
@@ -45,4 +46,64 @@ test "an animal whose head covers its body has no seat" {
   bear = [oval(1000.0, 800.0, 200.0, 200.0), oval(1000.0, 450.0, 330.0, 300.0)]
   anatomy = anatomy_of(Drawing { strokes: bear.list(), head: Dot { x: 1000, y: 400 } })
   expect Ride.on(Animal.of(anatomy)) is none
+}
+
+// A bear whose large head is so far forward of its body. The further, the more back it has.
+fn bear_with_head_at(forward: Int) -> Animal {
+  strokes = [oval(1000.0, 800.0, 240.0, 200.0), oval(1000.0 + F64(forward), 450.0, 330.0, 300.0)]
+  Animal.of(anatomy_of(Drawing {
+    strokes: strokes.list(),
+    head: Dot { x: 1000 + forward, y: 400 },
+  }))
+}
+
+test "as the back gets shorter, the baby gets smaller, and at last it walks" {
+  scales = [350, 225, 150, 100].map(forward => Ride.on(bear_with_head_at(forward))?.pose.scale)
+  [some(usual), some(smaller), some(smallest), none] = scales else panic("only the last walks")
+  expect usual == 0.4 and smaller.is_near(0.3, 0.02) and smallest == 0.2
+}
+
+// The claims are about the baby that was measured, so the family has to show that very one.
+test "the baby that's shown is the one that was measured, and is the smallest" {
+  animal = bear_with_head_at(each(350, 150))
+  family = Family.of(animal, each(1, 5), 2.0)
+  baby = family.young[family.young.size - 1]
+  expect baby.net == animal.baby and baby.pose == Ride.on(animal)?.pose
+  expect family.young.all(one => one == baby or one.pose.scale > baby.pose.scale)
+}
+
+// Where a line that runs from left to right is at `x`.
+fn level_at(line: [Point], x: F64) -> F64 {
+  i = line.find_where(p => p.x > x) else panic("the line stops short")
+  mix(line[i - 1].y, line[i].y, (x - line[i - 1].x) / (line[i].x - line[i - 1].x))
+}
+
+fn drawn_rise(line: [Point], left: F64, right: F64) -> F64 {
+  ends = [left, right].map(x => point(x, level_at(line, x)))
+  Rect.around(ends + line.filter(p => left < p.x < right))?.height() else panic("it has two ends")
+}
+
+// This goes by the line that was drawn, and knows nothing of the grid that measures it.
+test "on any bumpy back, the baby's body lies along the flattest stretch" (dips: [u8; 7]) {
+  set_time_limit(2m)
+  corners = List.filled_by(7, i => (200 + i * 196, 430 + Int(dips[i]) * 37 % 120))
+  shoulder = [(1400, 420), (1480, 420), (1481, 250)]
+  line = (corners + shoulder).map(((x, y)) => point(F64(x), F64(y)))
+  animal = Animal.of(anatomy_of(beast_with_back(corners)))
+  ride = Ride.on(animal) else panic("there's no seat")
+  cell_size = animal.anatomy.shape.grid.cell_size
+  expect ride.seat.all(
+    p => nearest_on_line(p, line) is some(near) and distance(near, p) < cell_size
+  )
+
+  // A sharp rump may be taken for a tail, and the shoulder for a neck, but the rest is all back.
+  (left, right) = (ride.seat[0].x, ride.seat[ride.seat.size - 1].x)
+  for from in 400..1330 - (right - left).to_int_clamped() by 5 {
+    other = drawn_rise(line, F64(from), F64(from) + right - left)
+    expect drawn_rise(line, left, right) < other + cell_size
+  }
+
+  body = animal.body_bounds(animal.baby)
+  ends = [body.left, body.right].map(x => ride.pose.place(point(x, ride.pose.anchor.y)))
+  expect ends.all(end => left - cell_size < end.x < right + cell_size)
 }

@@ -10,14 +10,14 @@ pub data Stretch { from: Int, to: Int }
 
 pub fn Stretch.length(self) -> Int { @to - @from }
 
-spec fn is_unbroken(back: [Height?], from: Int, to: Int) -> Bool {
+pub spec fn is_unbroken(back: [Height?], from: Int, to: Int) -> Bool {
   0 <= from < to <= back.size and every i in from..to { back[i] is not none }
 }
 
 spec fn drop(back: [Height?], i: Int, j: Int) -> Int { (back[i] else 0) - (back[j] else 0) }
 
 // Whether no part of the stretch is more than `limit` above another.
-spec fn is_level_within(back: [Height?], from: Int, to: Int, limit: Int) -> Bool {
+pub spec fn is_level_within(back: [Height?], from: Int, to: Int, limit: Int) -> Bool {
   every i in from..to {
     every j in from..to { drop(back, i, j) <= limit }
   }
@@ -71,6 +71,17 @@ pub fn flattest(back: [Height?], length: Size, middle: Size) -> Seat? {
     }
   }
 
+  // Of the seats that are just as flat, none is nearer the middle.
+  claim if result is some(seat) {
+    every from in 0..back.size {
+      if is_unbroken(back, from, from + length)
+          and is_level_within(back, from, from + length, seat.rise) {
+        (2 * seat.stretch.from + length - 2 * middle).abs()
+          <= (2 * from + length - 2 * middle).abs()
+      }
+    }
+  }
+
   var best: Seat? = none
   for from in 0..back.size - length + 1 {
     stretch = Stretch { from, to: from + length }
@@ -88,8 +99,26 @@ fn Seat.rank(self, middle: Int) -> (Int, Int) {
 
 // The length of the longest stretch that has no gap.
 pub fn longest_stretch(back: [Height?]) -> Int {
+  claim 0 <= result <= back.size
+  claim result == 0 or any to in 0..=back.size { is_unbroken(back, to - result, to) }
+  claim every from in 0..back.size {
+    every to in from..=back.size {
+      if is_unbroken(back, from, to) { to - from <= result }
+    }
+  }
+
   var longest = 0, run = 0
-  for height in back {
+  for at, height in back {
+    invariant 0 <= run <= longest <= at
+    invariant every i in at - run..at { back[i] is not none }
+    invariant run == at or back[at - run - 1] is none
+    invariant longest == 0 or any to in 0..=at { is_unbroken(back, to - longest, to) }
+    invariant every from in 0..at {
+      every to in from..=at {
+        if is_unbroken(back, from, to) { to - from <= longest }
+      }
+    }
+
     run = if height is none { 0 } else { run + 1 }
     longest = max(longest, run)
   }
