@@ -23,7 +23,8 @@ fn while_decorating(family: Family) -> Text {
     return "The young ones copy the grown-up, so draw on the big one!"
   }
 
-  if family.ride is none and tools.tool == :brush {
+  // The brush is in hand when a family arrives, and the other three can take its seat away.
+  if family.ride is none and tools.tool is :brush | :pen | :eraser | :head {
     return "Its back is too short to ride on, so the baby walks."
   }
 

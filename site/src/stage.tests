@@ -54,6 +54,19 @@ test "the page says why a baby isn't riding" {
   expect prompt(tab) == "Its back is too short to ride on, so the baby walks."
 }
 
+test "it says so too when the pen or the Head tool has just taken the seat away" {
+  bear = [oval(1000.0, 800.0, 200.0, 200.0), oval(1000.0, 450.0, 330.0, 300.0)]
+  tab = open_with(Drawing { strokes: bear.list(), head: Dot { x: 1000, y: 900 } })
+  tab.click("Head")
+  expect prompt(tab) == "Wrong end? Tap where the grown-up's head really is."
+  tap_at(tab, 1000, 400)
+  expect prompt(tab) == "Its back is too short to ride on, so the baby walks."
+  tab.click("Pen")
+  expect prompt(tab) == "Its back is too short to ride on, so the baby walks."
+  tab.click("Eye")
+  expect prompt(tab) == "Tap the grown-up to give it an eye."
+}
+
 test "a double tap on the head leaves no paint" {
   tab = open_with(Drawing {})
   draw_beast(tab)
