@@ -1,0 +1,66 @@
+// The young are measured along the lines that were drawn, whatever the page took those to be.
+import ./animal { Animal }
+import ./beasts { Beast, Figure, Limb }
+import ./net { Net }
+
+// The square root of the area that a closed line has on the relative with this net.
+fn girth(ring: [Point], animal: Animal, net: Net) -> F64 {
+  points = ring.map(p => animal.lattice.carry(net, p))
+  (List.filled_by(points.size - 1, i => points[i].cross(points[i + 1])).sum().abs() / 2.0).sqrt()
+}
+
+fn reach(limb: Limb, animal: Animal, net: Net) -> F64 {
+  distance(animal.lattice.carry(net, limb.root), animal.lattice.carry(net, limb.tip))
+}
+
+// The head and the legs are measured against the body, and the snout against the head.
+data Build { head: F64, snout: F64, legs: List<F64> }
+
+fn Build.of(figure: Figure, animal: Animal, net: Net) -> Build {
+  (body, head) = (girth(figure.body, animal, net), girth(figure.head, animal, net))
+  Build {
+    head: head / body,
+    snout: reach(figure.snout, animal, net) / head,
+    legs: figure.legs.map(leg => reach(leg, animal, net) / body),
+  }
+}
+
+fn Build.beside(self, elder: Build) -> Build {
+  Build {
+    head: @head / elder.head,
+    snout: @snout / elder.snout,
+    legs: List.filled_by(@legs.size, i => @legs[i] / elder.legs[i]),
+  }
+}
+
+fn baby_beside_adult(figure: Figure) -> Build {
+  animal = figure.animal()
+  Build.of(figure, animal, animal.baby).beside(Build.of(figure, animal, animal.adult))
+}
+
+// This beast has an oval body 760 by 380, and four stick legs that are about 290 long.
+test "one short limb doesn't undo the other legs" {
+  plain = baby_beside_adult(Beast {}.figure())
+  with_stub = baby_beside_adult(Beast { stub: 8 }.figure())
+  for i, leg in with_stub.legs { expect leg < 0.75 and leg.is_near(plain.legs[i], 0.02) }
+}
+
+test "feet that were level stay level, though the outer legs are taller" {
+  figure = Beast { stub: each(none, some(8)), leg_width: each(0, 20) }.figure()
+  animal = figure.animal()
+  feet = figure.legs.map(leg => animal.lattice.carry(animal.baby, leg.tip).y)
+  expect feet.all(foot => foot.is_near(feet[0], 8.0))
+}
+
+test "on any beast, each of the young has a larger head, a shorter snout and stubbier legs" (
+  beast: Beast,
+) {
+  set_time_limit(2m)
+  figure = beast.figure()
+  animal = figure.animal()
+  builds = [0.0, 0.5, 1.0].map(youth => Build.of(figure, animal, animal.net_at(youth)))
+  for i in 1..builds.size {
+    change = builds[i].beside(builds[i - 1])
+    expect change.head > 1.2 and change.snout < 0.9 and change.legs.all(leg => leg < 0.99)
+  }
+}
