@@ -52,6 +52,23 @@ test "feet that were level stay level, though the outer legs are taller" {
   expect feet.all(foot => foot.is_near(feet[0], 8.0))
 }
 
+// The springs used to miss this snout, which came out at 0.78.
+test "a stick is shortened wherever it lies across the net" {
+  beast = Beast {
+    size: 0,
+    body_length: 1,
+    body_height: 0,
+    leg_length: 0,
+    head_size: 18,
+    head_height: 0,
+    snout_length: 0,
+    snout_droop: 5,
+    tail: 0,
+  }
+
+  expect baby_beside_adult(beast.figure()).snout < 0.6
+}
+
 test "on any beast, each of the young has a larger head, a shorter snout and stubbier legs" (
   beast: Beast,
 ) {

@@ -98,8 +98,11 @@ fn feel(
   spacing: F64,
 ) -> (Point, F64) {
   var wanted = point(0.0, 0.0), stiffness = 0.0
+
+  // The net's cells are over four of the grid's wide, so with four samples across one, a stick
+  // could lie between two of them and be taken for air.
   for along in [0.125, 0.375, 0.625, 0.875] {
-    for aside in [-0.375, -0.125, 0.125, 0.375] {
+    for aside in [-0.4, -0.2, 0.0, 0.2, 0.4] {
       cell =
         anatomy.shape.grid.cell_at(start + (edge * along + edge.perpendicular() * aside) * spacing)
       weight = if anatomy.is_firm(cell) { 1.0 } else { air_stiffness }
@@ -108,7 +111,7 @@ fn feel(
     }
   }
 
-  (wanted / stiffness, stiffness / 16.0)
+  (wanted / stiffness, stiffness / 20.0)
 }
 
 // Marks the corners of each cell that has a triangle which is folded, or nearly so.
