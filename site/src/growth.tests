@@ -80,4 +80,7 @@ test "on any beast, each of the young has a larger head, a shorter snout and stu
     change = builds[i].beside(builds[i - 1])
     expect change.head > 1.2 and change.snout < 0.9 and change.legs.all(leg => leg < 0.99)
   }
+
+  baby = builds[2].beside(builds[0])
+  expect baby.head > 1.6 and baby.snout < 0.7 and baby.legs.all(leg => 0.5 < leg < 0.93)
 }

@@ -77,12 +77,26 @@ fn draw(edit ink: List<Point?>, grid: Grid, from: Point, to: Point) {
 // Keeps the bridges that shut a room wider than themselves. A gap in a belly does that, but the
 // space between two stick legs is no wider than its mouth.
 fn over_leaks(possible: [Bridge], grid: Grid, ink: [Point?]) -> List<Bridge> {
-  bridges = possible.filter(bridge => not crosses_ink(bridge, grid, ink))
+  var bridges = possible.filter(bridge => not crosses_ink(bridge, grid, ink))
   if bridges.is_empty() { return [] }
 
+  // Leaving out one bridge may open the room that another was kept for.
+  clearance = distances(grid, grid.cells_where(cell => ink[cell] is not none))
+  loop {
+    kept = shutting_wide_rooms(bridges, grid, ink, clearance)
+    if kept.is_empty() or kept.size == bridges.size { return kept }
+    bridges = kept
+  }
+}
+
+fn shutting_wide_rooms(
+  bridges: [Bridge],
+  grid: Grid,
+  ink: [Point?],
+  clearance: [F64],
+) -> List<Bridge> {
   var bridged = ink.list()
   for bridge in bridges { draw(edit bridged, grid, bridge.from, bridge.to) }
-  clearance = distances(grid, grid.cells_where(cell => ink[cell] is not none))
   var room_width = List.filled(grid.count(), 0.0)
   for room in grid.regions(cell => bridged[cell] is none)[1..] {
     width = 2.0 * (room.map(cell => clearance[cell]).max() else 0.0)

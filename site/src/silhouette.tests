@@ -67,3 +67,15 @@ test "nothing that's under 27 across has a body" {
   side = each(0..27)
   expect Silhouette.of([through([(0, 0), (side, 0), (side, side), (0, side), (0, 0)])]) is none
 }
+
+test "stick legs aren't webbed by bridges that lead only to a wider one, which was left out" {
+  beast = shape_of([
+    oval(0.0, 0.0, 270.0, 175.0),
+    through([(-162, 140), (-170, 600)]),
+    through([(-76, 168), (-80, 440)]),
+    through([(0, 175), (0, 312)]),
+    through([(76, 168), (80, 583)]),
+    through([(162, 140), (170, 600)]),
+  ])
+  expect [-120.0, -40.0, 40.0, 120.0].all(x => not beast.has(x, 250.0))
+}
