@@ -89,7 +89,10 @@ fn find_limbs(shape: Silhouette, core: Core, depth: Spread) -> List<Limb> {
       and depth.distance[cell] > max(shortest_limb * radius, 2.0 * grid.cell_size)
   })
 
-  pieces.filter(cells => cells.size >= 4).map(cells => limb_of(cells, grid, depth, is_off_head))
+  // A piece of a few cells is only a corner, unless it's the end of a stick.
+  pieces
+    .filter(cells => cells.size >= 4 or cells.all(cell => shape.is_bare_line(cell)))
+    .map(cells => limb_of(cells, grid, depth, is_off_head))
 }
 
 // The root and the tip are the middles of the shallowest and the deepest eighths of a limb. It's

@@ -69,6 +69,24 @@ test "a stick is shortened wherever it lies across the net" {
   expect baby_beside_adult(beast.figure()).snout < 0.6
 }
 
+// This leg used to be taken for part of the body, and came out at 1.08.
+test "a short stick leg on a deep body is stubbier too" {
+  beast = Beast {
+    size: 0,
+    body_length: 20,
+    body_height: 19,
+    leg_length: 0,
+    raised_feet: [0, 20, 0, 0],
+    head_size: 0,
+    head_height: 0,
+    snout_length: 20,
+    snout_droop: 20,
+    tail: 2,
+  }
+
+  expect baby_beside_adult(beast.figure()).legs[1] < 0.9
+}
+
 test "on any beast, each of the young has a larger head, a shorter snout and stubbier legs" (
   beast: Beast,
 ) {
@@ -81,6 +99,7 @@ test "on any beast, each of the young has a larger head, a shorter snout and stu
     expect change.head > 1.2 and change.snout < 0.9 and change.legs.all(leg => leg < 0.99)
   }
 
+  // The least change is in a snout that's only two cells of the net long, which comes to about 0.7.
   baby = builds[2].beside(builds[0])
-  expect baby.head > 1.6 and baby.snout < 0.7 and baby.legs.all(leg => 0.5 < leg < 0.93)
+  expect baby.head > 1.6 and baby.snout < 0.8 and baby.legs.all(leg => 0.5 < leg < 0.93)
 }

@@ -35,6 +35,18 @@ pub fn Silhouette.of(outline: [Stroke]) -> Silhouette? {
 
 pub fn Silhouette.is_solid(self, cell: Int) -> Bool { @thickness[cell] > 0.0 }
 
+// Whether a cell is on a line that has nothing inside it, as a stick leg is.
+pub fn Silhouette.is_bare_line(self, cell: Int) -> Bool {
+  for down in -2..=2 {
+    for across in -2..=2 {
+      near = @grid.neighbor(cell, across, down) else continue
+      if @is_solid(near) and @ink[near] is none { return false }
+    }
+  }
+
+  @is_solid(cell)
+}
+
 pub fn Silhouette.is_touched_by(self, tap: Point) -> Bool {
   for down in -slip_cells..=slip_cells {
     for across in -slip_cells..=slip_cells {
