@@ -1,10 +1,13 @@
 // Whatever a child scribbles, the page has to make a family of it, or wait for more.
 import ./arrival { arriving }
-import ./drawing { Drawing, Stroke }
+import ./beasts { Beast, line_through }
+import ./drawing { Drawing, Stroke, Tip }
 import ./examples { Example }
 import ./family { Family }
+import ./geometry { mix }
 import ./lattice { magnification }
 import ./likeness { carry_strokes, pin_strokes }
+import ./meetings { Marked, slipped_marks, widest_parting }
 import ./net { Spot }
 import ./silhouette { Silhouette }
 import ./sketches { anatomy_of, oval, through }
@@ -21,12 +24,15 @@ fn Doodle.stroke(self) -> Stroke {
 }
 
 // The head is tapped somewhere along the outline.
+fn tapped(strokes: [Stroke], tap: u8) -> Drawing {
+  dots = strokes.flat_map(stroke => stroke.dots)
+  Drawing { strokes: strokes.list(), head: dots[Int(tap) * dots.size / 256] }
+}
+
 fn animal_from(doodles: [Doodle], tap: u8) -> Animal? {
   strokes = doodles.map(doodle => doodle.stroke())
-  dots = strokes.flat_map(stroke => stroke.dots)
-  drawing = Drawing { strokes, head: dots[Int(tap) * dots.size / 256] }
   if Silhouette.of(strokes) is none { return none }
-  Animal.of(anatomy_of(drawing))
+  Animal.of(anatomy_of(tapped(strokes, tap)))
 }
 
 test "any scribble with a body gets a family, whose baby has a larger head" (
@@ -39,6 +45,43 @@ test "any scribble with a body gets a family, whose baby has a larger head" (
   expect family.bounds.width().is_finite() and family.bounds.height().is_finite()
   expect arriving(animal, family, 1, 1.5).pose.position.is_finite()
   expect magnification(animal.baby, [animal.lattice.pin(animal.anatomy.head.center)]) > 1.1
+}
+
+// How many times as long in this direction the baby's flesh is than the adult's, on average.
+fn stretch_of(cells: [Int], direction: Point, animal: Animal) -> F64 {
+  grid = animal.anatomy.shape.grid
+  total = cells.sum(cell => {
+    ends = [-0.5, 0.5].map(side => grid.center(cell) + direction * (side * grid.cell_size))
+    (animal.lattice.carry(animal.baby, ends[1]) - animal.lattice.carry(animal.baby, ends[0])).dot(
+      direction
+    )
+  })
+
+  total / grid.cell_size / F64(cells.size)
+}
+
+// A sliver that's wedged against the head is dragged along with it, so it may not shrink outright.
+test "a scribble's legs and snouts fall behind its head, and a large leg shrinks" (
+  doodles: [Doodle; 3],
+  tap: u8,
+) {
+  set_time_limit(2m)
+  animal = animal_from(doodles, tap) else return
+  (anatomy, shape) = (animal.anatomy, animal.anatomy.shape)
+  head = magnification(animal.baby, [animal.lattice.pin(anatomy.head.center)])
+  for i, part in anatomy.parts {
+    if part.kind is not :leg | :snout { continue }
+    cells = shape.grid.cells_where(cell => anatomy.part_of[cell] == i and shape.is_solid(cell))
+    direction = if part.kind == :leg {
+      point(0.0, 1.0)
+    } else {
+      (part.tip - part.root).normalize_or_zero()
+    }
+
+    stretch = stretch_of(cells, direction, animal)
+    expect stretch < head
+    if part.kind == :leg and cells.size >= 300 { expect stretch < 1.0 }
+  }
 }
 
 test "a head that's only the corner of a zigzag grows too" {
@@ -108,4 +151,98 @@ test "lines cross on the young just where they do on the adult, even in mid-stri
   for net in [animal.net_at(0.5), animal.baby, striding] {
     expect crossings(strokes, animal, net) == on_adult
   }
+}
+
+// Its corners may be anywhere on the animal, or beyond the edge of its net.
+type Zigzag = [(u8, u8); 3]
+
+fn stroke_over(drawing: Drawing, zigzag: Zigzag, tip: Tip) -> Stroke {
+  inked = Rect.around(drawing.strokes.flat_map(stroke => stroke.points())) else panic("it's blank")
+  area = inked.padded(0.15 * inked.longest_side())
+
+  // Generated numbers are mostly small, and this scatters them.
+  corners = zigzag.map(((x, y)) => point(F64(x *% 157), F64(y *% 99 +% 128)) / 255.0)
+  line_through(
+    corners.map(p => point(mix(area.left, area.right, p.x), mix(area.top, area.bottom, p.y))),
+    tip,
+  )
+}
+
+// A youngster, the baby, and the adult and the baby in mid-stride.
+fn other_nets(animal: Animal) -> List<Net> {
+  stride = Stride.of(animal)
+  [
+    animal.net_at(0.4),
+    animal.baby,
+    stride.after(animal.adult, 0.2),
+    stride.for_young(animal.adult, animal.baby, 1.0).after(animal.baby, 0.75),
+  ]
+}
+
+fn lines_on(net: Net, strokes: [Stroke], animal: Animal) -> List<List<Point>> {
+  carry_strokes(pin_strokes(strokes, animal.lattice), net)
+    .map(line => line.spots.map(spot => animal.lattice.point(spot)))
+}
+
+fn marked_on(net: Net, borders: [List<Point>], marks: [Stroke], animal: Animal) -> Marked {
+  Marked {
+    borders: borders.map(border => {
+      animal.lattice.pin_line(border + [border[0]]).map(pin => animal.lattice.point(net.carry(pin)))
+    }),
+    marks: lines_on(net, marks, animal).flatten(),
+  }
+}
+
+fn expect_true_likenesses(drawing: Drawing, zigzags: [Zigzag]) {
+  animal = Animal.of(anatomy_of(drawing))
+  (anatomy, spacing) = (animal.anatomy, animal.lattice.spacing)
+  marks = zigzags.map(zigzag => stroke_over(drawing, zigzag, :crayon))
+    + anatomy.parts.map(part => line_through([anatomy.body.center, part.root, part.tip], :crayon))
+  strokes = drawing.strokes + marks
+  parts = List.filled_by(
+    anatomy.parts.size,
+    i => anatomy.shape.borders(cell => anatomy.part_of[cell] == i),
+  )
+
+  for net in other_nets(animal) {
+    parting = widest_parting(
+      lines_on(animal.adult, strokes, animal),
+      lines_on(net, strokes, animal),
+      spacing,
+    )
+    expect parting is some(cells) and cells < 1.0 / 16.0
+    for borders in parts {
+      expect slipped_marks(
+        marked_on(animal.adult, borders, marks, animal),
+        marked_on(net, borders, marks, animal),
+        spacing,
+      ) == []
+    }
+  }
+}
+
+test "on any scribble's young, lines meet as they did and marks keep to their parts" (
+  doodles: [Doodle; 3],
+  tap: u8,
+  zigzags: [Zigzag; 2],
+) {
+  set_time_limit(2m)
+  strokes = doodles.map(doodle => doodle.stroke())
+  if Silhouette.of(strokes) is none { return }
+  expect_true_likenesses(tapped(strokes, tap), zigzags)
+}
+
+test "so they do on any beast's, even once the pen has added to it or its head has been moved" (
+  beast: Beast,
+  addition: Zigzag?,
+  tap: u8?,
+  zigzags: [Zigzag; 2],
+) {
+  set_time_limit(2m)
+  var drawing = beast.figure().drawing
+  if addition is some(zigzag) { drawing.strokes.push(stroke_over(drawing, zigzag, :pen)) }
+  expect_true_likenesses(
+    if tap is some(along) { tapped(drawing.strokes, along) } else { drawing },
+    zigzags,
+  )
 }
