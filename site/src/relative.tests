@@ -1,0 +1,139 @@
+// These change the grown-up in each way that moves its parts, and read everyone back from the page.
+import test_tabs { BrowserTab, css, wait }
+import ./anatomy { Kind }
+import ./drawing { Drawing }
+import ./examples { Example }
+import ./geometry { Point, Rect, distance }
+import ./meetings { Marked, slipped_marks, widest_parting }
+import ./reshape { lattice_over }
+import ./sketches { encloses, through }
+import ./steps {
+  adult, draw, everyone, open_with, path_borders, path_points, saved_drawing, settle, tap_at,
+}
+
+with test_tabs
+
+// The anteater, with one crayon line from its snout to its tail and one across its legs.
+fn open_striped() -> BrowserTab {
+  anteater = Example.anteater.drawing()
+  stripes = [
+    through([(1880, 730), (1560, 580), (1000, 600), (150, 650)], tip: :crayon),
+    through([(600, 960), (1500, 940), (1000, 300)], tip: :crayon),
+  ]
+  tab = open_with(Drawing { ..anteater, strokes: anteater.outline() + stripes.list() })
+  tab.click("Parts")
+  tab
+}
+
+type Change = add_leg | add_long_tail | move_head | rub_out_leg | undo_long_tail
+
+fn make(tab: BrowserTab, change: Change) {
+  tab.click(if change == :move_head { "Head" } else { "Pen" })
+  match change {
+    :add_leg | :rub_out_leg => draw(tab, [(1050, 780), (1060, 1250)])
+    :add_long_tail | :undo_long_tail => draw(tab, [(200, 600), (-200, 400)])
+    :move_head => tap_at(tab, 300, 620)
+  }
+
+  settle()
+  if change == :undo_long_tail { tab.click("Undo") }
+  if change == :rub_out_leg {
+    tab.click("Eraser")
+    tap_at(tab, 1058, 1180)
+  }
+
+  settle()
+}
+
+fn lines_of(tab: BrowserTab, who: Str) -> List<List<Point>> {
+  List.filled_by(
+    tab.count(css("{who} .stroke")),
+    i => path_points(tab, "{who} .stroke:nth-of-type({i + 1})"),
+  )
+}
+
+fn kinds_shown(tab: BrowserTab) -> List<Kind> {
+  Kind.all.filter(kind => tab.count(css("{adult} [data-part={kind.name}]")) == 1)
+}
+
+fn marked(tab: BrowserTab, who: Str, kind: Kind) -> Marked {
+  Marked {
+    borders: path_borders(tab, "{who} [data-part={kind.name}]"),
+    marks: lines_of(tab, who)[1..3].flatten(),
+  }
+}
+
+test "after a change to the parts, everyone has the strokes that were drawn, on the same parts" {
+  set_time_limit(2m)
+  tab = open_striped()
+  make(tab, each(Change.all))
+  drawing = saved_drawing(tab)
+  outline = drawing.outline().flat_map(stroke => stroke.points())
+  spacing = lattice_over(Rect.around(outline) else panic("it has an outline")).spacing
+
+  on_adult = lines_of(tab, adult)
+  expect on_adult.size == drawing.strokes.size
+  for i, stroke in drawing.strokes {
+    expect stroke.points().all(dot => on_adult[i].any(p => distance(p, dot) < 0.3))
+  }
+
+  for who in everyone[1..] {
+    expect widest_parting(on_adult, lines_of(tab, who), spacing) is some(cells)
+      and cells < 1.0 / 16.0
+    for kind in kinds_shown(tab) {
+      expect slipped_marks(marked(tab, adult, kind), marked(tab, who, kind), spacing) == []
+    }
+  }
+}
+
+fn family_shown(tab: BrowserTab) -> List<Text?> {
+  selectors = [".coat", "[data-part=head]", "[data-part=leg]", ".stroke:nth-of-type(2)"]
+  everyone.flat_map(who => {
+    selectors.map(selector => tab.attribute(css("{who} {selector}"), "d")).list()
+      + [tab.attribute(css(who), "transform")]
+  }) + [tab.attribute(css(".seat"), "d")]
+}
+
+test "nothing that was worked out for the old parts is left over" {
+  set_time_limit(2m)
+  tab = open_striped()
+  before = family_shown(tab)
+  change = each(Change.all)
+  make(tab, change)
+  after = family_shown(tab)
+  expect (after == before) == (change is :rub_out_leg | :undo_long_tail)
+
+  tab.reload()
+  settle()
+  tab.click("Parts")
+  expect family_shown(tab) == after
+}
+
+test "a mark on the old tail is on everyone's head, once the head has been moved there" {
+  set_time_limit(2m)
+  tab = open_striped()
+  make(tab, :move_head)
+  tab.click("Crayon")
+  draw(tab, [(300, 620), (330, 640)])
+  for who in everyone {
+    head = path_borders(tab, "{who} [data-part=head]")
+    expect lines_of(tab, who)[3].all(p => encloses(head, p))
+  }
+}
+
+test "a leg that was added after a walk swings in the next, and stays joined on" {
+  set_time_limit(2m)
+  tab = open_striped()
+  tab.click("Walk")
+  wait(300ms)
+  make(tab, :add_leg)
+  standing = everyone.map(who => lines_of(tab, who))
+  tab.set_frame_rate(20)
+  tab.click("Walk")
+  wait(300ms)
+  for i, who in everyone {
+    walking = lines_of(tab, who)
+    expect walking[3] != standing[i][3]
+    expect widest_parting(standing[0], walking, 42.0) is some(cells) and cells < 1.0 / 16.0
+  }
+}
