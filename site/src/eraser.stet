@@ -33,6 +33,14 @@ pub fn remaining(strokes: [Stroke], touched: [Stroke]) -> List<Stroke> {
     }
   }
 
+  claim if touched.all(stroke => stroke.is_outline()) {
+    result == strokes.filter(stroke => not touched.has(stroke))
+  }
+
+  // The family is drawn from what remains, so that has nothing new, and is all of it between rubs.
+  claim result == strokes.filter(stroke => result.has(stroke))
+  claim if touched.is_empty() { result == strokes }
+
   spares_outline = touched.any(stroke => not stroke.is_outline())
   strokes.filter(stroke => spares_outline and stroke.is_outline() or not touched.has(stroke))
 }

@@ -85,6 +85,7 @@ pub fn slipped_marks(adult: Marked, young: Marked, spacing: F64) -> List<Point> 
     is_on_border = adult.borders.any(border => {
       nearest_on_line(p, border + [border[0]]) is some(near) and distance(near, p) < spacing / 16.0
     })
+
     if not is_on_border { slipped.push(p) }
   }
 

@@ -52,6 +52,13 @@ pub type Net { pub readonly knots: List<List<Knot>> }
 pub fn Net.of(take knots: List<List<Knot>>) -> Net? {
   claim if result is some(net) { net.knots == old knots }
 
+  // A sound net is never refused, which would leave a youngster looking older than it should.
+  claim if is_full_grid(old knots) and has_straight_border(old knots) and result is none {
+    any row in 0..(old knots).size - 1 {
+      any column in 0..(old knots)[0].size - 1 { not is_unfolded(old knots, row, column) }
+    }
+  }
+
   if not is_full_grid(knots) or not has_straight_border(knots) { return none }
   for row in 0..knots.size - 1 {
     (above, below) = (knots[row], knots[row + 1])
