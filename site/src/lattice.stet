@@ -66,6 +66,7 @@ pub fn Lattice.pin_line(self, points: [Point]) -> List<Knot> {
 
   var pins = List<Knot>()
   for i, p in points {
+    // The points so far have their pins, and a bend only ever comes after them.
     invariant @passes_through(pins, points[..i])
     invariant every k in 0..i { pins.has(@pin(points[k])) }
     invariant if i == 0 {

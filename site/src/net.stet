@@ -61,8 +61,16 @@ pub fn Net.of(take knots: List<List<Knot>>) -> Net? {
 
   if not is_full_grid(knots) or not has_straight_border(knots) { return none }
   for row in 0..knots.size - 1 {
+    // The rows above are sound. Saying so spares the prover a long search.
+    invariant every r in 0..row {
+      every c in 0..knots[0].size - 1 { is_unfolded(knots, r, c) }
+    }
+
     (above, below) = (knots[row], knots[row + 1])
     for column in 0..above.size - 1 {
+      // This row is sound so far.
+      invariant every c in 0..column { is_unfolded(knots, row, c) }
+
       if area(above[column], above[column + 1], below[column]) <= 0 { return none }
       if area(below[column + 1], below[column], above[column + 1]) <= 0 { return none }
     }

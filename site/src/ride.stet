@@ -112,9 +112,6 @@ fn whole_columns(length: F64) -> Size {
   claim 1 <= result <= 1_000_001 and F64(result - 1) < length <= F64(result)
 
   below = length.to_int_clamped(0)
-  prove F64(below) <= length
-  prove F64(below - 1) < F64(below)
-  prove length < F64(below + 1)
   if F64(below) < length { below + 1 } else { below }
 }
 

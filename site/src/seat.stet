@@ -109,15 +109,8 @@ pub fn longest_stretch(back: [Height?]) -> Int {
 
   var longest = 0, run = 0
   for at, height in back {
-    invariant 0 <= run <= longest <= at
     invariant every i in at - run..at { back[i] is not none }
     invariant run == at or back[at - run - 1] is none
-    invariant longest == 0 or any to in 0..=at { is_unbroken(back, to - longest, to) }
-    invariant every from in 0..at {
-      every to in from..=at {
-        if is_unbroken(back, from, to) { to - from <= longest }
-      }
-    }
 
     run = if height is none { 0 } else { run + 1 }
     longest = max(longest, run)
