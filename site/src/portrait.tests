@@ -96,6 +96,12 @@ test "the baby sits astride the level stretch, and moves when a hump is drawn th
   expect placed_box(tab, baby, "[data-part=body]").center().x.is_near(1040.0, 25.0)
 }
 
+test "on a slope the baby leans with its seat" {
+  tab = open_with(beast_with_back([(200, 660), (1380, 420)]))
+  lean = placed(tab, baby, point(100.0, 0.0)) - placed(tab, baby, point(0.0, 0.0))
+  expect (lean.y / lean.x).is_near(-240.0 / 1180.0, 0.02)
+}
+
 fn placed_box(tab: BrowserTab, relative: Str, selector: Str) -> Rect {
   box = box_round(tab, relative, selector)
   corners = [point(box.left, box.top), point(box.right, box.bottom)]

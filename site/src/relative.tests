@@ -1,9 +1,10 @@
-// These change the grown-up in each way that moves its parts, and read everyone back from the page.
+// These read each relative's strokes back from the page, mostly after a change that moves the
+// parts.
 import test_tabs { BrowserTab, css, wait }
 import ./anatomy { Kind }
-import ./drawing { Drawing }
+import ./drawing { Color, Drawing, Ink, Stroke, Tip }
 import ./examples { Example }
-import ./geometry { Point, Rect, distance }
+import ./geometry { Point, Rect, distance, point }
 import ./meetings { Marked, slipped_marks, widest_parting }
 import ./reshape { lattice_over }
 import ./sketches { encloses, through }
@@ -135,5 +136,32 @@ test "a leg that was added after a walk swings in the next, and stays joined on"
     walking = lines_of(tab, who)
     expect walking[3] != standing[i][3]
     expect widest_parting(standing[0], walking, 42.0) is some(cells) and cells < 1.0 / 16.0
+  }
+}
+
+test "everyone shows every one of hundreds of marks, of each kind" {
+  set_time_limit(2m)
+  marks = List.filled_by(300, i => Stroke {
+    ..through([(700 + i * 2, 500 + i * 7 % 250)]),
+    ink: Ink { tip: [Tip.brush, :crayon, :eye][i % 3], color: Color.all[i / 3 % 10] },
+  })
+
+  anteater = Example.anteater.drawing()
+  tab = open_with(Drawing { ..anteater, strokes: anteater.outline() + marks })
+  for who in everyone {
+    expect tab.count(css("{who} .stroke")) == 301
+    for tip in [Tip.brush, :crayon, :eye] {
+      expect tab.count(css("{who} [data-ink={tip.name}][stroke='{Color.red.hex}']")) == 10
+    }
+  }
+}
+
+test "the white of an eye is round its pupil on everyone" {
+  tab = open_with(Example.anteater.drawing())
+  for who in everyone {
+    [x, y] = ["cx", "cy"].filter_map(
+      name => (try tab.attribute(css("{who} circle[stroke]"), name)).to_float()
+    ) else panic("the eye has no white")
+    expect distance(point(x, y), path_points(tab, "{who} [data-ink=eye]")[0]) < 0.1
   }
 }

@@ -48,6 +48,19 @@ test "an animal whose head covers its body has no seat" {
   expect Ride.on(Animal.of(anatomy)) is none
 }
 
+test "on a level back, the seat is over the middle of the body" {
+  animal = Animal.of(anatomy_of(beast_with_back([(200, 500), (1380, 500)])))
+  expect Ride.on(animal) is some(ride) and ride.pose.position.x.is_near(860.0, 30.0)
+}
+
+test "spikes are bumps in the back, so a back that's all spikes still has a seat" {
+  back = List.filled_by(13, i => (200 + i * 98, if i % 2 == 0 { 500 } else { 250 }))
+  animal = Animal.of(anatomy_of(beast_with_back(back)))
+  expect animal.anatomy.kind_at(point(690.0, 290.0)) == :crest
+  ride = Ride.on(animal) else panic("there's no seat")
+  expect ride.pose.scale == baby_scale and ride.seat.any(p => p.y < 280.0)
+}
+
 // A bear whose large head is so far forward of its body. The further, the more back it has.
 fn bear_with_head_at(forward: Int) -> Animal {
   strokes = [oval(1000.0, 800.0, 240.0, 200.0), oval(1000.0 + F64(forward), 450.0, 330.0, 300.0)]
