@@ -27,7 +27,9 @@ pub fn baby_stretches(anatomy: Anatomy) -> List<Stretch> {
   // Every leg is asked to lose over a third of its height, whatever the other legs are like.
   claim if anatomy.parts.all(part => part.kind != :leg or 1.0 <= height(part) <= 1e6) {
     every i, part in anatomy.parts {
-      if part.kind == :leg { 0.47 <= result[i].along <= 0.64 }
+      if part.kind == :leg {
+        result[i].axis == downward and 0.47 <= result[i].along <= 0.64
+      }
     }
   }
 
