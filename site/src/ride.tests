@@ -2,7 +2,7 @@ import ./drawing { Dot, Drawing }
 import ./examples { Example }
 import ./family { Family }
 import ./geometry { Rect, distance, mix, nearest_on_line }
-import ./sketches { anatomy_of, beast_with_back, oval }
+import ./sketches { anatomy_of, beast_with_back, oval, through }
 
 fn ride_on(drawing: Drawing) -> Ride {
   Ride.on(Animal.of(anatomy_of(drawing))) else panic("there's no seat")
@@ -119,4 +119,23 @@ test "on any bumpy back, the baby's body lies along the flattest stretch" (dips:
   body = animal.body_bounds(animal.baby)
   ends = [body.left, body.right].map(x => ride.pose.place(point(x, ride.pose.anchor.y)))
   expect ends.all(end => left - cell_size < end.x < right + cell_size)
+}
+
+test "the baby sits on a slim body, and not on the large head that was tapped" {
+  strokes = [
+    oval(700.0, 700.0, 400.0, 84.0),
+    oval(1330.0, 500.0, 300.0, 300.0),
+    through([(500, 772), (500, 1050)]),
+    through([(900, 772), (900, 1050)]),
+  ]
+  ride = ride_on(Drawing { strokes: strokes.list(), head: Dot { x: 1330, y: 500 } })
+  expect ride.lies_between(300.0, 1100.0)
+}
+
+test "the baby sits on a stick animal's spine" {
+  legs = [550, 700, 1050, 1180].map(x => through([(x, 620), (x, 1000)]))
+  spine = through([(1330, 490), (1200, 620), (500, 620), (380, 420)])
+  strokes = legs + [spine, oval(1450.0, 400.0, 150.0, 150.0)]
+  ride = ride_on(Drawing { strokes, head: Dot { x: 1450, y: 400 } })
+  expect ride.lies_between(500.0, 1200.0) and ride.pose.position.y.is_near(620.0, 1.0)
 }
