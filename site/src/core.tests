@@ -1,0 +1,62 @@
+// Animals whose thickest part isn't their whole body.
+import ./animal { Animal }
+import ./beasts { Dial, line_through, turned }
+import ./drawing { Dot, Drawing }
+import ./geometry { point }
+import ./ride { Ride }
+import ./sketches { anatomy_of, oval }
+
+fn animal_of(lines: [List<Point>], tap: Point) -> Animal {
+  Animal.of(anatomy_of(Drawing {
+    strokes: lines.map(line => line_through(line)),
+    head: Dot.near(tap),
+  }))
+}
+
+// How many times as long a stick leg is on the baby, before that's made small.
+fn leg_ratio(leg: [Point], animal: Animal) -> F64 {
+  ends = leg.map(p => animal.lattice.carry(animal.baby, p))
+  distance(ends[0], ends[1]) / distance(leg[0], leg[1])
+}
+
+// With no `depth`, its body is a single line.
+data Bighead {
+  faces_left: Bool,
+  depth: Dial?,
+  length: Dial,
+  slope: Dial,
+  head_width: Dial,
+  head_height: Dial,
+  leg_spread: Dial,
+}
+
+test "however slim a body is, the tapped head is the head, the legs shrink and the back is the seat" (
+  build: Bighead,
+  tap_angle: Dial,
+  tap_reach: Dial,
+) {
+  set_time_limit(2m)
+  forward = if build.faces_left { -1.0 } else { 1.0 }
+  across = turned(build.length, 300.0, 550.0)
+  down = build.depth.map(depth => turned(depth, 15.0, 150.0)) else 0.0
+  slope = turned(build.slope, -0.15, 0.15)
+  body = oval(0.0, 0.0, across, down).points().map(p => p + point(0.0, slope * p.x))
+  legs: List<List<Point>> = [-0.7, -0.35, 0.25, 0.6].map(place => {
+    x = forward * across * place
+    root = point(x, down * (1.0 - place * place).sqrt() + slope * x)
+    [root, point(x * turned(build.leg_spread, 1.0, 1.3), down + 380.0)]
+  })
+
+  // The head is an oval, whose rim touches the front of the body.
+  (wide, tall) = (turned(build.head_width, 220.0, 340.0), 250.0)
+  up = turned(build.head_height, 10.0, 55.0).to_radians()
+  center = point(forward * (across + wide * up.cos()), slope * forward * across - tall * up.sin())
+  head = oval(center.x, center.y, wide, tall).points()
+  animal =
+    animal_of(legs + [body, head], center.mix(head[3 * tap_angle], turned(tap_reach, 0.0, 1.0)))
+
+  expect animal.anatomy.kind_at(center) == :head
+  expect animal.anatomy.kind_at(point(0.0, 0.0)) == :body
+  expect legs.all(leg => animal.anatomy.kind_at(leg[1]) == :leg and leg_ratio(leg, animal) < 0.8)
+  expect Ride.on(animal) is some(ride) and ride.seat.all(p => p.x.abs() < across)
+}
