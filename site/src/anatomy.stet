@@ -1,7 +1,7 @@
 // Divides an animal into its parts. The head and the body are thick, and each thin piece that
 // sticks out from them is named by where it's joined on and which way it points.
 import ./core { Circle, Core }
-import ./geometry { Point, mean }
+import ./geometry { Point, mean, point }
 import ./grid { Grid }
 import ./silhouette { Silhouette }
 import ./spread { Spread, spread }
@@ -45,7 +45,7 @@ pub fn Anatomy.find(take shape: Silhouette, tap: Point) -> Anatomy? {
   ]
   for limb in limbs {
     for cell in limb.cells { seeds[cell] = parts.size }
-    parts.push(Part { kind: kind_of(limb, core), root: limb.root, tip: limb.tip })
+    parts.push(Part { kind: kind_of(limb, core, grid), root: limb.root, tip: limb.tip })
   }
 
   nearest = spread_through(shape, grid.cells_where(cell => seeds[cell] is not none)).source
@@ -119,10 +119,10 @@ fn limb_of(cells: [Int], grid: Grid, depth: Spread, is_off_head: [Bool]) -> Limb
 
 fn middle_of(cells: [Int], grid: Grid) -> Point { mean(cells.map(cell => grid.center(cell))) }
 
-fn kind_of(limb: Limb, core: Core) -> Kind {
+fn kind_of(limb: Limb, core: Core, grid: Grid) -> Kind {
   match limb.joint {
     :head => kind_on_head(limb, core)
-    :body => kind_on_body(limb, core)
+    :body => kind_on_body(limb, core, grid)
 
     // A front leg may be as near to the head as to the body, but it hangs below them both.
     :both => {
@@ -139,13 +139,24 @@ fn kind_on_head(limb: Limb, core: Core) -> Kind {
 }
 
 // A leg hangs from the underside. A tail is at the rear, and one that's on top has to point back.
-fn kind_on_body(limb: Limb, core: Core) -> Kind {
+fn kind_on_body(limb: Limb, core: Core, grid: Grid) -> Kind {
   forward = facing(core.head, core.body)
   joint = (limb.root - core.body.center) / core.body.radius
-  if joint.y > 0.3 and limb.points_down() { return :leg }
+
+  // At the high end of a sloping body, the underside may be above the center.
+  below_middle = (limb.root.y - middle_level(limb.root.x, core, grid)) / core.body.radius
+  if max(joint.y, below_middle) > 0.3 and limb.points_down() { return :leg }
 
   points_back = limb.direction().x * forward < -0.5
   if joint.x * forward < -0.6 and (joint.y > -0.6 or points_back) { :tail } else { :crest }
+}
+
+// Halfway between the back and the belly, at this place along the body.
+fn middle_level(x: F64, core: Core, grid: Grid) -> F64 {
+  column = grid.cell_at(point(x, 0.0)) % grid.columns
+  cells =
+    List.filled_by(grid.rows, row => grid.cell(column, row)).filter(cell => core.is_body[cell])
+  if cells.is_empty() { core.body.center.y } else { middle_of(cells, grid).y }
 }
 
 fn Limb.direction(self) -> Point { (@tip - @root).normalize_or_zero() }

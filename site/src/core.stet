@@ -2,6 +2,7 @@
 // outline, so the thin parts are whatever those circles can't reach.
 import ./geometry { Point, distance }
 import ./silhouette { Silhouette }
+import ./slim { with_slim_body }
 import ./spread { spread }
 
 // The body is where the animal is at least this thick, as a share of its thickest.
@@ -43,7 +44,8 @@ pub fn Core.find(shape: Silhouette, tap: Point) -> Core? {
   }
 
   head.radius = max(head.radius, smallest_head * shape.bounds.longest_side())
-  Core { head, body, is_body: body_cells(shape, head, body) }
+  core = Core { head, body, is_body: body_cells(shape, head, body) }
+  with_slim_body(core, shape, circles) else core
 }
 
 fn circle_at(shape: Silhouette, cell: Int) -> Circle {
@@ -94,12 +96,12 @@ fn body_apart_from(head: Circle, circles: [Circle]) -> Circle? {
 }
 
 // The cells that a large circle can cover by rolling from the body's middle, short of the head.
-fn body_cells(shape: Silhouette, head: Circle, body: Circle) -> List<Bool> {
+pub fn body_cells(shape: Silhouette, head: Circle?, body: Circle) -> List<Bool> {
   grid = shape.grid
   start = grid.cell_at(body.center)
   ridges = grid.regions(cell => {
     is_thick = shape.thickness[cell] >= body_thickness * body.radius
-    cell == start or is_thick and not head.has(grid.center(cell))
+    cell == start or is_thick and not (head?.has(grid.center(cell)) else false)
   })
 
   ridge = ridges.first_where(cells => cells.has(start)) else panic("the start is in a region")

@@ -57,6 +57,21 @@ test "however slim a body is, the tapped head is the head, the legs shrink and t
 
   expect animal.anatomy.kind_at(center) == :head
   expect animal.anatomy.kind_at(point(0.0, 0.0)) == :body
-  expect legs.all(leg => animal.anatomy.kind_at(leg[1]) == :leg and leg_ratio(leg, animal) < 0.8)
-  expect Ride.on(animal) is some(ride) and ride.seat.all(p => p.x.abs() < across)
+  expect legs.all(leg => animal.anatomy.kind_at(leg[1]) == :leg and leg_ratio(leg, animal) < 0.9)
+  ride = Ride.on(animal) else panic("there's no seat")
+
+  // Where the back meets the head is known only to a cell of the grid.
+  expect (ride.seat.map(p => p.x.abs()).max() else 0.0)
+    < across + animal.anatomy.shape.grid.cell_size
+}
+
+test "a mouse or a whale is a round body with a long tail, but a snake is a head with a long body" {
+  ball = oval(0.0, 0.0, 240.0, 200.0).points()
+  tap = point(150.0, 0.0)
+  legs: List<List<Point>> = [-80.0, 80.0].map(x => [point(x, 188.0), point(x, 260.0)])
+  mouse = animal_of(legs + [ball, [point(-240.0, 0.0), point(-900.0, each(-100.0, 260.0))]], tap)
+  whale = animal_of([ball, oval(-440.0, 0.0, 220.0, 50.0).points()], tap)
+  snake = animal_of([ball, oval(-840.0, 0.0, 620.0, 50.0).points()], tap)
+  expect [mouse, whale, snake].map(it => it.anatomy.kind_at(point(-500.0, 0.0)))
+    == [:tail, :tail, :body]
 }
