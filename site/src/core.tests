@@ -75,3 +75,16 @@ test "a mouse or a whale is a round body with a long tail, but a snake is a head
   expect [mouse, whale, snake].map(it => it.anatomy.kind_at(point(-500.0, 0.0)))
     == [:tail, :tail, :body]
 }
+
+test "an ant's legs are legs, whichever of its lumps they're on" {
+  legs: List<List<Point>> = [
+    [point(500.0, 790.0), point(500.0, 1050.0)],
+    [point(990.0, 750.0), point(990.0, 1050.0)],
+  ]
+  lumps = [
+    oval(500.0, 600.0, 250.0, 190.0), oval(990.0, 600.0, 250.0, 150.0),
+    oval(1380.0, 560.0, 150.0, 140.0),
+  ]
+  ant = animal_of(legs + lumps.map(lump => lump.points()), point(1380.0, 560.0))
+  expect legs.map(leg => ant.anatomy.kind_at(leg[1])) == [:leg, :leg]
+}
