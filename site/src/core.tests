@@ -88,3 +88,32 @@ test "an ant's legs are legs, whichever of its lumps they're on" {
   ant = animal_of(legs + lumps.map(lump => lump.points()), point(1380.0, 560.0))
   expect legs.map(leg => ant.anatomy.kind_at(leg[1])) == [:leg, :leg]
 }
+
+data Lump { length: Dial, depth: Dial, level: Dial }
+
+test "a body of several like lumps is all body, and every leg on it shrinks" (
+  lumps: [Lump; 3],
+  has_third: Bool,
+  faces_left: Bool,
+) {
+  set_time_limit(2m)
+  backward = if faces_left { 1.0 } else { -1.0 }
+  var lines: List<List<Point>> = [oval(0.0, 0.0, 140.0, 140.0).points()]
+  var legs = List<List<Point>>(), centers = List<Point>(), used = 140.0
+  for lump in lumps.first_items(if has_third { 3 } else { 2 }) {
+    (across, down) = (turned(lump.length, 190.0, 300.0), turned(lump.depth, 130.0, 190.0))
+    center = point(backward * (used + across - 10.0), turned(lump.level, 0.0, 60.0))
+    lines.push(oval(center.x, center.y, across, down).points())
+    for place in [-0.28, 0.28] {
+      root = center + point(across * place, down * 0.96)
+      legs.push([root, point(root.x, 520.0)])
+    }
+
+    centers.push(center)
+    used += 2.0 * across - 10.0
+  }
+
+  animal = animal_of(lines + legs, point(0.0, 0.0))
+  expect centers.all(center => animal.anatomy.kind_at(center) == :body)
+  expect legs.all(leg => animal.anatomy.kind_at(leg[1]) == :leg and leg_ratio(leg, animal) < 0.9)
+}
