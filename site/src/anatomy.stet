@@ -32,13 +32,11 @@ pub data Anatomy {
 
 // It's none if the tap missed the animal.
 pub fn Anatomy.find(take shape: Silhouette, tap: Point) -> Anatomy? {
-  core = try Core.find(shape, tap)
+  core = with_legged_lumps(try Core.find(shape, tap), shape)
   grid = shape.grid
-  owners = List.filled_by(grid.count(), cell => core_part(core, shape, cell))
-  depth = spread_through(shape, grid.cells_where(cell => owners[cell] is not none))
-  limbs = find_limbs(shape, core, depth)
+  limbs = find_limbs(shape, core)
 
-  var seeds = copy owners
+  var seeds = List.filled_by(grid.count(), cell => core_part(core, shape, cell))
   var parts: List<Part> = [
     Part { kind: :body, root: core.body.center, tip: core.body.center },
     Part { kind: :head, root: core.head.center, tip: core.head.center },
@@ -67,6 +65,24 @@ fn facing(head: Circle, body: Circle) -> F64 {
   if head.center.x < body.center.x { -1.0 } else { 1.0 }
 }
 
+// An ant's body is several lumps. A bushy tail may be as thick, but the animal doesn't stand on it.
+fn with_legged_lumps(take core: Core, shape: Silhouette) -> Core {
+  lumps = core.other_lumps(shape)
+  for is_lump in lumps {
+    is_body = List.filled_by(is_lump.size, cell => is_lump[cell] or core.is_body[cell])
+    larger = Core { head: core.head, body: core.body, is_body }
+    has_leg = find_limbs(shape, larger).any(limb => {
+      is_lump[shape.grid.cell_at(limb.root)]
+        and kind_of(limb, larger, shape.grid) == :leg
+        and limb.nears_ground(shape.bounds.bottom)
+    })
+
+    if has_leg { core = larger }
+  }
+
+  core
+}
+
 fn core_part(core: Core, shape: Silhouette, cell: Int) -> Int? {
   if core.head.has(shape.grid.center(cell)) { return head_part }
   if core.is_body[cell] and shape.is_solid(cell) { body_part } else { none }
@@ -80,8 +96,9 @@ type Joint = head | body | both
 
 type Limb { cells: List<Int>, root: Point, tip: Point, joint: Joint }
 
-fn find_limbs(shape: Silhouette, core: Core, depth: Spread) -> List<Limb> {
+fn find_limbs(shape: Silhouette, core: Core) -> List<Limb> {
   grid = shape.grid
+  depth = spread_through(shape, grid.cells_where(cell => core_part(core, shape, cell) is not none))
   is_off_head = depth.source.map(cell => core.head.has(grid.center(cell)))
   pieces = grid.regions(cell => {
     radius = if is_off_head[cell] { core.head.radius } else { core.body.radius }
@@ -162,3 +179,5 @@ fn middle_level(x: F64, core: Core, grid: Grid) -> F64 {
 fn Limb.direction(self) -> Point { (@tip - @root).normalize_or_zero() }
 
 fn Limb.points_down(self) -> Bool { @direction().y > 0.6 }
+
+fn Limb.nears_ground(self, ground: F64) -> Bool { @tip.y - @root.y > 0.7 * (ground - @root.y) }

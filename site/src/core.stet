@@ -95,15 +95,34 @@ fn body_apart_from(head: Circle, circles: [Circle]) -> Circle? {
   try apart.max_by(circle => circle.radius - 0.2 * (circle.center.x - middle).abs())
 }
 
-// The cells that a large circle can cover by rolling from the body's middle, short of the head.
+// The cells that a large circle can cover by rolling from the body's middle, short of any head.
 pub fn body_cells(shape: Silhouette, head: Circle?, body: Circle) -> List<Bool> {
-  grid = shape.grid
-  start = grid.cell_at(body.center)
-  ridges = grid.regions(cell => {
-    is_thick = shape.thickness[cell] >= body_thickness * body.radius
-    cell == start or is_thick and not (head?.has(grid.center(cell)) else false)
-  })
-
+  start = shape.grid.cell_at(body.center)
+  ridges = shape.grid.regions(cell => cell == start or is_on_ridge(shape, head, body, cell))
   ridge = ridges.first_where(cells => cells.has(start)) else panic("the start is in a region")
-  spread(grid, ridge, cell => shape.thickness[cell], _ => 1).distance.map(beyond => beyond <= 0.0)
+  covered_from(ridge, shape)
+}
+
+// The cells of each other lump that's thick enough to be a body, and is level with this one.
+pub fn Core.other_lumps(self, shape: Silhouette) -> List<List<Bool>> {
+  grid = shape.grid
+  round_head = Circle { ..@head, radius: @head.radius + 2.0 * grid.cell_size }
+  grid
+    .regions(cell => not @is_body[cell] and is_on_ridge(shape, @head, @body, cell))
+    .filter(ridge => {
+      // What's left of the head outside its circle is thickest at that circle's rim.
+      peak = grid.center(ridge.max_by(cell => shape.thickness[cell]) else panic("it has a cell"))
+      (peak.y - @body.center.y).abs() < 0.75 * @body.radius and not round_head.has(peak)
+    })
+    .map(ridge => covered_from(ridge, shape))
+}
+
+fn is_on_ridge(shape: Silhouette, head: Circle?, body: Circle, cell: Int) -> Bool {
+  shape.thickness[cell] >= body_thickness * body.radius
+    and not (head is some(circle) and circle.has(shape.grid.center(cell)))
+}
+
+fn covered_from(ridge: [Int], shape: Silhouette) -> List<Bool> {
+  spread(shape.grid, ridge, cell => shape.thickness[cell], _ => 1).distance
+    .map(beyond => beyond <= 0.0)
 }
