@@ -139,3 +139,10 @@ test "the baby sits on a stick animal's spine" {
   ride = ride_on(Drawing { strokes, head: Dot { x: 1450, y: 400 } })
   expect ride.lies_between(500.0, 1200.0) and ride.pose.position.y.is_near(620.0, 1.0)
 }
+
+test "a head that just misses the body covers the back, as one that touches it does" {
+  bear = [oval(1000.0, 800.0, 200.0, 200.0), oval(1000.0, 270.0, 330.0, 300.0)]
+  anatomy = anatomy_of(Drawing { strokes: bear.list(), head: Dot { x: 1000, y: 270 } })
+  seat = Ride.on(Animal.of(anatomy))?.seat else []
+  expect seat.all(p => (p.x - 1000.0).abs() > 100.0)
+}
