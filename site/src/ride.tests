@@ -1,8 +1,9 @@
+import ./beasts { Dial, turned }
 import ./drawing { Dot, Drawing }
 import ./examples { Example }
 import ./family { Family }
 import ./geometry { Rect, distance, mix, nearest_on_line }
-import ./sketches { anatomy_of, beast_with_back, oval, through }
+import ./sketches { anatomy_of, beast_with_back, encloses, oval, through }
 
 fn ride_on(drawing: Drawing) -> Ride {
   Ride.on(Animal.of(anatomy_of(drawing))) else panic("there's no seat")
@@ -145,4 +146,23 @@ test "a head that just misses the body covers the back, as one that touches it d
   anatomy = anatomy_of(Drawing { strokes: bear.list(), head: Dot { x: 1000, y: 270 } })
   seat = Ride.on(Animal.of(anatomy))?.seat else []
   expect seat.all(p => (p.x - 1000.0).abs() > 100.0)
+}
+
+test "wherever the head hangs, the baby's body is clear of it, and it rides if the head is well away" (
+  forward: Dial,
+  height: Dial,
+  size: Dial,
+) {
+  set_time_limit(2m)
+  (x, gap, radius) =
+    (turned(forward, 0.0, 400.0), turned(height, -20.0, 300.0), turned(size, 120.0, 280.0))
+  (body, head) = (oval(0.0, 0.0, 350.0, 200.0), oval(x, -200.0 - gap - radius, radius, radius))
+  animal =
+    Animal.of(anatomy_of(Drawing { strokes: [body, head], head: Dot.near(mean(head.points())) }))
+  ride = Ride.on(animal)
+  if x > radius or gap > 200.0 { expect ride is not none }
+
+  pose = ride?.pose else return
+  rider = body.points().map(p => pose.place(animal.lattice.carry(animal.baby, p)))
+  expect rider.count(p => encloses([head.points()], p)) == 0
 }
