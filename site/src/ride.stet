@@ -128,25 +128,25 @@ fn back_of(anatomy: Anatomy) -> List<Height?> {
 }
 
 // Goes down a column to the body. Spikes on the way are part of a bumpy back, but if a head, a neck
-// or a tail rests on the body there, it's no back at all.
+// or a tail leaves no room above the body there, it's no back at all.
 fn back_height(anatomy: Anatomy, column: Int) -> Height? {
   grid = anatomy.shape.grid
-  var top: Point? = none, is_covered = false
+  headroom = baby_scale * 2.0 * anatomy.body.radius
+  var top: Point? = none, ceiling: F64? = none
   for row in 0..grid.rows {
     cell = grid.cell(column, row)
     if not anatomy.shape.is_solid(cell) {
       top = none
-      is_covered = false
       continue
     }
 
     edge = top else anatomy.shape.ink[cell] else grid.center(cell)
     top = edge
     match anatomy.parts[anatomy.part_of[cell]].kind {
-      :body if is_covered => return none
+      :body if ceiling is some(y) and edge.y - y < headroom => return none
       :body => return (anatomy.shape.bounds.bottom - edge.y).round().to_int_clamped(0)
       :crest => {}
-      else => is_covered = true
+      else => ceiling = grid.center(cell).y
     }
   }
 

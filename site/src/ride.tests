@@ -72,14 +72,14 @@ fn bear_with_head_at(forward: Int) -> Animal {
 }
 
 test "as the back gets shorter, the baby gets smaller, and at last it walks" {
-  scales = [350, 225, 150, 100].map(forward => Ride.on(bear_with_head_at(forward))?.pose.scale)
+  scales = [350, 260, 200, 100].map(forward => Ride.on(bear_with_head_at(forward))?.pose.scale)
   [some(usual), some(smaller), some(smallest), none] = scales else panic("only the last walks")
   expect usual == 0.4 and smaller.is_near(0.3, 0.02) and smallest == 0.2
 }
 
 // The claims are about the baby that was measured, so the family has to show that very one.
 test "the baby that's shown is the one that was measured, and is the smallest" {
-  animal = bear_with_head_at(each(350, 150))
+  animal = bear_with_head_at(each(350, 200))
   family = Family.of(animal, each(1, 5), 2.0)
   baby = family.young[family.young.size - 1]
   expect baby.net == animal.baby and baby.pose == Ride.on(animal)?.pose
