@@ -3,10 +3,10 @@ import test_tabs { BrowserTab, css, wait }
 import ./drawing { Drawing }
 import ./examples { Example }
 import ./geometry { Point, Rect, distance, nearest_on_line }
-import ./sketches { beast_with_back, encloses }
+import ./sketches { beast_with_back, encloses, through }
 import ./steps {
   adult, baby, drag_through, draw, everyone, open_beast, open_with, path_borders, path_points,
-  placed, tap_at,
+  placed, stage, tap_at,
 }
 
 with test_tabs
@@ -161,4 +161,12 @@ test "the baby keeps its seat as the adult bobs along" {
   wait(300ms)
   bob = placed(tab, adult, origin)
   expect bob.y < -5.0 and distance(placed(tab, baby, origin), seated + bob) < 0.01
+}
+
+test "the last youngster's crayon tail is in the picture" {
+  beast = beast_with_back([(200, 500), (1380, 500)])
+  tail = through([(200, 600), (-500, 400)], tip: :crayon)
+  tab = open_with(Drawing { ..beast, strokes: beast.strokes + [tail] })
+  expect tab.bounding_box(css("[data-number='2'] [data-ink=crayon]")).x
+    >= tab.bounding_box(stage()).x
 }
