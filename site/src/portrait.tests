@@ -1,9 +1,10 @@
 // These read the family back from the page, and hold it to the rules.
 import test_tabs { BrowserTab, css, wait }
-import ./drawing { Drawing }
+import ./beasts { line_through }
+import ./drawing { Dot, Drawing }
 import ./examples { Example }
 import ./geometry { Point, Rect, distance, nearest_on_line }
-import ./sketches { beast_with_back, encloses, through }
+import ./sketches { beast_with_back, encloses, oval, through }
 import ./steps {
   adult, baby, drag_through, draw, everyone, open_beast, open_with, path_borders, path_points,
   placed, stage, tap_at,
@@ -169,4 +170,25 @@ test "the last youngster's crayon tail is in the picture" {
   tab = open_with(Drawing { ..beast, strokes: beast.strokes + [tail] })
   expect tab.bounding_box(css("[data-number='2'] [data-ink=crayon]")).x
     >= tab.bounding_box(stage()).x
+}
+
+test "whichever way a mark sticks out, everyone's is in the picture, on a screen of any shape" {
+  set_time_limit(2m)
+  angle = (F64(each(0..8)) * 45.0).to_radians()
+  middle = point(1000.0, 600.0)
+  mark = line_through([middle, middle + point(angle.cos(), angle.sin()) * 1300.0], :crayon)
+  tab = open_with(Drawing {
+    strokes: [oval(1000.0, 600.0, 500.0, 300.0), mark],
+    head: Dot { x: 1400, y: 600 },
+  })
+
+  for (width, height) in [(1280, 800), (390, 800), (844, 390)] {
+    tab.resize(width, height)
+    wait(1s)
+    paper = tab.bounding_box(stage())
+    for box in tab.bounding_boxes(css(".stroke")) {
+      expect paper.x <= box.x and box.x + box.width <= paper.x + paper.width
+      expect paper.y <= box.y and box.y + box.height <= paper.y + paper.height
+    }
+  }
 }
