@@ -1,5 +1,6 @@
 // The whole family: who is in it, and where each of them stands.
 import ./animal { Animal }
+import ./drawing { Stroke }
 import ./geometry { Point, Rect, mix, point }
 import ./net { Net }
 import ./pose { Pose }
@@ -50,6 +51,17 @@ pub fn Family.of(animal: Animal, count: YoungCount, aspect: F64) -> Family {
   }
 
   best
+}
+
+// Goes round everyone, and their marks that stick out. Paint doesn't show outside the lines.
+pub fn Family.bounds_with_marks(self, animal: Animal, strokes: [Stroke]) -> Rect {
+  marks = strokes.filter(stroke => stroke.ink.tip is :crayon | :eye).map(stroke => stroke.points())
+  pins = marks.flat_map(mark => animal.lattice.pin_line(mark))
+  on_young = @young.flat_map(one => {
+    pins.map(pin => one.pose.place(animal.lattice.point(one.net.carry(pin))))
+  })
+
+  @bounds.joined(Rect.around(marks.flatten() + on_young) else @bounds)
 }
 
 fn youngster(animal: Animal, youth: F64) -> Youngster {

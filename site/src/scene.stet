@@ -23,9 +23,10 @@ pub live animal = find_animal()
 pub live family = @animal.map(found => Family.of(found, @young_count, @screen.aspect()))
 
 // The part of the paper that the stage should show.
-pub live framing = match @family {
-  some(found) => @screen.family_view(found.bounds.joined(@inked else found.bounds))
-  none => @screen.sheet_view(@inked)
+pub live framing = if @animal is some(animal) and @family is some(family) {
+  @screen.family_view(family.bounds_with_marks(animal, sheet.drawing.strokes))
+} else {
+  @screen.sheet_view(@inked)
 }
 
 fn find_animal() -> Animal? {
