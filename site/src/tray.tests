@@ -1,7 +1,7 @@
 import test_tabs { css }
 import ./drawing { Color, Dot, Drawing }
 import ./geometry { point }
-import ./sketches { encloses }
+import ./sketches { encloses, oval }
 import ./steps {
   adult, baby, drag_through, draw, everyone, open_beast, open_with, path_points, prompt,
   saved_drawing, tap_at,
@@ -92,4 +92,13 @@ test "the head can be moved, but only to somewhere on the animal" {
   expect saved_drawing(tab).head == Dot { x: 1620, y: 390 }
   tap_at(tab, 300, 700)
   expect saved_drawing(tab).head is some(head) and (head.x - 300).abs() < 5
+}
+
+test "a pen stripe beside a gap in the outline doesn't open the gap" {
+  body = oval(1000.0, 600.0, 450.0, 250.0, share: 0.88)
+  tab = open_with(Drawing { strokes: [body], head: Dot { x: 650, y: 600 } })
+  expect encloses([path_points(tab, "{adult} .coat")], point(1380.0, 640.0))
+  tab.click("Pen")
+  draw(tab, [(1300, 414), (1300, 786)])
+  expect encloses([path_points(tab, "{adult} .coat")], point(1380.0, 640.0))
 }
