@@ -68,3 +68,7 @@ pub data Drawing { strokes: List<Stroke> = [], head: Dot? = none, coat: Color = 
 pub Drawing is Json
 
 pub fn Drawing.outline(self) -> List<Stroke> { @strokes.filter(stroke => stroke.is_outline()) }
+
+pub fn Drawing.adding(self, stroke: Stroke) -> Drawing {
+  Drawing { ..self, strokes: @strokes + [stroke] }
+}

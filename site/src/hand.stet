@@ -84,7 +84,7 @@ pub action remind() {
 fn finished(work: Work, drawing: Drawing) -> Drawing {
   match work {
     :draw(stroke) if is_head_tap(stroke) => Drawing { ..drawing, head: stroke.dots[0] }
-    :draw(stroke) => Drawing { ..drawing, strokes: drawing.strokes + [stroke] }
+    :draw(stroke) => drawing.adding(stroke)
     :rub(_, touched) => rubbed_out(drawing, touched)
     :fill => Drawing { ..drawing, coat: tools.color_of(:fill) else drawing.coat }
     :move_head(head) => Drawing { ..drawing, head }

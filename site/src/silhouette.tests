@@ -1,3 +1,5 @@
+import ./beasts { Dial, line_through, turned }
+import ./drawing { Dot, Drawing }
 import ./geometry { point }
 import ./sketches { encloses, oval, through }
 
@@ -78,4 +80,27 @@ test "stick legs aren't webbed by bridges that lead only to a wider one, which w
     through([(162, 140), (170, 600)]),
   ])
   expect [-120.0, -40.0, 40.0, 120.0].all(x => not beast.has(x, 250.0))
+}
+
+test "once the head has been tapped, nothing that the pen adds takes any of the body away" (
+  gap: Dial,
+  second_gap: Dial,
+  lines: [(Dial, Dial, Dial); 3],
+) {
+  set_time_limit(2m)
+  rim = oval(0.0, 0.0, 450.0, 250.0, share: turned(gap, 0.85, 0.99)).points()
+  strokes = [line_through(rim[..25]), line_through(rim[24 + second_gap / 4..])]
+  var drawing = Drawing { strokes: strokes.list(), head: Dot { x: -350, y: 0 } }
+  first = shape_of(drawing.outline())
+
+  // The grid changes with the drawing's size, so the cells at the very edge are left out.
+  flesh = first.grid
+    .cells_where(cell => first.thickness[cell] > 20.0)
+    .map(cell => first.grid.center(cell))
+  for (start, x, y) in lines {
+    end = point(turned(x, -700.0, 700.0), turned(y, -500.0, 500.0))
+    drawing = drawing.adding(line_through([rim[3 * start], end]))
+    shape = shape_of(drawing.outline())
+    expect flesh.count(p => not shape.has(p.x, p.y)) == 0
+  }
 }
