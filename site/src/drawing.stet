@@ -47,7 +47,8 @@ pub table Tip | width: F64 {
 
 pub data Ink { tip: Tip, color: Color }
 
-pub data Stroke { ink: Ink, dots: List<Dot> } where dots.size >= 1
+// An addition is a part of the outline that was drawn after the head was tapped.
+pub data Stroke { ink: Ink, dots: List<Dot>, is_addition: Bool = false } where dots.size >= 1
 
 pub fn Stroke.is_outline(self) -> Bool { @ink.tip == :pen }
 
@@ -70,5 +71,6 @@ pub Drawing is Json
 pub fn Drawing.outline(self) -> List<Stroke> { @strokes.filter(stroke => stroke.is_outline()) }
 
 pub fn Drawing.adding(self, stroke: Stroke) -> Drawing {
-  Drawing { ..self, strokes: @strokes + [stroke] }
+  is_addition = stroke.is_outline() and @head is not none
+  Drawing { ..self, strokes: @strokes + [Stroke { ..stroke, is_addition }] }
 }

@@ -25,7 +25,8 @@ pub fn Silhouette.of(outline: [Stroke]) -> Silhouette? {
   lines = outline.map(stroke => stroke.points())
   bounds = try Rect.around(lines.flatten())
   grid = Grid.over(bounds)
-  ink = closed_ink(grid, lines)
+  var ink = closed(grid, lines).ink
+  for bridge in settled_bridges(outline) { draw(edit ink, grid, bridge.from, bridge.to) }
 
   // The first cell is in the margin, so the first region is the outside.
   thickness = distances(grid, grid.regions(cell => ink[cell] is none)[0])
@@ -59,19 +60,28 @@ pub fn Silhouette.is_touched_by(self, tap: Point) -> Bool {
   false
 }
 
-fn closed_ink(grid: Grid, lines: [List<Point>]) -> List<Point?> {
+// The bridges that the animal had before any additions. They stay, since a new line could make a
+// gap look like the space between two legs, and then the body would leak away.
+fn settled_bridges(outline: [Stroke]) -> List<Bridge> {
+  if not outline.any(stroke => stroke.is_addition) { return [] }
+  lines = outline.filter(stroke => not stroke.is_addition).map(stroke => stroke.points())
+  closed(Grid.over(Rect.around(lines.flatten()) else return []), lines).bridges
+}
+
+// The ink of some lines, and of the bridges over their gaps.
+type Closed { ink: List<Point?>, bridges: List<Bridge> }
+
+fn closed(grid: Grid, lines: [List<Point>]) -> Closed {
   var ink = List<Point?>.filled(grid.count(), none)
   for line in lines {
     for i, p in line { draw(edit ink, grid, line[max(i - 1, 0)], p) }
   }
 
-  bridges = find_bridges(lines, F64(slip_cells) * grid.cell_size)
-  for bridge in bridges.sure { draw(edit ink, grid, bridge.from, bridge.to) }
-  for bridge in over_leaks(bridges.possible, grid, ink) {
-    draw(edit ink, grid, bridge.from, bridge.to)
-  }
-
-  ink
+  found = find_bridges(lines, F64(slip_cells) * grid.cell_size)
+  for bridge in found.sure { draw(edit ink, grid, bridge.from, bridge.to) }
+  needed = over_leaks(found.possible, grid, ink)
+  for bridge in needed { draw(edit ink, grid, bridge.from, bridge.to) }
+  Closed { ink, bridges: found.sure + needed }
 }
 
 // A diagonal step inks the corner too, so that even a stick leg's cells are joined side to side.
