@@ -1,7 +1,7 @@
 import test_tabs { BrowserTab, css, wait }
 import ./drawing { Dot, Drawing }
 import ./geometry { point }
-import ./sketches { oval }
+import ./sketches { beast_with_back, oval, through }
 import ./steps {
   baby, drag_through, draw, open_beast, open_with, placed, prompt, settle, stage, tap_at,
 }
@@ -131,4 +131,20 @@ test "the right button doesn't draw" {
   tab = open_with(Drawing {})
   tab.right_click(stage())
   expect tab.is_disabled("Undo")
+}
+
+// The larger a drawing is, the further a tap may miss it.
+fn open_long_tailed() -> BrowserTab {
+  beast = beast_with_back([(200, 500), (1380, 500)])
+  open_with(Drawing { strokes: beast.strokes + [through([(200, 600), (-1300, 600)])] })
+}
+
+test "a family that came from a near miss is still there when its tail is rubbed out" {
+  tab = open_long_tailed()
+  tap_at(tab, 1620, 195)
+  settle()
+  expect tab.count(css(".relative")) == 4
+  tab.click("Eraser")
+  tap_at(tab, -500, 600)
+  expect tab.count(css(".relative .stroke")) == 4
 }
