@@ -1,9 +1,10 @@
 import test_tabs { BrowserTab, css, wait }
 import ./drawing { Dot, Drawing }
-import ./geometry { point }
-import ./sketches { beast_with_back, oval, through }
+import ./geometry { distance, nearest_on_line, point }
+import ./sketches { beast_with_back, encloses, oval, through }
 import ./steps {
-  baby, drag_through, draw, open_beast, open_with, placed, prompt, settle, stage, tap_at,
+  baby, drag_through, draw, open_beast, open_with, placed, prompt, saved_drawing, settle, stage,
+  tap_at,
 }
 
 with test_tabs
@@ -147,4 +148,26 @@ test "a family that came from a near miss is still there when its tail is rubbed
   tab.click("Eraser")
   tap_at(tab, -500, 600)
   expect tab.count(css(".relative .stroke")) == 4
+}
+
+test "the head that's saved is on the animal, wherever a first tap or the Head tool falls" {
+  set_time_limit(2m)
+  tab = open_long_tailed()
+  if each(false, true) {
+    tap_at(tab, 800, 700)
+    settle()
+    tab.click("Head")
+  }
+
+  for (x, y) in [(1620, 390), (1620, 195), (1795, 400), (1700, 575), (1435, 300), (800, 950)] {
+    tap_at(tab, x, y)
+    drawing = saved_drawing(tab)
+    head = drawing.head?.point() else panic("the tap was refused")
+    outline = drawing.strokes[0].points()
+    expect distance(head, point(F64(x), F64(y))) < 70.0
+    expect encloses([outline], head)
+      or nearest_on_line(head, outline) is some(near) and distance(near, head) < 1.0
+    tab.click("Undo")
+    settle()
+  }
 }
