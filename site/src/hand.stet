@@ -42,7 +42,7 @@ fn work_at(p: Point) -> Work? {
 
   if tools.tool == :eraser { return :rub(p, eraser.touched(sheet.drawing.strokes, p, p)) }
   if not scene.is_on_animal(p) { return none }
-  if tools.tool == :fill { :fill } else { :move_head(Dot.near(p)) }
+  if tools.tool == :fill { :fill } else { :move_head(try head_at(p)) }
 }
 
 pub fn move(pointer: Int, p: Point) {
@@ -83,7 +83,7 @@ pub action remind() {
 
 fn finished(work: Work, drawing: Drawing) -> Drawing {
   match work {
-    :draw(stroke) if is_head_tap(stroke) => Drawing { ..drawing, head: stroke.dots[0] }
+    :draw(stroke) if tapped_head(stroke) is some(head) => Drawing { ..drawing, head }
     :draw(stroke) => drawing.adding(stroke)
     :rub(_, touched) => rubbed_out(drawing, touched)
     :fill => Drawing { ..drawing, coat: tools.color_of(:fill) else drawing.coat }
@@ -101,9 +101,11 @@ fn rubbed_out(drawing: Drawing, touched: [Stroke]) -> Drawing {
 }
 
 // Until there's a family, a tap on the animal says where its head is.
-fn is_head_tap(stroke: Stroke) -> Bool {
-  scene.animal is none and stroke.is_tap() and scene.is_on_animal(stroke.dots[0].point())
+fn tapped_head(stroke: Stroke) -> Dot? {
+  if scene.animal is none and stroke.is_tap() { head_at(stroke.dots[0].point()) } else { none }
 }
+
+fn head_at(tap: Point) -> Dot? { Dot.near(try scene.shape?.point_meant_by(tap)) }
 
 pub fn cancel(pointer: Int) {
   if @gesture?.pointer == pointer { drop() }

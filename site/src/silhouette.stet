@@ -1,7 +1,7 @@
 // The solid shape that the outline encloses, and how thick it is in each place.
 import ./drawing { Stroke }
 import ./gaps { Bridge, find_bridges }
-import ./geometry { Point, Rect, point }
+import ./geometry { Point, Rect, distance, point }
 import ./grid { Grid, sides }
 import ./spread { distances }
 
@@ -58,6 +58,15 @@ pub fn Silhouette.is_touched_by(self, tap: Point) -> Bool {
   }
 
   false
+}
+
+// The point of the shape that a tap means. A near miss is moved onto the line, since it might be a
+// plain miss once the drawing has changed size.
+pub fn Silhouette.point_meant_by(self, tap: Point) -> Point? {
+  if not @is_touched_by(tap) { return none }
+  cell = @grid.cell_at(tap)
+  if @is_solid(cell) and @ink[cell] is none { return tap }
+  @ink.filter_map(p => p).min_by(p => distance(p, tap))
 }
 
 // The bridges that the animal had before any additions. They stay, since a new line could make a
