@@ -1,7 +1,7 @@
-import test_tabs { css }
+import test_tabs { BrowserTab, css }
 import ./drawing { Color, Dot, Drawing }
 import ./geometry { point }
-import ./sketches { encloses, oval }
+import ./sketches { beast_with_back, encloses, oval, through }
 import ./steps {
   adult, baby, drag_through, draw, everyone, open_beast, open_with, path_points, prompt,
   saved_drawing, tap_at,
@@ -101,4 +101,15 @@ test "a pen stripe beside a gap in the outline doesn't open the gap" {
   tab.click("Pen")
   draw(tab, [(1300, 414), (1300, 786)])
   expect encloses([path_points(tab, "{adult} .coat")], point(1380.0, 640.0))
+}
+
+fn open_painted(paint: [(Int, Int)]) -> BrowserTab {
+  open_with(beast_with_back([(200, 500), (1380, 500)]).adding(through(paint, tip: :brush)))
+}
+
+test "rubbing the grass doesn't take a stripe whose hidden end is there" {
+  tab = open_painted([(800, 600), (800, 1150)])
+  tab.click("Eraser")
+  tap_at(tab, 800, 1100)
+  expect tab.count(css("[data-ink=brush]")) == 4
 }
