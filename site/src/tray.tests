@@ -1,10 +1,10 @@
-import test_tabs { BrowserTab, css }
-import ./drawing { Color, Dot, Drawing }
+import test_tabs { css }
+import ./drawing { Color, Dot, Drawing, Tip }
 import ./geometry { point }
 import ./sketches { beast_with_back, encloses, oval, through }
 import ./steps {
   adult, baby, drag_through, draw, everyone, open_beast, open_with, path_points, prompt,
-  saved_drawing, tap_at,
+  saved_drawing, settle, tap_at,
 }
 
 with test_tabs
@@ -103,13 +103,25 @@ test "a pen stripe beside a gap in the outline doesn't open the gap" {
   expect encloses([path_points(tab, "{adult} .coat")], point(1380.0, 640.0))
 }
 
-fn open_painted(paint: [(Int, Int)]) -> BrowserTab {
-  open_with(beast_with_back([(200, 500), (1380, 500)]).adding(through(paint, tip: :brush)))
-}
-
 test "rubbing the grass doesn't take a stripe whose hidden end is there" {
-  tab = open_painted([(800, 600), (800, 1150)])
+  stripe = through([(800, 600), (800, 1150)], tip: :brush)
+  tab = open_with(beast_with_back([(200, 500), (1380, 500)]).adding(stripe))
   tab.click("Eraser")
   tap_at(tab, 800, 1100)
   expect tab.count(css("[data-ink=brush]")) == 4
+}
+
+test "all round the animal, the eraser takes just what shows under it" {
+  set_time_limit(2m)
+  (x, y) = each((800, 330), (60, 700), (800, 1100), (1700, 800))
+  tip = each(Tip.pen, :crayon, :eye)
+  painted =
+    beast_with_back([(200, 500), (1380, 500)]).adding(through([(900, 700), (x, y)], tip: :brush))
+  tab = open_with(painted.adding(through([(x, y)], tip: tip)))
+  tab.click("Eraser")
+  tap_at(tab, x, y)
+  expect saved_drawing(tab).strokes.map(stroke => stroke.ink.tip) == [:pen, :brush]
+  settle()
+  tap_at(tab, 900, 700)
+  expect saved_drawing(tab).strokes.map(stroke => stroke.ink.tip) == [:pen]
 }
