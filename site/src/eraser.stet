@@ -1,14 +1,18 @@
 // The eraser takes whole strokes.
 import ./drawing { Stroke }
 import ./geometry { Point, distance, nearest_on_line, points_along }
+import ./silhouette { Silhouette }
 
 const radius = 16.0
 
-// The strokes that the eraser touches on its way from one point to another.
-pub fn touched(strokes: [Stroke], from: Point, to: Point) -> List<Stroke> {
-  way = points_along([from, to], radius)
+// The strokes that the eraser touches on its way from one point to another. If the outline has a
+// `shape`, paint shows only inside that, and can't be touched anywhere else.
+pub fn touched(strokes: [Stroke], shape: Silhouette?, from: Point, to: Point) -> List<Stroke> {
+  whole_way = points_along([from, to], radius)
+  over_paint = whole_way.filter(p => shape?.is_touched_by(p) else true)
   strokes.filter(stroke => {
     line = stroke.points()
+    way = if stroke.ink.tip == :brush { over_paint } else { whole_way }
     way.any(
       p => nearest_on_line(p, line) is some(near)
         and distance(near, p) <= radius + stroke.ink.tip.width / 2.0

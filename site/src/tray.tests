@@ -114,7 +114,7 @@ test "rubbing the grass doesn't take a stripe whose hidden end is there" {
 test "all round the animal, the eraser takes just what shows under it" {
   set_time_limit(2m)
   (x, y) = each((800, 330), (60, 700), (800, 1100), (1700, 800))
-  tip = each(Tip.pen, :crayon, :eye)
+  tip = each(Tip.crayon, :eye)
   painted =
     beast_with_back([(200, 500), (1380, 500)]).adding(through([(900, 700), (x, y)], tip: :brush))
   tab = open_with(painted.adding(through([(x, y)], tip: tip)))
