@@ -1,0 +1,25 @@
+import test_tabs { BrowserTab, css }
+import ./examples { Example }
+import ./geometry { Point, distance, nearest_on_line }
+import ./sketches { encloses }
+import ./steps { everyone, open_with, path_borders, path_points, tap_at }
+
+with test_tabs
+
+// Paint is seen through a relative's clip path, or through a mask of lines.
+fn shows_paint_at(tab: BrowserTab, who: Str, p: Point) -> Bool {
+  lines = List.filled_by(
+    tab.count(css("{who} mask path")),
+    i => path_points(tab, "{who} mask path:nth-of-type({i + 1})"),
+  )
+  encloses(path_borders(tab, "{who} clipPath path"), p)
+    or lines.any(line => nearest_on_line(p, line) is some(near) and distance(near, p) < 7.0)
+}
+
+test "a dab of paint on the cat's stick leg shows on everyone" {
+  tab = open_with(Example.cat.drawing())
+  tap_at(tab, 790, 1000)
+  for who in everyone {
+    expect shows_paint_at(tab, who, path_points(tab, "{who} [data-ink=brush]:nth-of-type(4)")[0])
+  }
+}
