@@ -1,6 +1,8 @@
 import test_tabs { BrowserTab, css }
+import ./beasts { Beast, line_through }
+import ./drawing { Drawing }
 import ./examples { Example }
-import ./geometry { Point, distance, nearest_on_line }
+import ./geometry { Point, distance, mean, nearest_on_line }
 import ./sketches { encloses }
 import ./steps { everyone, open_with, path_borders, path_points, tap_at }
 
@@ -21,5 +23,24 @@ test "a dab of paint on the cat's stick leg shows on everyone" {
   tap_at(tab, 790, 1000)
   for who in everyone {
     expect shows_paint_at(tab, who, path_points(tab, "{who} [data-ink=brush]:nth-of-type(4)")[0])
+  }
+}
+
+test "paint shows on every part of everyone, however thin the part is" {
+  set_time_limit(2m)
+  width = each(0, 2, 20)
+  figure = Beast { leg_width: width, snout_width: width, leg_spread: each(0, 20) }.figure()
+  places = [mean(figure.body), mean(figure.head)]
+    + (figure.legs + [figure.snout]).map(limb => limb.root.mix(limb.tip, 0.7))
+  dabs = places.map(p => line_through([p], :brush))
+  tab = open_with(Drawing { ..figure.drawing, strokes: figure.drawing.strokes + dabs })
+  for who in everyone {
+    for i in 1..=dabs.size {
+      expect shows_paint_at(
+        tab,
+        who,
+        path_points(tab, "{who} [data-ink=brush]:nth-of-type({i})")[0],
+      )
+    }
   }
 }
