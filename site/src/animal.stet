@@ -13,13 +13,16 @@ pub data Animal {
   baby: Net,
   // The borders of the adult's coat.
   coat: List<List<Knot>>,
+  // The lines that have no coat inside them, such as stick legs.
+  sticks: List<List<Knot>>,
 }
 
 pub fn Animal.of(take anatomy: Anatomy) -> Animal {
   lattice = lattice_over(anatomy.shape.bounds)
   baby = reshape(anatomy, lattice, baby_stretches(anatomy))
   coat = anatomy.shape.borders(_ => true).map(border => lattice.pin_line(border))
-  Animal { anatomy, lattice, adult: lattice.at_rest(), baby, coat }
+  sticks = anatomy.shape.sticks().map(stick => lattice.pin_line(stick))
+  Animal { anatomy, lattice, adult: lattice.at_rest(), baby, coat, sticks }
 }
 
 pub fn Animal.net_at(self, youth: F64) -> Net { toward(@adult, @baby.knots, youth) }

@@ -1,23 +1,50 @@
 // Draws strokes. Their colors are attributes, so that a saved picture needs no style sheet.
-import ./drawing { Color }
+import ./drawing { Color, Tip }
 import ./lines { Line }
 
 const everywhere = "M -20000 -20000 H 20000 V 20000 H -20000 Z"
 
-// All the strokes. The brush's go under the others, and are kept `inside` the outline. Each Artwork
-// on the page needs its own `number`.
-pub view Artwork(number: Int, inside: Str?, dry: [Line], wet: [Line], scale: F64 = 1.0) {
+// Paint on a stick is this much wider than it, so that no dark edge shows.
+const paint_overlap = 4.0
+
+// All the strokes. The brush's go under the others, and are kept `inside` the outline. `sticks`
+// have no inside, so the paint goes over those. Each Artwork on the page needs its own `number`.
+pub view Artwork(
+  number: Int,
+  inside: Str?,
+  dry: [Line],
+  wet: [Line],
+  sticks: [Text] = [],
+  scale: F64 = 1.0,
+) {
   // A little one's lines are thinner than the adult's, but not so thin that they fade away.
   live boldness = scale.pow(-0.4)
 
   <clipPath id="inside-{number}"><path d={inside else everywhere}/></clipPath>
   <g fill="none" stroke-linecap="round" stroke-linejoin="round">
     <g clip-path="url(#inside-{number})">
-      <Paint lines={dry}/>
-      <Paint lines={wet}/>
+      <g id="paint-{number}">
+        <Paint lines={dry}/>
+        <Paint lines={wet}/>
+      </g>
     </g>
     <Pencilwork lines={dry} boldness={@boldness}/>
     <Pencilwork lines={wet} boldness={@boldness}/>
+    if not sticks.is_empty() {
+      <mask
+        id="sticks-{number}"
+        maskUnits="userSpaceOnUse"
+        x="-20000"
+        y="-20000"
+        width="40000"
+        height="40000"
+      >
+        for i, stick in sticks key i {
+          <path d={stick} stroke="#fff" stroke-width={(Tip.pen.width + paint_overlap) * @boldness}/>
+        }
+      </mask>
+      <use href="#paint-{number}" mask="url(#sticks-{number})"/>
+    }
   </g>
 }
 

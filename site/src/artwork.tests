@@ -21,7 +21,10 @@ fn shows_paint_at(tab: BrowserTab, who: Str, p: Point) -> Bool {
 test "a dab of paint on the cat's stick leg shows on everyone" {
   tab = open_with(Example.cat.drawing())
   tap_at(tab, 790, 1000)
-  for who in everyone {
+  for number, who in everyone {
+    expect tab.attribute(css("{who} use[mask='url(#sticks-{number})']"), "href")
+      == "#paint-{number}"
+    expect tab.count(css("{who} #paint-{number}, {who} mask#sticks-{number}")) == 2
     expect shows_paint_at(tab, who, path_points(tab, "{who} [data-ink=brush]:nth-of-type(4)")[0])
   }
 }

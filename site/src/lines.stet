@@ -33,6 +33,10 @@ pub fn carried_lines(adult: [Pinned], lattice: Lattice, net: Net) -> List<Line> 
   })
 }
 
+pub fn carried_path(pins: [Knot], lattice: Lattice, net: Net) -> Text {
+  path_through(pins.map(pin => lattice.point(net.carry(pin))))
+}
+
 pub fn carried_region(borders: [List<Knot>], lattice: Lattice, net: Net) -> Text {
   region_within(borders.map(pins => pins.map(pin => lattice.point(net.carry(pin)))))
 }

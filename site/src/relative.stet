@@ -5,7 +5,7 @@ import ./artwork { Artwork }
 import ./drawing { Stroke }
 import ./hand
 import ./likeness { Pinned, pin_strokes }
-import ./lines { carried_lines, carried_region }
+import ./lines { carried_lines, carried_path, carried_region }
 import ./net { Net }
 import ./parts
 import ./pose { Pose }
@@ -23,6 +23,7 @@ fn pinned(strokes: [Stroke]) -> List<Pinned> {
 // The family is numbered from 0 for the adult.
 pub view Relative(number: Int, animal: Animal, net: Net, pose: Pose, youth: F64 = 0.0) {
   live shape = carried_region(animal.coat, animal.lattice, net)
+  live sticks = animal.sticks.map(stick => carried_path(stick, animal.lattice, net))
   live dry_lines = carried_lines(@dry, animal.lattice, net)
   live wet_lines = carried_lines(@wet, animal.lattice, net)
 
@@ -32,7 +33,7 @@ pub view Relative(number: Int, animal: Animal, net: Net, pose: Pose, youth: F64 
     // The young are paler, so that the baby stands out against its parent.
     if youth > 0.0 { <path d={@shape} fill="#fff" opacity={0.25 * youth}/> }
     if parts.are_shown { <parts.Regions animal={animal} net={net}/> }
-    <Artwork number={number} inside={@shape} dry={@dry_lines} wet={@wet_lines} scale={pose.scale}/>
+    <Artwork number={number} inside={@shape} sticks={@sticks} dry={@dry_lines} wet={@wet_lines} scale={pose.scale}/>
   </g>
 }
 

@@ -1,7 +1,7 @@
 // The solid shape that the outline encloses, and how thick it is in each place.
 import ./drawing { Stroke }
 import ./gaps { Bridge, find_bridges }
-import ./geometry { Point, Rect, distance, point }
+import ./geometry { Point, Rect, distance, point, points_along }
 import ./grid { Grid, sides }
 import ./spread { distances }
 
@@ -14,6 +14,8 @@ const thinnest_body = 6.0
 pub data Silhouette {
   grid: Grid,
   bounds: Rect,
+  // The pen's strokes.
+  lines: List<List<Point>>,
   // Where the pen, or a bridge over a gap, passed through each cell.
   ink: List<Point?>,
   // The radius of the largest circle round each cell that fits inside. It's 0 outside.
@@ -31,21 +33,40 @@ pub fn Silhouette.of(outline: [Stroke]) -> Silhouette? {
   // The first cell is in the margin, so the first region is the outside.
   thickness = distances(grid, grid.regions(cell => ink[cell] is none)[0])
   if thickness.all(radius => radius < thinnest_body * grid.cell_size) { return none }
-  Silhouette { grid, bounds, ink, thickness }
+  Silhouette { grid, bounds, lines, ink, thickness }
 }
 
 pub fn Silhouette.is_solid(self, cell: Int) -> Bool { @thickness[cell] > 0.0 }
 
 // Whether a cell is on a line that has nothing inside it, as a stick leg is.
 pub fn Silhouette.is_bare_line(self, cell: Int) -> Bool {
+  @is_solid(cell) and not @has_flesh_near(cell)
+}
+
+fn Silhouette.has_flesh_near(self, cell: Int) -> Bool {
   for down in -2..=2 {
     for across in -2..=2 {
       near = @grid.neighbor(cell, across, down) else continue
-      if @is_solid(near) and @ink[near] is none { return false }
+      if @is_solid(near) and @ink[near] is none { return true }
     }
   }
 
-  @is_solid(cell)
+  false
+}
+
+// The stretches of the pen's strokes that are bare lines.
+pub fn Silhouette.sticks(self) -> List<List<Point>> {
+  var sticks = List<List<Point>>()
+  for line in @lines {
+    var stick = List<Point>()
+    for p in points_along(line, @grid.cell_size) {
+      if @has_flesh_near(@grid.cell_at(p)) { sticks.push(stick.take()) } else { stick.push(p) }
+    }
+
+    sticks.push(stick)
+  }
+
+  sticks.filter(stick => not stick.is_empty())
 }
 
 pub fn Silhouette.is_touched_by(self, tap: Point) -> Bool {
