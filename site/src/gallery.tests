@@ -1,6 +1,6 @@
-import test_tabs { css, wait }
+import test_tabs { css, open_tab, wait }
 import ./drawing { Drawing }
-import ./steps { open_beast, saved_drawing }
+import ./steps { draw, open_beast, open_with, saved_drawing }
 
 with test_tabs
 
@@ -16,4 +16,46 @@ test "a child's animal can be opened again after a look at the cat, and a reload
   expect tab.count(css(".examples button")) == Example.all.size + 1
   tab.click("My drawing 1")
   expect saved_drawing(tab) == own
+}
+
+type Step = draw_line | start_over | open_cat | open_newest | undo | reload | change_tabs
+
+test "whatever is done in two tabs, each drawing that was replaced is there to open, once" (
+  steps: [Step; 7],
+) {
+  set_time_limit(2m)
+  var tabs = [open_with(Drawing {}), open_tab("/")]
+  tabs[1].set_frame_rate(4)
+  var replaced = List<Drawing>()
+  for i, step in [Step.draw_line] + steps.list() + [Step.start_over, :reload] {
+    (tab, before) = (tabs[0], saved_drawing(tabs[0]))
+    match step {
+      :draw_line => draw(tab, [(700 + 40 * i, 600), (700 + 40 * i, 800)])
+      :start_over => if tab.is_enabled("Draw my own") { tab.click("Draw my own") }
+      :open_cat | :open_newest => {
+        tab.click("Animals")
+        tab.click(
+          if step == :open_cat or replaced.is_empty() {
+            "Cat"
+          } else {
+            "My drawing {replaced.size}"
+          }
+        )
+      }
+      :undo => if tab.is_enabled("Undo") { tab.click("Undo") }
+      :reload => tab.reload()
+      :change_tabs => tabs.reverse()
+    }
+
+    wait(1s)
+    is_own = not before.strokes.is_empty() and before != Example.cat.drawing()
+    if is_own and step is :start_over | :open_cat | :open_newest { replaced.push_unique(before) }
+  }
+
+  for i, drawing in replaced {
+    tabs[0].click("Animals")
+    expect tabs[0].count(css(".examples button")) == Example.all.size + replaced.size
+    tabs[0].click("My drawing {i + 1}")
+    expect saved_drawing(tabs[0]) == drawing
+  }
 }
