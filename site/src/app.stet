@@ -5,7 +5,6 @@ import widgets/shortcuts
 import widgets/tooltips
 import ./controls { Controls }
 import ./drawing { Drawing }
-import ./examples { Example }
 import ./gallery { Gallery }
 import ./hand
 import ./motion
@@ -13,13 +12,14 @@ import ./parts
 import ./prompt { Prompt }
 import ./scene
 import ./sheet
+import ./shelf
 import ./stage { Stage, save_picture }
 import ./tools
 import ./tray { Tray }
 
 const config = site.Config { base: "./" }
 
-type Command = undo | redo | start_over | open(Example)
+type Command = undo | redo | start_over | open(Drawing)
 
 const shortcut_list: List<shortcuts.Command<Command>> = [
   shortcuts.Command { id: Command.undo, label: "Undo", keys: "mod+z" },
@@ -35,11 +35,12 @@ fn run(command: Command) {
     :undo => sheet.undo()
     :redo => sheet.redo()
     :start_over => start_from(Drawing {})
-    :open(example) => start_from(example.drawing())
+    :open(drawing) => start_from(drawing)
   }
 }
 
 fn start_from(drawing: Drawing) {
+  shelf.keep(sheet.drawing)
   sheet.replace(drawing)
   tools.reset()
   motion.arrive_again()

@@ -1,4 +1,5 @@
 import test_tabs { css, open_tab }
+import ./examples { Example }
 import ./geometry { distance, point }
 import ./steps {
   baby, drag_through, draw, open_beast, open_with, path_points, saved_drawing, stage,
