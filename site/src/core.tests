@@ -117,3 +117,10 @@ test "a body of several like lumps is all body, and every leg on it shrinks" (
   expect centers.all(center => animal.anatomy.kind_at(center) == :body)
   expect legs.all(leg => animal.anatomy.kind_at(leg[1]) == :leg and leg_ratio(leg, animal) < 0.9)
 }
+
+test "a stick animal's front leg is found under the overhang of a wide head" {
+  legs: List<List<Point>> = [210.0, -180.0].map(x => [point(x, -0.15 * x), point(x, 380.0)])
+  (head, tap) = (oval(-495.0, -160.0, 340.0, 250.0).points(), point(-495.0, -160.0))
+  animal = animal_of(legs + [head, [point(-300.0, 45.0), point(300.0, -45.0)]], tap)
+  expect animal.anatomy.kind_at(legs[1][1]) == :leg and leg_ratio(legs[1], animal) < 0.9
+}
