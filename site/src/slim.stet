@@ -4,6 +4,7 @@ import ./core { Circle, Core, body_cells }
 import ./geometry { Rect, mean, point }
 import ./grid { Grid }
 import ./silhouette { Silhouette }
+import ./spread { distances }
 
 // These are measured in radii of the thickest part. Without legs, a short body is likelier to be a
 // whale's tail.
@@ -29,7 +30,8 @@ pub fn with_slim_body(guess: Core, shape: Silhouette, circles: [Circle]) -> Core
   }
 
   shortest = head.radius * (if has_legs { shortest_body } else { shortest_legless_body })
-  beside = circles.filter(it => not lump.padded(it.radius).has(it.center))
+  from_lump = distances(grid, grid.cells_where(cell => is_lump[cell]))
+  beside = circles.filter(it => from_lump[grid.cell_at(it.center)] > it.radius)
   body = try beside.max_by(circle => circle.radius)
 
   // The ends of a very thin body would be taken for tails, along with any legs that join on there.
@@ -38,7 +40,7 @@ pub fn with_slim_body(guess: Core, shape: Silhouette, circles: [Circle]) -> Core
     if (try bounds_of(is_body, grid)).width() >= shortest { return Core { head, body, is_body } }
   }
 
-  spine = try spine_of(shape, lump)
+  spine = try spine_of(shape, from_lump)
   length = (try Rect.around(spine.map(cell => grid.center(cell)))).width()
   if not has_legs or length < shortest { return none }
 
@@ -55,9 +57,9 @@ fn bounds_of(is_in: [Bool], grid: Grid) -> Rect? {
 }
 
 // The cells of the longest line outside the head that runs more across than down.
-fn spine_of(shape: Silhouette, head: Rect) -> List<Int>? {
+fn spine_of(shape: Silhouette, from_head: [F64]) -> List<Int>? {
   lines = shape.grid.regions(cell => {
-    shape.is_solid(cell) and not head.has(shape.grid.center(cell)) and runs_across(shape, cell)
+    shape.is_solid(cell) and from_head[cell] > 3.0 * shape.grid.cell_size and runs_across(shape, cell)
   })
   lines.max_by(cells => cells.size)
 }
