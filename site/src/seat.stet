@@ -55,7 +55,7 @@ pub fn flattest(back: [Height?], length: Size, middle: Size) -> Seat? {
   // The baby gets a seat whenever there's one to be had.
   claim (result is none) == not any from in 0..back.size { is_unbroken(back, from, from + length) }
 
-  // The seat is as long as the baby needs, and no part of it is over a neck, a tail or thin air.
+  // The seat is as long as the baby needs, and each of its columns has a height.
   claim if result is some(seat) {
     seat.stretch.to - seat.stretch.from == length
       and is_unbroken(back, seat.stretch.from, seat.stretch.to)
