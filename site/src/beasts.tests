@@ -8,7 +8,9 @@ import ./sketches { anatomy_of, oval }
 // How far a measurement is from the least to the most that it can be.
 pub type Dial = Int where 0 <= it <= 20
 
-pub fn turned(dial: Dial, least: F64, most: F64) -> F64 { least + (most - least) * F64(dial) / 20.0 }
+pub fn turned(dial: Dial, least: F64, most: F64) -> F64 {
+  least + (most - least) * F64(dial) / 20.0
+}
 
 // A limb of width 0 is a stick. `stub` is a short line that hangs from the middle of the belly.
 pub data Beast {

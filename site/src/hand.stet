@@ -40,7 +40,10 @@ fn work_at(p: Point) -> Work? {
     return :draw(Stroke { ink: Ink { tip, color: try tools.color }, dots: [Dot.near(p)] })
   }
 
-  if tools.tool == :eraser { return :rub(p, eraser.touched(sheet.drawing.strokes, scene.shape, p, p)) }
+  if tools.tool == :eraser {
+    return :rub(p, eraser.touched(sheet.drawing.strokes, scene.shape, p, p))
+  }
+
   if not scene.is_on_animal(p) { return none }
   if tools.tool == :fill { :fill } else { :move_head(try head_at(p)) }
 }
@@ -50,7 +53,10 @@ pub fn move(pointer: Int, p: Point) {
     match edit gesture.work {
       :draw(stroke) => if stroke.ink.tip != :eye { stroke.extend_to(p) }
       :rub(last, touched) => {
-        for stroke in eraser.touched(sheet.drawing.strokes, scene.shape, last, p) { touched.push_unique(stroke) }
+        for stroke in eraser.touched(sheet.drawing.strokes, scene.shape, last, p) {
+          touched.push_unique(stroke)
+        }
+
         last = p
       }
       :fill | :move_head(_) => {}

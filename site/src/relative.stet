@@ -33,7 +33,14 @@ pub view Relative(number: Int, animal: Animal, net: Net, pose: Pose, youth: F64 
     // The young are paler, so that the baby stands out against its parent.
     if youth > 0.0 { <path d={@shape} fill="#fff" opacity={0.25 * youth}/> }
     if parts.are_shown { <parts.Regions animal={animal} net={net}/> }
-    <Artwork number={number} inside={@shape} sticks={@sticks} dry={@dry_lines} wet={@wet_lines} scale={pose.scale}/>
+    <Artwork
+      number={number}
+      inside={@shape}
+      sticks={@sticks}
+      dry={@dry_lines}
+      wet={@wet_lines}
+      scale={pose.scale}
+    />
   </g>
 }
 

@@ -59,8 +59,11 @@ fn bounds_of(is_in: [Bool], grid: Grid) -> Rect? {
 // The cells of the longest line outside the head that runs more across than down.
 fn spine_of(shape: Silhouette, from_head: [F64]) -> List<Int>? {
   lines = shape.grid.regions(cell => {
-    shape.is_solid(cell) and from_head[cell] > 3.0 * shape.grid.cell_size and runs_across(shape, cell)
+    shape.is_solid(cell)
+      and from_head[cell] > 3.0 * shape.grid.cell_size
+      and runs_across(shape, cell)
   })
+
   lines.max_by(cells => cells.size)
 }
 
