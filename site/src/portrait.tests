@@ -25,6 +25,52 @@ test "the legend lists the parts that were found" {
     == ["body", "head", "neck", "snout", "2 ears", "4 legs", "tail", "flattest seat"]
 }
 
+fn legs_and_tails(drawing: Drawing) -> List<Text> {
+  tab = open_with(drawing)
+  tab.click("Parts")
+  tab.texts(css(".legend li")).filter(label => label.contains("leg") or label.contains("tail"))
+}
+
+test "a horse's hanging tail is a tail, whichever way it faces" {
+  outline = [
+    (500, 500), (1200, 500), (1260, 260), (1360, 220), (1600, 380), (1560, 460), (1380, 420),
+    (1280, 640), (1240, 1130), (1170, 1130), (1170, 790), (590, 790), (590, 1130), (520, 1130),
+    (480, 640), (400, 900), (340, 860), (420, 560), (500, 500),
+  ]
+  forward = each(1, -1)
+  horse = Drawing {
+    strokes: [through(outline.map(((x, y)) => (1000 + forward * (x - 1000), y)))],
+    head: Dot { x: 1000 + forward * 400, y: 340 },
+  }
+
+  expect legs_and_tails(horse) == ["2 legs", "tail"]
+}
+
+test "so is the tail of a horse with four legs" {
+  outline = through([
+    (520, 520), (800, 540), (1100, 520), (1260, 260), (1330, 170), (1360, 240), (1600, 380),
+    (1560, 460), (1380, 410), (1280, 640), (1260, 780), (1240, 790), (1240, 1130), (1170, 1130),
+    (1170, 790), (1100, 790), (1100, 1130), (1030, 1130), (1030, 790), (730, 790), (730, 1130),
+    (660, 1130), (660, 790), (590, 790), (590, 1130), (520, 1130), (520, 790), (480, 640),
+    (400, 900), (340, 860), (420, 560), (520, 520),
+  ])
+  expect legs_and_tails(Drawing { strokes: [outline], head: Dot { x: 1410, y: 340 } })
+    == ["4 legs", "tail"]
+}
+
+test "a caterpillar's last leg is a leg" {
+  strokes = [350, 580, 810, 1040, 1270].flat_map(x => [
+    oval(F64(x), 720.0, 122.0, 122.0),
+    through([(x, 842), (x, 950)]),
+  ])
+  caterpillar = Drawing {
+    strokes: strokes + [oval(1510.0, 620.0, 150.0, 150.0)],
+    head: Dot { x: 1510, y: 620 },
+  }
+
+  expect legs_and_tails(caterpillar) == ["5 legs"]
+}
+
 test "each of the young has a larger head, a shorter snout and stubbier legs than the last" {
   tab = open_with(Example.anteater.drawing())
   tab.click("Parts")
