@@ -1,3 +1,4 @@
+import ./beasts { Dial, line_through, turned }
 import ./drawing { Dot, Drawing }
 import ./examples { Example }
 import ./geometry { point }
@@ -90,4 +91,66 @@ test "a front leg that's right under the head is a leg, and not a neck" {
     through([(340, 105), (330, 170), (420, 260), (430, 600)]),
   ]
   expect limbs(anatomy_of(Drawing { strokes: outline.list(), head: Dot { x: 520, y: 0 } })) == "leg"
+}
+
+// A tail of width 0 is a stick. `clearance` is how far above the hind feet it ends.
+data HangingTail { joint: Dial, swing: Dial, width: Dial, clearance: Dial }
+
+// Its feet are on ground that slopes as its body does.
+data Horse {
+  faces_left: Bool = false,
+  slope: Dial = 10,
+  length: Dial = 10,
+  leg_length: Dial = 10,
+  hind_place: Dial = 0,
+  has_four_legs: Bool = true,
+  tail: HangingTail? = none,
+}
+
+fn Horse.on_paper(self, p: Point) -> Point {
+  point(if @faces_left { -p.x } else { p.x }, p.y + p.x * turned(@slope, -0.2, 0.2))
+}
+
+test "on any slope, what a horse stands on is a leg, and what hangs from its rump is a tail" (
+  horse: Horse,
+) {
+  set_time_limit(2m)
+  (across, down) = (turned(horse.length, 330.0, 480.0), 180.0)
+  leg_length = turned(horse.leg_length, 260.0, 420.0)
+  ground = down + leg_length
+  head = point(across + 70.0, -170.0)
+  var lines: List<List<Point>> = [
+    oval(0.0, 0.0, across, down).points(),
+    oval(head.x, head.y, 140.0, 140.0).points(),
+  ]
+
+  // With no tail in its way, the hind leg may be at the very end of the body.
+  hind = turned(horse.hind_place, -0.55, if horse.tail is none { -0.95 } else { -0.65 })
+  var places: List<F64> = [hind, 0.6]
+  if horse.has_four_legs { places += [hind + 0.3, 0.3] }
+  var ends = List<(Point, Kind)>()
+  for place in places {
+    foot = point(across * place, ground)
+    lines.push([point(foot.x, down * (1.0 - place * place).sqrt()), foot])
+    ends.push((foot, :leg))
+  }
+
+  if horse.tail is some(tail) {
+    rim = [-15.0, 0.0]
+      .map(above => (turned(tail.joint, 0.0, 30.0) + above).to_radians())
+      .map(angle => point(-across * angle.cos(), down * angle.sin()))
+    bend = rim[1] + point(-turned(tail.swing, 40.0, 110.0), 70.0)
+    tip = point(bend.x - 15.0, ground - leg_length * turned(tail.clearance, 0.5, 0.9))
+    lines.push([rim[1], bend, tip])
+    width = point(turned(tail.width, 0.0, 70.0), 0.0)
+    if tail.width > 0 { lines.push([rim[0], bend - width, tip - width, tip]) }
+    ends.push((tip, :tail))
+  }
+
+  anatomy = anatomy_of(Drawing {
+    strokes: lines.map(line => line_through(line.map(p => horse.on_paper(p)))),
+    head: Dot.near(horse.on_paper(head)),
+  })
+
+  expect ends.map(((end, _)) => anatomy.kind_at(horse.on_paper(end))) == ends.map(end => end.1)
 }
