@@ -12,6 +12,9 @@ const shortest_limb = 0.3
 // Crossing empty paper costs this many times as much as going through the animal.
 const air_toll = 8
 
+// The rump is the rear end of the body, for this share of the body's radius.
+const rump_length = 0.5
+
 // A crest is anything else on the body, such as a spike, a fin or a wing.
 pub type Kind = body | head | neck | snout | ear | leg | tail | crest
 
@@ -35,6 +38,7 @@ pub fn Anatomy.find(take shape: Silhouette, tap: Point) -> Anatomy? {
   core = with_legged_lumps(try Core.find(shape, tap), shape)
   grid = shape.grid
   limbs = find_limbs(shape, core)
+  tails = hanging_tails(limbs, core, grid)
 
   var seeds = List.filled_by(grid.count(), cell => core_part(core, shape, cell))
   var parts: List<Part> = [
@@ -43,7 +47,8 @@ pub fn Anatomy.find(take shape: Silhouette, tap: Point) -> Anatomy? {
   ]
   for limb in limbs {
     for cell in limb.cells { seeds[cell] = parts.size }
-    parts.push(Part { kind: kind_of(limb, core, grid), root: limb.root, tip: limb.tip })
+    kind = if tails.has(limb) { Kind.tail } else { kind_of(limb, core, grid) }
+    parts.push(Part { kind, root: limb.root, tip: limb.tip })
   }
 
   nearest = spread_through(shape, grid.cells_where(cell => seeds[cell] is not none)).source
@@ -166,6 +171,26 @@ fn kind_on_body(limb: Limb, core: Core, grid: Grid) -> Kind {
 
   points_back = limb.direction().x * forward < -0.5
   if joint.x * forward < -0.6 and (joint.y > -0.6 or points_back) { :tail } else { :crest }
+}
+
+// Taken by itself, a tail that hangs from the rump may look like a leg. But it's behind the hind
+// legs, and ends well above their feet. The front feet are no guide, since the body may slope.
+fn hanging_tails(limbs: [Limb], core: Core, grid: Grid) -> List<Limb> {
+  forward = facing(core.head, core.body)
+  body = grid.cells_where(cell => core.is_body[cell]).map(cell => grid.center(cell).x * forward)
+  (some(rear), some(front)) = (body.min(), body.max()) else panic("the body has a cell")
+  in_rear_half = limbs.filter(limb => limb.root.x * forward < (rear + front) / 2.0)
+  hind_legs = in_rear_half.filter(limb => kind_of(limb, core, grid) == :leg)
+  lowest = hind_legs.max_by(leg => leg.tip.y) else return []
+
+  rump_end = min(rear + rump_length * core.body.radius, lowest.root.x * forward)
+  well_above_feet = lowest.tip.mix(lowest.root, 1.0 / 3.0).y
+  in_rear_half.filter(limb => {
+    limb.joint == :body
+      and limb.points_down()
+      and limb.root.x * forward < rump_end
+      and limb.tip.y < well_above_feet
+  })
 }
 
 // Halfway between the back and the belly, at this place along the body.

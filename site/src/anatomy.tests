@@ -111,10 +111,7 @@ fn Horse.on_paper(self, p: Point) -> Point {
   point(if @faces_left { -p.x } else { p.x }, p.y + p.x * turned(@slope, -0.2, 0.2))
 }
 
-test "on any slope, what a horse stands on is a leg, and what hangs from its rump is a tail" (
-  horse: Horse,
-) {
-  set_time_limit(2m)
+fn expect_true_names(horse: Horse) {
   (across, down) = (turned(horse.length, 330.0, 480.0), 180.0)
   leg_length = turned(horse.leg_length, 260.0, 420.0)
   ground = down + leg_length
@@ -124,8 +121,8 @@ test "on any slope, what a horse stands on is a leg, and what hangs from its rum
     oval(head.x, head.y, 140.0, 140.0).points(),
   ]
 
-  // With no tail in its way, the hind leg may be at the very end of the body.
-  hind = turned(horse.hind_place, -0.55, if horse.tail is none { -0.95 } else { -0.65 })
+  // With no tail in its way, the hind leg may be under the rump.
+  hind = turned(horse.hind_place, -0.55, if horse.tail is none { -0.9 } else { -0.65 })
   var places: List<F64> = [hind, 0.6]
   if horse.has_four_legs { places += [hind + 0.3, 0.3] }
   var ends = List<(Point, Kind)>()
@@ -140,7 +137,8 @@ test "on any slope, what a horse stands on is a leg, and what hangs from its rum
       .map(above => (turned(tail.joint, 0.0, 30.0) + above).to_radians())
       .map(angle => point(-across * angle.cos(), down * angle.sin()))
     bend = rim[1] + point(-turned(tail.swing, 40.0, 110.0), 70.0)
-    tip = point(bend.x - 15.0, ground - leg_length * turned(tail.clearance, 0.5, 0.9))
+    downhill = horse.on_paper(point(across * hind - bend.x, 0.0)).y
+    tip = point(bend.x - 15.0, ground + downhill - leg_length * turned(tail.clearance, 0.45, 0.7))
     lines.push([rim[1], bend, tip])
     width = point(turned(tail.width, 0.0, 70.0), 0.0)
     if tail.width > 0 { lines.push([rim[0], bend - width, tip - width, tip]) }
@@ -153,4 +151,28 @@ test "on any slope, what a horse stands on is a leg, and what hangs from its rum
   })
 
   expect ends.map(((end, _)) => anatomy.kind_at(horse.on_paper(end))) == ends.map(end => end.1)
+}
+
+test "on any slope, what a horse stands on is a leg, and what hangs from its rump is a tail" (
+  horse: Horse,
+) {
+  set_time_limit(2m)
+  expect_true_names(horse)
+}
+
+test "a tail that hangs from a high rump is no crest" {
+  tail = HangingTail { joint: 0, swing: 4, width: 0, clearance: 0 }
+  expect_true_names(Horse { slope: 20, length: 20, leg_length: 0, tail })
+}
+
+test "a lifted hind leg is a leg under the belly, but at the very rump it's taken for a tail" {
+  (x, kind) = each((-280, Kind.leg), (-370, Kind.tail))
+  standing = [-180, 180].map(place => through([(place, 160), (place, 500)]))
+  strokes = standing.list() + [
+    oval(0.0, 0.0, 400.0, 180.0),
+    oval(470.0, -170.0, 140.0, 140.0),
+    through([(x, 60), (x, 330)]),
+  ]
+  dog = anatomy_of(Drawing { strokes, head: Dot { x: 470, y: -170 } })
+  expect dog.kind_at(point(F64(x), 330.0)) == kind
 }
