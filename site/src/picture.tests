@@ -1,8 +1,8 @@
 // These read back the file that Save picture makes.
-import test_tabs { BrowserTab, wait }
+import test_tabs { BrowserTab, css, wait }
 import ./drawing { Drawing }
 import ./geometry { point }
-import ./steps { baby, open_with, placed, tap_at }
+import ./steps { baby, open_beast, open_with, placed, settle, stage, tap_at }
 
 with test_tabs
 
@@ -32,4 +32,67 @@ test "the elephants' picture is the same while they arrive, once they have, and 
   pictures.push(saved_picture(tab))
   expect placed(tab, baby, middle).y < seated.y - 50.0
   expect pictures.map(picture => picture == pictures[2]) == [true, true, true, true]
+}
+
+// The attributes that give the framing, and each relative's place and shape, as a file has them.
+fn on_stage(tab: BrowserTab) -> List<Text> {
+  var attributes: List<(Text, Text)> = [("#stage", "viewBox"), ("#stage .scenery", "transform")]
+  for number in 0..tab.count(css(".relative")) {
+    attributes.push(("[data-number='{number}']", "transform"))
+    attributes.push(("[data-number='{number}'] .coat", "d"))
+  }
+
+  attributes.map(((selector, name)) => {
+    value = tab.attribute(css(selector), name) else panic("{selector} has no {name}")
+    " {name}=\"{value}\""
+  })
+}
+
+// Each of these leaves the stage showing something that won't last.
+type Stir = open_dinosaur | more_young | new_head | hold_crayon_on_baby | hold_eraser_on_outline
+
+fn stir_up(tab: BrowserTab, stir: Stir) {
+  match stir {
+    :open_dinosaur => for label in ["Animals", "Dinosaur"] { tab.click(label) }
+    :more_young => tab.click("More young")
+    :new_head => {
+      tab.click("Head")
+      tap_at(tab, 300, 700)
+    }
+    :hold_crayon_on_baby => {
+      tab.click("Crayon")
+      seated = placed(tab, baby, point(900.0, 550.0))
+      tab.point_at(stage(), seated.x, seated.y)
+      tab.pointer_down()
+    }
+    :hold_eraser_on_outline => {
+      tab.click("Eraser")
+      tab.point_at(stage(), 800.0, 900.0)
+      tab.pointer_down()
+    }
+  }
+}
+
+test "whatever is going on, the file has the family as it will settle, and the stage goes on" {
+  set_time_limit(2m)
+  (stir, has_parts) = (each(Stir.all), each(false, true))
+  tab = open_beast()
+  tab.set_frame_rate(10)
+  if has_parts { tab.click("Parts") }
+  stir_up(tab, stir)
+  wait(300ms)
+
+  moving = (on_stage(tab), tab.count(css(".stroke")))
+  tab.press_in("Save picture", "enter")
+  expect (on_stage(tab), tab.count(css(".stroke"))) == moving
+
+  // Undo drops a line or a rub that's under way.
+  if stir is :hold_crayon_on_baby | :hold_eraser_on_outline { tab.press("ctrl+z") }
+  settle()
+  expect (on_stage(tab), tab.count(css(".stroke"))) != moving
+  picture = tab.downloads()[0].text()
+  expect on_stage(tab).count(attribute => not picture.contains(attribute)) == 0
+  for name in ["data-number", "data-ink", "data-part"] {
+    expect picture.split_text(" {name}=").list().size - 1 == tab.count(css("[{name}]"))
+  }
 }
