@@ -9,11 +9,12 @@ import ./gallery { Gallery }
 import ./hand
 import ./motion
 import ./parts
+import ./picture { Picture }
 import ./prompt { Prompt }
 import ./scene
 import ./sheet
 import ./shelf
-import ./stage { Stage, save_picture }
+import ./stage { Stage }
 import ./tools
 import ./tray { Tray }
 
@@ -63,6 +64,7 @@ view Page() {
       if scene.family is not none { <Controls/> }
     </main>
     <Tray/>
+    <Picture/>
     if @is_picking {
       <Gallery on.pick={run(:open(value))} on.close={@is_picking = false}/>
     }
@@ -94,7 +96,7 @@ view Header() {
     <button aria-label="Animals" on.click={@is_picking = true}>
       <Icon name={icons.paw_print}/><span class="caption">"Animals"</span>
     </button>
-    <button aria-label="Save picture" disabled={scene.family is none} on.click={save_picture()}>
+    <button aria-label="Save picture" disabled={scene.family is none} on.click={picture.save()}>
       <Icon name={icons.download}/><span class="caption">"Save picture"</span>
     </button>
     <button

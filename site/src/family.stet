@@ -53,6 +53,8 @@ pub fn Family.of(animal: Animal, count: YoungCount, aspect: F64) -> Family {
   best
 }
 
+pub fn Family.description(self) -> Text { "A grown-up animal with {@young.size} young" }
+
 // Goes round everyone, and their marks that stick out. Paint doesn't show outside the lines.
 pub fn Family.bounds_with_marks(self, animal: Animal, strokes: [Stroke]) -> Rect {
   marks = strokes.filter(stroke => stroke.ink.tip is :crayon | :eye).map(stroke => stroke.points())

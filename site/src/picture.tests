@@ -96,3 +96,15 @@ test "whatever is going on, the file has the family as it will settle, and the s
     expect picture.split_text(" {name}=").list().size - 1 == tab.count(css("[{name}]"))
   }
 }
+
+test "a walking family is saved in mid-stride, and walks on" {
+  tab = open_beast()
+  tab.set_frame_rate(10)
+  tab.click("Walk")
+  wait(400ms)
+  picture = saved_picture(tab)
+  striding = on_stage(tab)
+  expect striding.all(attribute => picture.contains(attribute))
+  wait(200ms)
+  expect on_stage(tab) != striding and tab.attribute("Walk", "aria-pressed") == "true"
+}

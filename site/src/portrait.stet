@@ -1,8 +1,8 @@
 // The family in its meadow.
 import ./animal { Animal }
-import ./arrival { arriving, hopping }
+import ./arrival { arrival_seconds, arriving, hopping }
 import ./family { Family }
-import ./geometry { point }
+import ./geometry { Rect, point }
 import ./motion
 import ./parts { Seat }
 import ./pose { Pose }
@@ -16,7 +16,8 @@ const strides_a_second = 0.9
 // How far a walker rises at each step, as a share of its height.
 const bounce_height = 0.012
 
-pub view Portrait(animal: Animal, family: Family) {
+// In a finished portrait, everyone has arrived, nobody is jumping, and no stroke is under way.
+pub view Portrait(animal: Animal, family: Family, view: Rect, is_finished: Bool = false) {
   live bounds = animal.anatomy.shape.bounds
   live body = animal.body_bounds(animal.adult)
   live strides = walk.seconds * strides_a_second
@@ -28,7 +29,7 @@ pub view Portrait(animal: Animal, family: Family) {
   }
 
   <Scenery
-    view={motion.view}
+    view={view}
     horizon={@bounds.bottom - 0.22 * @bounds.height()}
     travel={walk.total_seconds * animal.anatomy.facing()}
   />
@@ -38,20 +39,28 @@ pub view Portrait(animal: Animal, family: Family) {
     animal={animal}
     net={@net}
     pose={Pose.unmoved(@bounds.center()).lifted(@lift)}
+    is_finished={is_finished}
   />
   for index in 0..family.young.size {
-    <Young animal={animal} family={family} index={index} adult_lift={@lift}/>
+    <Young
+      animal={animal}
+      family={family}
+      index={index}
+      adult_lift={@lift}
+      is_finished={is_finished}
+    />
   }
   if parts.are_shown and family.ride is some(ride) {
     <Seat along={ride.seat.map(p => p - point(0.0, @lift))}/>
   }
 }
 
-view Young(animal: Animal, family: Family, index: Int, adult_lift: F64) {
+view Young(animal: Animal, family: Family, index: Int, adult_lift: F64, is_finished: Bool) {
   live one = family.young[index]
   live is_riding = index == family.young.size - 1 and family.ride is not none
   live body = animal.body_bounds(@one.net)
-  live look = arriving(animal, family, index, motion.arrived_seconds)
+  live seconds = if is_finished { arrival_seconds } else { motion.arrived_seconds }
+  live look = arriving(animal, family, index, @seconds)
   live youth = @look.youth
   live standing = animal.net_at(@youth)
 
@@ -70,7 +79,11 @@ view Young(animal: Animal, family: Family, index: Int, adult_lift: F64) {
     bounce(@strides) * bounce_height * @one.bounds.height()
   }
 
-  live jump = if motion.jump is some((jumper, share)) and jumper == index { share } else { 0.0 }
+  live jump = if not is_finished and motion.jump is some((jumper, share)) and jumper == index {
+    share
+  } else {
+    0.0
+  }
 
   if not @is_riding and @youth == @one.youth {
     <Shadow
@@ -83,6 +96,7 @@ view Young(animal: Animal, family: Family, index: Int, adult_lift: F64) {
     animal={animal}
     net={@net}
     pose={hopping(@look.pose.lifted(@lift), @one, @jump)}
+    is_finished={is_finished}
     youth={@youth}
   />
 }

@@ -30,24 +30,12 @@ fn press(event: PointerEvent) {
   hand.press(event.id, p)
 }
 
-// Saves the stage just as it looks.
-pub fn save_picture() {
-  svg = XMLSerializer().serialize_to_string(document.element("svg#stage"))
-  Files.download(File([svg], "animal-family.svg", type: "image/svg+xml"))
-}
-
 pub view Stage() {
   <svg
     id="stage"
     viewBox="{motion.view.left} {motion.view.top} {motion.view.width()} {motion.view.height()}"
     role="img"
-    aria-label={
-      if scene.family is some(family) {
-        "A grown-up animal with {family.young.size} young"
-      } else {
-        "The paper"
-      }
-    }
+    aria-label={scene.family?.description() else "The paper"}
     on.mount={ResizeObserver(_ => measure(element)).observe(element)}
     on.pointerdown={press(event)}
     on.pointermove={hand.move(event.id, under(event))}
@@ -56,7 +44,7 @@ pub view Stage() {
     on.contextmenu={event.prevent_default()}
   >
     if scene.animal is some(animal) and scene.family is some(family) {
-      <Portrait animal={animal} family={family}/>
+      <Portrait animal={animal} family={family} view={motion.view}/>
     } else {
       <Sketch/>
     }
