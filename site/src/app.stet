@@ -20,6 +20,9 @@ import ./tray { Tray }
 
 const config = site.Config { base: "./" }
 
+// A kept drawing goes only after a yes to the question about that very drawing.
+claim before shelf.delete(kept) { gallery.may_delete(kept) returned true }
+
 type Command = undo | redo | start_over | open(Drawing)
 
 const shortcut_list: List<shortcuts.Command<Command>> = [

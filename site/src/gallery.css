@@ -1,10 +1,10 @@
 h2 { margin: 0; }
 
-.examples { display: flex; flex-wrap: wrap; justify-content: center; gap: 10px; margin: 16px 0; }
+.examples { display: flex; flex-wrap: wrap; justify-content: center; align-items: start; gap: 10px; margin: 16px 0; }
+.examples > * { flex: 0 1 136px; }
 
-.examples button {
+.animal {
   display: grid;
-  flex: 0 1 136px;
   gap: 6px;
   padding: 10px;
   border-radius: 16px;
@@ -14,6 +14,15 @@ h2 { margin: 0; }
   text-align: center;
 }
 
-.examples button:hover { background: #ffe28a; }
+.animal:hover { background: #ffe28a; }
 
-svg { width: 100%; height: 90px; }
+.thumbnail { width: 100%; height: 90px; }
+
+.kept { display: grid; }
+.kept > .ghost { min-height: 44px; font-size: 0.9rem; }
+
+.question { width: min(22rem, 100vw - 48px); text-align: center; }
+.question .thumbnail { height: min(180px, 35dvh); margin-top: 12px; }
+
+.answers { display: flex; gap: 10px; }
+.answers button { flex: 1; min-height: 44px; font-weight: 700; }
