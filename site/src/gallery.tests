@@ -82,17 +82,16 @@ test "a long shelf shows its newest drawings first, and the rest when they're as
   expect (saved_drawing(tab).strokes[0].dots[0].y - 300).abs() < 5
 }
 
-// Keeps a drawing of one line for each of these heights, by which the tests tell them apart.
+// Keeps a drawing that's one level line. The tests tell such drawings apart by their heights.
+fn keep_line_at(tab: BrowserTab, y: Int) {
+  tab.store(:local, "drawing", json.encode(Drawing { strokes: [through([(300, y), (900, y)])] }))
+  choose(tab, "Draw my own")
+}
+
 fn open_with_kept(heights: [Int]) -> BrowserTab {
   tab = open_with(Drawing {})
-  for y in heights {
-    tab.store(:local, "drawing", json.encode(Drawing { strokes: [through([(300, y), (900, y)])] }))
-    tab.click("Draw my own")
-    wait(1s)
-  }
-
-  tab.click("Animals")
-  wait(1s)
+  for y in heights { keep_line_at(tab, y) }
+  choose(tab, "Animals")
   tab
 }
 
@@ -172,4 +171,99 @@ test "deleting the drawing that's on the sheet leaves it and its Undo, and it's 
   expect tab.count(css(".kept")) == 1
   choose(tab, "My drawing 1")
   expect saved_drawing(tab) == own
+}
+
+fn touch(tab: BrowserTab, target: Str, x: F64, y: F64) {
+  box = tab.bounding_box(target)
+  tab.finger_down(target, x - box.x, y - box.y)
+  tab.finger_up()
+}
+
+test "on a phone, a double tap on Delete doesn't answer, though an answer comes up under it" {
+  set_time_limit(2m)
+  (answer, delete, left) = each(
+    ("Yes, delete it", "Delete My drawing 3", [100, 200].list()),
+    ("Keep it", "Delete My drawing 2", [100, 200, 300].list()),
+  )
+  tab = open_with_kept([100, 200, 300])
+  tab.resize(360, 500)
+  choose(tab, delete)
+  box = tab.bounding_box(answer)
+  tab.press("escape")
+  tab.scroll_by(css("dialog"), 0.0, tab.bounding_box(delete).y - box.y)
+  wait(1s)
+
+  (x, y) = (box.x + box.width / 2.0, box.y + box.height / 2.0)
+  for pause in [50ms, 250ms, 450ms] {
+    touch(tab, delete, x, y)
+    wait(pause)
+    touch(tab, answer, x + 6.0, y + 6.0)
+    wait(1s)
+    expect is_asking(tab)
+    tab.press("escape")
+  }
+
+  touch(tab, delete, x, y)
+  wait(1s)
+  touch(tab, answer, x, y)
+  expect not is_asking(tab) and kept_heights(tab) == left
+}
+
+test "a double click on Yes deletes one drawing, and opens nothing that's under it" {
+  set_time_limit(2m)
+  tab = open_with_kept([100, 200, 300])
+  choose(tab, "Delete My drawing 2")
+  tab.double_click("Yes, delete it")
+  wait(1s)
+  expect not is_asking(tab) and kept_heights(tab) == [100, 300]
+  expect saved_drawing(tab) == Drawing {}
+}
+
+test "a yes deletes just the drawing that it shows, whatever another tab has deleted meanwhile" {
+  set_time_limit(2m)
+  (other, left) = each((1, [300].list()), (2, [100, 300].list()), (3, [100].list()))
+  first = open_with_kept([100, 200, 300])
+  second = open_tab("/")
+  choose(first, "Delete My drawing 2")
+  for label in ["Animals", "Delete My drawing {other}", "Yes, delete it"] { choose(second, label) }
+  expect height_in(first, ".question") == 200
+  choose(first, "Yes, delete it")
+  expect kept_heights(first) == left and kept_heights(second) == left
+}
+
+test "whatever two tabs keep, ask and answer, a drawing goes only at a yes to its own picture" {
+  set_time_limit(2m)
+  var rng = random.new(each(0..2))
+  var kept: List<Int> = [100, 200, 300]
+  tabs = [open_with_kept(kept), open_tab("/")]
+  choose(tabs[1], "Animals")
+  for i in 0..20 {
+    tab = tabs[rng.below(2)]
+    if is_asking(tab) {
+      seen = height_in(tab, ".question")
+      agrees = rng.below(3) > 0
+      choose(tab, if agrees { "Yes, delete it" } else { "Keep it" })
+      if agrees { kept.retain(height => height != seen) }
+    } else if kept.is_empty() or rng.below(3) == 0 {
+      choose(tab, "Never mind")
+      keep_line_at(tab, 400 + 10 * i)
+      choose(tab, "Animals")
+      kept.push(400 + 10 * i)
+    } else {
+      index = rng.below(kept.size)
+      choose(tab, "Delete My drawing {index + 1}")
+      expect height_in(tab, ".question") == kept[index]
+    }
+
+    expect tabs.all(either => kept_heights(either) == kept)
+  }
+}
+
+test "a drawing can be deleted when the browser is too full to save" {
+  tab = open_with_kept([100, 200])
+  tab.set_storage_full(true)
+  for label in ["Delete My drawing 1", "Yes, delete it"] { choose(tab, label) }
+  tab.reload()
+  choose(tab, "Animals")
+  expect kept_heights(tab) == [200]
 }
