@@ -5,7 +5,7 @@ import ./artwork { Artwork }
 import ./drawing { Drawing }
 import ./examples { Example }
 import ./geometry { Rect }
-import ./lines { Line, region_within }
+import ./lines { Line, path_through, region_within }
 import ./shelf { Kept }
 import ./silhouette { Silhouette }
 
@@ -97,8 +97,9 @@ view Question(drawing: Drawing, on.answer: Bool) {
 }
 
 view Thumbnail(number: Int, drawing: Drawing) {
-  live inside =
-    Silhouette.of(drawing.outline()).map(shape => region_within(shape.borders(_ => true)))
+  live shape = Silhouette.of(drawing.outline())
+  live inside = @shape.map(shape => region_within(shape.borders(_ => true)))
+  live sticks = (@shape?.sticks() else []).map(stick => path_through(stick))
   live inked = Rect.around(drawing.strokes.flat_map(stroke => stroke.points()))
 
   frame = @inked?.padded(40.0) else return
@@ -112,6 +113,7 @@ view Thumbnail(number: Int, drawing: Drawing) {
     <Artwork
       number={first_number + number}
       inside={@inside}
+      sticks={@sticks}
       dry={drawing.strokes.map(stroke => Line.as_drawn(stroke))}
       wet={[]}
       scale={0.3}

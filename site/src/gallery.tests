@@ -2,6 +2,7 @@ import json
 import random
 import test_tabs { BrowserTab, css, open_tab, wait }
 import ./drawing { Drawing }
+import ./geometry { distance, point }
 import ./sketches { through }
 import ./steps { draw, open_beast, open_with, path_points, saved_drawing }
 
@@ -266,4 +267,15 @@ test "a drawing can be deleted when the browser is too full to save" {
   tab.reload()
   choose(tab, "Animals")
   expect kept_heights(tab) == [200]
+}
+
+test "the question's picture has paint on a stick leg, which may be all that marks that version" {
+  cat = Example.cat.drawing()
+  tab = open_with(cat.adding(through([(790, 1000)], tip: :brush)))
+  for label in ["Draw my own", "Animals", "Delete My drawing 1"] { choose(tab, label) }
+  sticks = List.filled_by(
+    tab.count(css(".question mask path")),
+    i => path_points(tab, ".question mask path:nth-of-type({i + 1})"),
+  )
+  expect sticks.flatten().any(p => distance(p, point(790.0, 1000.0)) < 7.0)
 }
