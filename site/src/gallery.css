@@ -26,3 +26,4 @@ h2 { margin: 0; }
 
 .answers { display: flex; gap: 10px; }
 .answers button { flex: 1; min-height: 44px; font-weight: 700; }
+.answers.early { opacity: 0.6; pointer-events: none; }

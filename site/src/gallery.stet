@@ -15,6 +15,8 @@ const first_number = 100
 // A thumbnail takes a moment to work out, so a long shelf is shown this many at a time.
 const batch = 9
 
+const slowest_double_tap = 700ms
+
 // The question holds its own copy, so that nothing in another tab can change what it's about.
 var in_question: Kept? = none
 var is_yes: Bool? = none
@@ -79,8 +81,16 @@ pub view Gallery(on.pick: Drawing, on.close) {
   }
 }
 
-// Stet drops the rest of a double tap that opens or closes a dialog, so that can't answer this.
 view Question(drawing: Drawing, on.answer: Bool) {
+  var takes_taps = false
+
+  // An answer may come up under the finger. Stet drops a second tap only if it's quick and close.
+  task outlast_double_tap {
+    await next_draw()
+    await sleep(slowest_double_tap)
+    @takes_taps = true
+  }
+
   <dialog.AlertDialog
     class="light question"
     aria-label="Delete this drawing?"
@@ -89,7 +99,7 @@ view Question(drawing: Drawing, on.answer: Bool) {
     <h2>"Delete this drawing?"</h2>
     <Thumbnail number={Example.all.size} drawing={drawing}/>
     <p>"It will be gone from Animals for good."</p>
-    <div class="answers">
+    <div class="answers" class.early={not @takes_taps}>
       <button autofocus on.click={on.answer(false)}>"Keep it"</button>
       <button class="danger" on.click={on.answer(true)}>"Yes, delete it"</button>
     </div>

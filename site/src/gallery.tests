@@ -195,10 +195,12 @@ test "on a phone, a double tap on Delete doesn't answer, though an answer comes 
   wait(1s)
 
   (x, y) = (box.x + box.width / 2.0, box.y + box.height / 2.0)
-  for pause in [50ms, 250ms, 450ms] {
+
+  // A small child's second tap may be slow, and wide of the first.
+  for (pause, wobble) in [(50ms, 6.0), (250ms, 40.0), (450ms, 6.0), (650ms, 0.0)] {
     touch(tab, delete, x, y)
     wait(pause)
-    touch(tab, answer, x + 6.0, y + 6.0)
+    touch(tab, css(".question"), x + wobble, y + 6.0)
     wait(1s)
     expect is_asking(tab)
     tab.press("escape")
