@@ -66,7 +66,7 @@ dialog { width: min(32rem, 100vw - 24px); max-width: none; }
 }
 
 @media (prefers-reduced-motion: no-preference) {
-  .scenery { animation: appear 0.9s; }
+  .meadow { animation: appear 0.9s; }
 }
 
 @keyframes appear {

@@ -36,7 +36,7 @@ test "the elephants' picture is the same while they arrive, once they have, and 
 
 // The attributes that give the framing, and each relative's place and shape, as a file has them.
 fn on_stage(tab: BrowserTab) -> List<Text> {
-  var attributes: List<(Text, Text)> = [("#stage", "viewBox"), ("#stage .scenery", "transform")]
+  var attributes: List<(Text, Text)> = [("#stage", "viewBox"), ("#stage .meadow", "transform")]
   for number in 0..tab.count(css(".relative")) {
     attributes.push(("[data-number='{number}']", "transform"))
     attributes.push(("[data-number='{number}'] .coat", "d"))

@@ -3,11 +3,11 @@ import ./animal { Animal }
 import ./arrival { arrival_seconds, arriving, hopping }
 import ./family { Family }
 import ./geometry { Rect, point }
+import ./meadow { Meadow, Shadow }
 import ./motion
 import ./parts { Seat }
 import ./pose { Pose }
 import ./relative { Relative }
-import ./scenery { Scenery, Shadow }
 import ./stride { bounce }
 import ./walk
 
@@ -28,7 +28,7 @@ pub view Portrait(animal: Animal, family: Family, view: Rect, is_finished: Bool 
     animal.adult
   }
 
-  <Scenery
+  <Meadow
     view={view}
     horizon={@bounds.bottom - 0.22 * @bounds.height()}
     travel={walk.total_seconds * animal.anatomy.facing()}

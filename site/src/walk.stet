@@ -4,7 +4,7 @@ import ./stride { Stride }
 
 pub var is_on = false
 
-// How long this walk has lasted, and how long all of them have, which is what moves the scenery.
+// How long this walk has lasted, and how long all of them have, which is what moves the meadow.
 pub var seconds = 0.0
 pub var total_seconds = 0.0
 

@@ -17,14 +17,14 @@ const grass_speed = 70.0
 // `horizon` is where the grass begins, on the paper, and `travel` is how many seconds the family
 // has walked to the right. Inside, everything is measured in thousandths of the picture's typical
 // side, from its top left corner.
-pub view Scenery(view: Rect, horizon: F64, travel: F64) {
+pub view Meadow(view: Rect, horizon: F64, travel: F64) {
   live unit = (view.width() * view.height()).sqrt() / 1000.0
   live width = view.width() / @unit
   live height = view.height() / @unit
   live grass = (horizon - view.top) / @unit
 
   <g
-    class="scenery"
+    class="meadow"
     transform="translate({view.left} {view.top}) scale({@unit})"
     clip-path="url(#picture)"
   >
