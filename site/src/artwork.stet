@@ -7,7 +7,10 @@ const everywhere = "M -20000 -20000 H 20000 V 20000 H -20000 Z"
 // Paint on a stick is this much wider than it, so that no dark edge shows.
 const paint_overlap = 4.0
 
-// All the strokes. The brush's go under the others, and are kept `inside` the outline. `sticks`
+// A little one's lines are thinner than the adult's, but not so thin that they fade away.
+fn boldness_at(scale: F64) -> F64 { scale.pow(-0.4) }
+
+// An animal's strokes. The brush's go under the others, and are kept `inside` the outline. `sticks`
 // have no inside, so the paint goes over those. Each Artwork on the page needs its own `number`.
 pub view Artwork(
   number: Int,
@@ -17,8 +20,7 @@ pub view Artwork(
   sticks: [Text] = [],
   scale: F64 = 1.0,
 ) {
-  // A little one's lines are thinner than the adult's, but not so thin that they fade away.
-  live boldness = scale.pow(-0.4)
+  live boldness = boldness_at(scale)
 
   <clipPath id="inside-{number}"><path d={inside else everywhere}/></clipPath>
   <g fill="none" stroke-linecap="round" stroke-linejoin="round">
@@ -45,6 +47,18 @@ pub view Artwork(
       </mask>
       <use href="#paint-{number}" mask="url(#sticks-{number})"/>
     }
+  </g>
+}
+
+// Scenery has no coat to keep its paint in.
+pub view Scenery(dry: [Line], wet: [Line] = [], scale: F64 = 1.0) {
+  live boldness = boldness_at(scale)
+
+  <g class="scenery" fill="none" stroke-linecap="round" stroke-linejoin="round">
+    <Paint lines={dry}/>
+    <Paint lines={wet}/>
+    <Pencilwork lines={dry} boldness={@boldness}/>
+    <Pencilwork lines={wet} boldness={@boldness}/>
   </g>
 }
 

@@ -1,4 +1,5 @@
 // Which part of the paper the stage shows.
+import ./drawing { Stroke }
 import ./geometry { Point, Rect, mix, point }
 
 // A fresh sheet has this area, whatever its shape, so the pen feels the same on any screen.
@@ -30,6 +31,24 @@ pub fn Screen.family_view(self, family: Rect) -> Rect {
   // A tiny drawing isn't blown up so far that the pen would be too fat to use.
   least_zoom = 0.5 * @sheet_view(none).width() / @width
   centered(wanted.center(), @width * max(zoom, least_zoom), @height * max(zoom, least_zoom))
+}
+
+// Widens a view just enough to take in the scenery. It keeps its center, so the answer depends only
+// on what sticks out furthest, and a new line that's in view can't change it.
+pub fn widened(view: Rect, scenery: [Stroke]) -> Rect {
+  var wanted = view
+  for stroke in scenery {
+    wanted = wanted.joined(stroke.bounds().padded(stroke.ink.tip.width / 2.0))
+  }
+
+  across = max(view.left - wanted.left, wanted.right - view.right) / view.width()
+  down = max(view.top - wanted.top, wanted.bottom - view.bottom) / view.height()
+  zoom = 1.0 + 2.0 * max(across, down)
+  if wanted == view {
+    view
+  } else {
+    centered(view.center(), view.width() * zoom, view.height() * zoom)
+  }
 }
 
 // The point of the paper that's under a pixel. One beyond the stage is moved to its edge.

@@ -1,3 +1,5 @@
+import ./drawing { Dot, Ink, Tip }
+
 const tablet = Screen { width: 1000.0, height: 700.0 }
 
 test "a sheet has the stage's shape, and keeps still for what's drawn on it" {
@@ -24,4 +26,27 @@ test "a family is shown whole and centered, on a screen of any shape" {
   view = screen.family_view(family)
   expect view.joined(family) == view and (view.center() - family.center()).length() < 0.001
   expect (view.width() / view.height()).is_near(screen.aspect(), 0.001)
+}
+
+fn dab(dot: Dot, tip: Tip) -> Stroke { Stroke { ink: Ink { tip, color: :ink }, dots: [dot] } }
+
+test "a view is widened about its center, just enough for the edge of the paint" {
+  view = Rect { left: 0.0, top: 0.0, right: 1000.0, bottom: 500.0 }
+  expect widened(view, []) == view and widened(view, [dab(Dot { x: 993, y: 7 }, :pen)]) == view
+  expect widened(view, [dab(Dot { x: 1473, y: 250 }, :brush)])
+    == Rect { left: -500.0, top: -250.0, right: 1500.0, bottom: 750.0 }
+}
+
+test "a widened view has all the scenery, keeps its shape, and isn't moved by more that's in it" (
+  dots: List<Dot>,
+  more: Dot,
+) {
+  sheet = each(tablet, Screen { width: 360.0, height: 520.0 }).sheet_view(none)
+  scenery = dots.map(dot => dab(dot, :brush))
+  view = widened(sheet, scenery)
+  expect dots.all(dot => view.padded(-26.999).has(dot.point()))
+  expect (view.width() / view.height()).is_near(sheet.width() / sheet.height(), 0.001)
+  if view.padded(-27.001).has(more.point()) {
+    expect widened(sheet, scenery + [dab(more, :brush)]) == view
+  }
 }

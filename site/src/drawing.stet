@@ -1,6 +1,6 @@
 // What the child has drawn. It's all that the page saves, and the family is worked out from it.
 import json { Json }
-import ./geometry { Point, distance, point }
+import ./geometry { Point, Rect, distance, point }
 
 const farthest = 10_000
 
@@ -47,12 +47,23 @@ pub table Tip | width: F64 {
 
 pub data Ink { tip: Tip, color: Color }
 
-// An addition is a part of the outline that was drawn after the head was tapped.
-pub data Stroke { ink: Ink, dots: List<Dot>, is_addition: Bool = false } where dots.size >= 1
+// An addition is a pen line that wasn't part of the outline when the head was tapped. Scenery is
+// shown once, and belongs to nobody.
+pub data Stroke { ink: Ink, dots: List<Dot>, is_addition: Bool = false, is_scenery: Bool = false }
+  where dots.size >= 1
 
-pub fn Stroke.is_outline(self) -> Bool { @ink.tip == :pen }
+pub fn Stroke.is_outline(self) -> Bool { @ink.tip == :pen and not @is_scenery }
 
 pub fn Stroke.points(self) -> List<Point> { @dots.map(dot => dot.point()) }
+
+// Goes round the middle of the line, and not its edges.
+pub fn Stroke.bounds(self) -> Rect { Rect.around(@points()) else panic("a stroke has a dot") }
+
+pub fn on_animal(strokes: [Stroke]) -> List<Stroke> {
+  strokes.filter(stroke => not stroke.is_scenery)
+}
+
+pub fn in_scenery(strokes: [Stroke]) -> List<Stroke> { strokes.filter(stroke => stroke.is_scenery) }
 
 pub fn Stroke.extend_to(edit self, p: Point) {
   last = @dots[@dots.size - 1]
@@ -71,6 +82,6 @@ pub Drawing is Json
 pub fn Drawing.outline(self) -> List<Stroke> { @strokes.filter(stroke => stroke.is_outline()) }
 
 pub fn Drawing.adding(self, stroke: Stroke) -> Drawing {
-  is_addition = stroke.is_outline() and @head is not none
+  is_addition = stroke.ink.tip == :pen and @head is not none
   Drawing { ..self, strokes: @strokes + [Stroke { ..stroke, is_addition }] }
 }

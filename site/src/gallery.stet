@@ -1,8 +1,8 @@
 // A dialog of animals to start from: the ready-made ones, and the child's earlier drawings.
 import icons { Icon }
 import widgets/dialog
-import ./artwork { Artwork }
-import ./drawing { Drawing }
+import ./artwork { Artwork, Scenery }
+import ./drawing { Drawing, in_scenery, on_animal }
 import ./examples { Example }
 import ./geometry { Rect }
 import ./lines { Line, path_through, region_within }
@@ -119,12 +119,13 @@ view Thumbnail(number: Int, drawing: Drawing) {
     viewBox="{frame.left} {frame.top} {frame.width()} {frame.height()}"
     aria-hidden="true"
   >
+    <Scenery dry={in_scenery(drawing.strokes).map(stroke => Line.as_drawn(stroke))} scale={0.3}/>
     if @inside is some(inside) { <path d={inside} fill={drawing.coat.hex}/> }
     <Artwork
       number={first_number + number}
       inside={@inside}
       sticks={@sticks}
-      dry={drawing.strokes.map(stroke => Line.as_drawn(stroke))}
+      dry={on_animal(drawing.strokes).map(stroke => Line.as_drawn(stroke))}
       wet={[]}
       scale={0.3}
     />

@@ -28,7 +28,7 @@ pub live wet_strokes: List<Stroke> = if @gesture?.work is some(:draw(stroke)) {
 live touched: List<Stroke> = if @gesture?.work is some(:rub(_, strokes)) { strokes } else { [] }
 
 // The finished strokes, less any that the eraser is about to take.
-pub live dry_strokes = eraser.remaining(sheet.drawing.strokes, @touched)
+pub live dry_strokes = eraser.remaining(sheet.animal_strokes, @touched)
 
 pub fn press(pointer: Int, p: Point) {
   if @gesture is some(gesture) and gesture.pointer != pointer { return }
@@ -41,7 +41,7 @@ fn work_at(p: Point) -> Work? {
   }
 
   if tools.tool == :eraser {
-    return :rub(p, eraser.touched(sheet.drawing.strokes, scene.shape, p, p))
+    return :rub(p, eraser.touched(sheet.animal_strokes, scene.shape, p, p))
   }
 
   if not scene.is_on_animal(p) { return none }
@@ -53,7 +53,7 @@ pub fn move(pointer: Int, p: Point) {
     match edit gesture.work {
       :draw(stroke) => if stroke.ink.tip != :eye { stroke.extend_to(p) }
       :rub(last, touched) => {
-        for stroke in eraser.touched(sheet.drawing.strokes, scene.shape, last, p) {
+        for stroke in eraser.touched(sheet.animal_strokes, scene.shape, last, p) {
           touched.push_unique(stroke)
         }
 
@@ -77,7 +77,7 @@ pub fn release(pointer: Int) {
 }
 
 fn has_strayed(stroke: Stroke) -> Bool {
-  scene.animal is some(animal) and is_stray(stroke, sheet.drawing.strokes, animal.anatomy.shape)
+  scene.animal is some(animal) and is_stray(stroke, sheet.animal_strokes, animal.anatomy.shape)
 }
 
 // While this runs, the prompt says where to draw.

@@ -1,6 +1,7 @@
 // The family in its meadow.
 import ./animal { Animal }
 import ./arrival { arrival_seconds, arriving, hopping }
+import ./backdrop { Backdrop }
 import ./family { Family }
 import ./geometry { Rect, point }
 import ./meadow { Meadow, Shadow }
@@ -33,6 +34,7 @@ pub view Portrait(animal: Animal, family: Family, view: Rect, is_finished: Bool 
     horizon={@bounds.bottom - 0.22 * @bounds.height()}
     travel={walk.total_seconds * animal.anatomy.facing()}
   />
+  <Backdrop/>
   <Shadow under={point(@body.center().x, @bounds.bottom)} width={@body.width()}/>
   <Relative
     number={0}

@@ -4,7 +4,7 @@ import ./beasts { line_through }
 import ./drawing { Dot, Drawing }
 import ./examples { Example }
 import ./geometry { Point, Rect, distance, nearest_on_line }
-import ./sketches { beast_with_back, encloses, oval, through }
+import ./sketches { beast_with_back, encloses, horse, horse_head, oval, through }
 import ./steps {
   adult, baby, drag_through, draw, everyone, open_beast, open_with, path_borders, path_points,
   placed, stage, tap_at,
@@ -38,24 +38,16 @@ test "a horse's hanging tail is a tail, whichever way it faces" {
     (480, 640), (400, 900), (340, 860), (420, 560), (500, 500),
   ]
   forward = each(1, -1)
-  horse = Drawing {
+  two_legged = Drawing {
     strokes: [through(outline.map(((x, y)) => (1000 + forward * (x - 1000), y)))],
     head: Dot { x: 1000 + forward * 400, y: 340 },
   }
 
-  expect legs_and_tails(horse) == ["2 legs", "tail"]
+  expect legs_and_tails(two_legged) == ["2 legs", "tail"]
 }
 
 test "so is the tail of a horse with four legs" {
-  outline = through([
-    (520, 520), (800, 540), (1100, 520), (1260, 260), (1330, 170), (1360, 240), (1600, 380),
-    (1560, 460), (1380, 410), (1280, 640), (1260, 780), (1240, 790), (1240, 1130), (1170, 1130),
-    (1170, 790), (1100, 790), (1100, 1130), (1030, 1130), (1030, 790), (730, 790), (730, 1130),
-    (660, 1130), (660, 790), (590, 790), (590, 1130), (520, 1130), (520, 790), (480, 640),
-    (400, 900), (340, 860), (420, 560), (520, 520),
-  ])
-  expect legs_and_tails(Drawing { strokes: [outline], head: Dot { x: 1410, y: 340 } })
-    == ["4 legs", "tail"]
+  expect legs_and_tails(Drawing { strokes: [horse], head: horse_head }) == ["4 legs", "tail"]
 }
 
 test "a caterpillar's last leg is a leg" {

@@ -12,7 +12,7 @@ pub view Prompt() {
 }
 
 fn while_sketching() -> Text {
-  if sheet.drawing.strokes.is_empty() { return "Draw a big grown-up animal, from the side." }
+  if sheet.animal_strokes.is_empty() { return "Draw a big grown-up animal, from the side." }
   if tools.tool == :eraser { return "Rub a line to take it away." }
   if scene.shape is none { return "Keep going! Join up the line to give it a body." }
   "All drawn? Tap its head!"

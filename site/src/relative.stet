@@ -16,7 +16,7 @@ live dry = pinned(hand.dry_strokes)
 live wet = pinned(hand.wet_strokes)
 
 // The drawing as it stands, whatever the hand is in the middle of.
-live finished = pinned(sheet.drawing.strokes)
+live finished = pinned(sheet.animal_strokes)
 
 fn pinned(strokes: [Stroke]) -> List<Pinned> {
   pin_strokes(strokes, scene.animal?.lattice else return [])

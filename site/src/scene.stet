@@ -3,7 +3,7 @@
 import storage
 import ./anatomy { Anatomy }
 import ./animal { Animal }
-import ./camera { Screen }
+import ./camera { Screen, widened }
 import ./family { Family, YoungCount }
 import ./geometry { Point, Rect }
 import ./sheet
@@ -16,15 +16,17 @@ pub live young_count = @saved_count.value
 
 live outline = sheet.drawing.outline()
 live head = sheet.drawing.head
-live inked = Rect.around(sheet.drawing.strokes.flat_map(stroke => stroke.points()))
+live inked = Rect.around(sheet.animal_strokes.flat_map(stroke => stroke.points()))
 
 pub live shape = Silhouette.of(@outline)
 pub live animal = find_animal()
 pub live family = @animal.map(found => Family.of(found, @young_count, @screen.aspect()))
 
 // The part of the paper that the stage should show.
-pub live framing = if @animal is some(animal) and @family is some(family) {
-  @screen.family_view(family.bounds_with_marks(animal, sheet.drawing.strokes))
+pub live framing = widened(@animal_framing, sheet.scenery)
+
+live animal_framing = if @animal is some(animal) and @family is some(family) {
+  @screen.family_view(family.bounds_with_marks(animal, sheet.animal_strokes))
 } else {
   @screen.sheet_view(@inked)
 }

@@ -1,7 +1,7 @@
 // The drawing, which is kept in the browser, and its history.
 import storage
 import extra/undo
-import ./drawing { Drawing }
+import ./drawing { Drawing, in_scenery, on_animal }
 import ./examples { Example }
 
 const undo_steps = 200
@@ -13,6 +13,8 @@ live saved =
   storage.slot("drawing", Example.anteater.drawing(), on.outside_change: @history.clear())
 
 pub live drawing = @saved.value
+pub live animal_strokes = on_animal(@drawing.strokes)
+pub live scenery = in_scenery(@drawing.strokes)
 pub live can_undo = @history.can_undo()
 pub live can_redo = @history.can_redo()
 

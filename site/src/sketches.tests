@@ -9,6 +9,8 @@ pub fn through(corners: [(Int, Int)], tip: Tip = :pen) -> Stroke {
   Stroke { ink: Ink { tip, color: :ink }, dots: corners.map(((x, y)) => Dot { x, y }) }
 }
 
+pub fn as_scenery(stroke: Stroke) -> Stroke { Stroke { ..stroke, is_scenery: true } }
+
 // An ellipse, which starts at its right and goes `share` of the way round.
 pub fn oval(x: F64, y: F64, across: F64, down: F64, share: F64 = 1.0) -> Stroke {
   dots = List.filled_by(61, i => {
@@ -51,3 +53,20 @@ pub fn beast_with_back(back: [(Int, Int)]) -> Drawing {
   outline = back.list() + head.list() + legs.list() + [back[0]]
   Drawing { strokes: [through(outline)], head: Dot { x: 1620, y: 390 } }
 }
+
+// A horse that's one line, with four legs that end at y = 1130, and a hanging tail.
+pub const horse_corners: List<(Int, Int)> = [
+  (520, 520), (800, 540), (1100, 520), (1260, 260), (1330, 170), (1360, 240), (1600, 380),
+  (1560, 460), (1380, 410), (1280, 640), (1260, 780), (1240, 790), (1240, 1130), (1170, 1130),
+  (1170, 790), (1100, 790), (1100, 1130), (1030, 1130), (1030, 790), (730, 790), (730, 1130),
+  (660, 1130), (660, 790), (590, 790), (590, 1130), (520, 1130), (520, 790), (480, 640),
+  (400, 900), (340, 860), (420, 560), (520, 520),
+]
+
+pub const horse: Stroke = through(horse_corners)
+pub const horse_head: Dot = Dot { x: 1410, y: 340 }
+
+// What children put round a horse.
+pub const ground: Stroke = through([(200, 1130), (1800, 1130)])
+pub const sun: Stroke = oval(200.0, 200.0, 100.0, 100.0)
+pub const letter: Stroke = through([(1800, 100), (1800, 220), (1870, 220)])

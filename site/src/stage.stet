@@ -1,6 +1,7 @@
 // The paper, where the child draws and the family appears.
 import browser
 import ./artwork { Artwork }
+import ./backdrop { Backdrop }
 import ./examples { Example }
 import ./geometry { Point, Rect }
 import ./hand
@@ -57,6 +58,7 @@ view Sketch() {
   live dry_lines = hand.dry_strokes.map(stroke => Line.as_drawn(stroke))
 
   if @inside is none { <Suggestion view={motion.view}/> }
+  <Backdrop/>
   if @inside is some(inside) {
     <path class="coat" d={inside} fill={sheet.drawing.coat.hex} opacity="0.3"/>
   }

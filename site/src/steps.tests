@@ -1,8 +1,8 @@
 // What the page tests do with the page, and how they read it back.
 import json
 import test_tabs { BrowserTab, css, open_blank_tab, wait }
-import ./drawing { Drawing }
-import ./geometry { Point, point }
+import ./drawing { Drawing, in_scenery }
+import ./geometry { Point, Rect, point }
 import ./sketches { beast_with_back }
 
 pub fn stage() -> Text { css("#stage") }
@@ -74,4 +74,37 @@ fn points_in(path: Str) -> List<Point> {
     (x, some(y)) = word.cut(',') else return none
     point(try x.to_float(), try y.to_float())
   })
+}
+
+// The lines of the scenery that's in the element that matches, from the bottom up.
+pub fn scenery_in(tab: BrowserTab, selector: Str = "#stage") -> List<List<Point>> {
+  List.filled_by(tab.count(css("{selector} .scenery path")), i => {
+    path_points(tab, "{selector} .scenery path:nth-of-type({i + 1})")[1..].list()
+  })
+}
+
+// Everyone's place, size, coat and outline, for a family that has three young.
+pub fn family_on(tab: BrowserTab) -> List<Text?> {
+  everyone.flat_map(who => {
+    lines = List.filled_by(
+      tab.count(css("{who} [data-ink=pen]")),
+      i => tab.attribute(css("{who} [data-ink=pen]:nth-of-type({i + 1})"), "d"),
+    )
+    lines + [tab.attribute(css(who), "transform"), tab.attribute(css("{who} .coat"), "d")]
+  })
+}
+
+// Whether all of the scenery is on the stage, with the whole width of each line.
+pub fn is_scenery_in_view(tab: BrowserTab) -> Bool {
+  view = view_of(tab).padded(0.001)
+  in_scenery(saved_drawing(tab).strokes).all(stroke => {
+    stroke.points().all(p => view.padded(-stroke.ink.tip.width / 2.0).has(p))
+  })
+}
+
+pub fn view_of(tab: BrowserTab) -> Rect {
+  numbers =
+    (tab.attribute(stage(), "viewBox") else "").words().list().filter_map(word => word.to_float())
+  [left, top, width, height] = numbers else panic("the stage has no view")
+  Rect { left, top, right: left + width, bottom: top + height }
 }
