@@ -50,6 +50,15 @@ h1 { margin: 0 auto 0 4px; font-size: 1.6rem; font-weight: 800; white-space: now
   touch-action: none;
 }
 
+.notices {
+  position: absolute;
+  inset: 12px 12px auto;
+  display: grid;
+  justify-items: center;
+  gap: 4px;
+  pointer-events: none;
+}
+
 .suggestion { fill: none; stroke: #33292b2a; stroke-width: 14; stroke-linecap: round; stroke-dasharray: 0 34; }
 
 dialog { width: min(32rem, 100vw - 24px); max-width: none; }
@@ -62,6 +71,7 @@ dialog { width: min(32rem, 100vw - 24px); max-width: none; }
   .studio { gap: 8px; padding: 6px 10px 8px; }
   .studio > header { gap: 2px; }
   .studio > header button { min-width: 38px; min-height: 38px; padding: 0 8px; }
+  .notices { top: 6px; }
   h1 { font-size: 1rem; line-height: 1.05; white-space: normal; }
 }
 

@@ -59,11 +59,7 @@ view Page() {
     <Header/>
     <main class="easel">
       <Stage/>
-      if parts.are_shown and scene.animal is some(animal) and not hand.remind.running {
-        <parts.Legend animal={animal} has_seat={scene.family?.ride is not none}/>
-      } else {
-        <Prompt/>
-      }
+      <Notices/>
       if scene.family is not none { <Controls/> }
     </main>
     <Tray/>
@@ -72,6 +68,18 @@ view Page() {
       <Gallery on.pick={run(:open(value))} on.close={@is_picking = false}/>
     }
     <tooltips.Tooltips/>
+  </div>
+}
+
+// The legend takes the prompt's place, unless that has something to say that can't wait.
+view Notices() {
+  live has_legend = parts.are_shown and scene.animal is not none and not hand.remind.running
+
+  <div class="notices">
+    if tools.is_scenery_on or not @has_legend { <Prompt/> }
+    if @has_legend and scene.animal is some(animal) {
+      <parts.Legend animal={animal} has_seat={scene.family?.ride is not none}/>
+    }
   </div>
 }
 
@@ -105,7 +113,7 @@ view Header() {
     <button
       class="primary"
       aria-label="Draw my own"
-      disabled={sheet.drawing.strokes.is_empty()}
+      disabled={sheet.drawing.strokes.is_empty() and not tools.is_scenery_on}
       on.click={run(:start_over)}
     >
       <Icon name={icons.pencil}/><span>"Draw"<span class="caption">" my own"</span></span>

@@ -121,7 +121,7 @@ test "the saved picture has the whole family, once there is one" {
 
 test "the page fits a small screen, and the paper keeps its size when the tools arrive" {
   set_time_limit(2m)
-  (width, height) = each((360, 640), (820, 1100), (844, 390))
+  (width, height) = each((360, 640), (820, 1100), (844, 390), (1180, 820))
   tab = open_beast()
   tab.resize(width, height)
   expect not tab.overflows_horizontally(css("html"))
@@ -130,8 +130,10 @@ test "the page fits a small screen, and the paper keeps its size when the tools 
     .all(box => box.x + box.width <= F64(width) and box.y + box.height <= F64(height))
 
   paper = tab.bounding_box(stage())
-  tab.click("Draw my own")
-  expect tab.bounding_box(stage()) == paper
+  for label in ["Scenery", "Draw my own", "Scenery"] {
+    tab.click(label)
+    expect tab.bounding_box(stage()) == paper
+  }
 }
 
 test "a saved drawing that can't be read gives way to the anteater" {

@@ -29,7 +29,7 @@ test "scenery is shown once, between the meadow and the animals, and changes nob
   expect (family_on(other), other.texts(css(".legend li")), other.attribute(css(".seat"), "d"))
     == expected
   expect scenery_in(other) == shown and other.count(css(".stroke")) == 4 + 4
-  expect other.count(css("#stage > .meadow + .scenery")) == 1
+  expect other.count(css("#stage > .meadow + .scenery + .animals:last-child")) == 1
   expect other.count(css("#stage > .meadow:first-child")) == 1
 }
 

@@ -66,6 +66,10 @@ pub fn Rect.center(self) -> Point { point(@left + @right, @top + @bottom) / 2.0 
 
 pub fn Rect.has(self, p: Point) -> Bool { @left <= p.x <= @right and @top <= p.y <= @bottom }
 
+pub fn Rect.nearest(self, p: Point) -> Point {
+  p.max(point(@left, @top)).min(point(@right, @bottom))
+}
+
 pub fn Rect.padded(self, by: F64) -> Rect {
   Rect { left: @left - by, top: @top - by, right: @right + by, bottom: @bottom + by }
 }

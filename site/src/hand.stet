@@ -1,7 +1,7 @@
 // What the child's hand is doing, from pressing on the paper to letting go.
-import ./drawing { Dot, Drawing, Ink, Stroke }
+import ./drawing { Dot, Drawing, Ink, Stroke, Tip, in_scenery, on_animal }
 import ./eraser
-import ./geometry { Point }
+import ./geometry { Point, Rect }
 import ./scene
 import ./sheet
 import ./silhouette { Silhouette }
@@ -11,51 +11,63 @@ import ./tools
 // A rub keeps the strokes that it has touched, and not their places, which another tab may change.
 type Work = draw(Stroke) | rub(last: Point, touched: List<Stroke>) | fill | move_head(Dot)
 
-// Only one pointer works at a time. Any other, such as a resting palm, is ignored.
-type Gesture { pointer: Int, work: Work }
+// Only one pointer works at a time. Any other, such as a resting palm, is ignored. The view
+// keeps still until it's done.
+type Gesture { pointer: Int, view: Rect, work: Work }
 
 var gesture: Gesture? = none
 
 pub live is_busy = @gesture is not none
 
 // The stroke that's still being drawn, if there is one.
-pub live wet_strokes: List<Stroke> = if @gesture?.work is some(:draw(stroke)) {
-  [stroke]
-} else {
-  []
-}
+live wet: List<Stroke> = if @gesture?.work is some(:draw(stroke)) { [stroke] } else { [] }
+
+pub live wet_strokes = on_animal(@wet)
+pub live wet_scenery = in_scenery(@wet)
 
 live touched: List<Stroke> = if @gesture?.work is some(:rub(_, strokes)) { strokes } else { [] }
 
 // The finished strokes, less any that the eraser is about to take.
 pub live dry_strokes = eraser.remaining(sheet.animal_strokes, @touched)
+pub live dry_scenery = eraser.remaining(sheet.scenery, @touched)
 
-pub fn press(pointer: Int, p: Point) {
+pub fn press(pointer: Int, p: Point, view: Rect) {
   if @gesture is some(gesture) and gesture.pointer != pointer { return }
-  @gesture = work_at(p).map(work => Gesture { pointer, work })
+  @gesture = work_at(p, view).map(work => Gesture { pointer, view, work })
 }
 
-fn work_at(p: Point) -> Work? {
+fn work_at(p: Point, view: Rect) -> Work? {
   if tools.tool.tip is some(tip) {
-    return :draw(Stroke { ink: Ink { tip, color: try tools.color }, dots: [Dot.near(p)] })
+    return :draw(Stroke {
+      ink: Ink { tip, color: try tools.color },
+      dots: [Dot.near(inked_at(p, tip, view))],
+      is_scenery: tools.is_scenery_on,
+    })
   }
 
-  if tools.tool == :eraser {
-    return :rub(p, eraser.touched(sheet.animal_strokes, scene.shape, p, p))
-  }
-
+  if tools.tool == :eraser { return :rub(p, rubbed(p, p)) }
   if not scene.is_on_animal(p) { return none }
   if tools.tool == :fill { :fill } else { :move_head(try head_at(p)) }
+}
+
+// Scenery stops short of the edge, or the view would have to widen to show the line's whole width.
+fn inked_at(p: Point, tip: Tip, view: Rect) -> Point {
+  if tools.is_scenery_on { view.padded(-tip.width / 2.0 - 1.0).nearest(p) } else { p }
+}
+
+fn rubbed(from: Point, to: Point) -> List<Stroke> {
+  if tools.is_scenery_on { return eraser.touched(sheet.scenery, none, from, to) }
+  eraser.touched(sheet.animal_strokes, scene.shape, from, to)
 }
 
 pub fn move(pointer: Int, p: Point) {
   if edit @gesture is some(gesture) and gesture.pointer == pointer {
     match edit gesture.work {
-      :draw(stroke) => if stroke.ink.tip != :eye { stroke.extend_to(p) }
+      :draw(stroke) => if stroke.ink.tip != :eye {
+        stroke.extend_to(inked_at(p, stroke.ink.tip, gesture.view))
+      }
       :rub(last, touched) => {
-        for stroke in eraser.touched(sheet.animal_strokes, scene.shape, last, p) {
-          touched.push_unique(stroke)
-        }
+        for stroke in rubbed(last, p) { touched.push_unique(stroke) }
 
         last = p
       }
@@ -77,6 +89,7 @@ pub fn release(pointer: Int) {
 }
 
 fn has_strayed(stroke: Stroke) -> Bool {
+  if stroke.is_scenery { return false }
   scene.animal is some(animal) and is_stray(stroke, sheet.animal_strokes, animal.anatomy.shape)
 }
 
@@ -101,6 +114,7 @@ fn finished(work: Work, drawing: Drawing) -> Drawing {
 // get a family before it was finished.
 fn rubbed_out(drawing: Drawing, touched: [Stroke]) -> Drawing {
   rest = Drawing { ..drawing, strokes: eraser.remaining(drawing.strokes, touched) }
+  if touched.all(stroke => stroke.is_scenery) { return rest }
   head = drawing.head else return rest
   is_left = Silhouette.of(rest.outline()) is some(shape) and shape.is_touched_by(head.point())
   if is_left { rest } else { Drawing { ..rest, head: none } }
@@ -108,7 +122,8 @@ fn rubbed_out(drawing: Drawing, touched: [Stroke]) -> Drawing {
 
 // Until there's a family, a tap on the animal says where its head is.
 fn tapped_head(stroke: Stroke) -> Dot? {
-  if scene.animal is none and stroke.is_tap() { head_at(stroke.dots[0].point()) } else { none }
+  if stroke.is_scenery or scene.animal is not none or not stroke.is_tap() { return none }
+  head_at(stroke.dots[0].point())
 }
 
 fn head_at(tap: Point) -> Dot? { Dot.near(try scene.shape?.point_meant_by(tap)) }

@@ -1,21 +1,14 @@
 .legend {
-  position: absolute;
-  top: 12px;
-  left: 50%;
   display: flex;
   flex-wrap: wrap;
   justify-content: center;
   gap: 0 14px;
-  width: max-content;
-  max-width: calc(100% - 24px);
   margin: 0;
   padding: 8px 18px;
-  translate: -50% 0;
   border-radius: 22px;
   background: #fffdf7e0;
   font-weight: 700;
   list-style: none;
-  pointer-events: none;
 }
 
 li { display: flex; align-items: center; gap: 5px; margin: 0; }
@@ -23,5 +16,5 @@ li { display: flex; align-items: center; gap: 5px; margin: 0; }
 span { width: 1em; height: 1em; border-radius: 50%; box-shadow: 0 0 0 1px #33292b55; }
 
 @media (max-width: 640px), (max-height: 500px) {
-  .legend { top: 6px; gap: 0 10px; padding: 5px 12px; font-size: 0.8rem; }
+  .legend { gap: 0 10px; padding: 5px 12px; font-size: 0.8rem; }
 }

@@ -1,7 +1,7 @@
 // The family in its meadow.
 import ./animal { Animal }
 import ./arrival { arrival_seconds, arriving, hopping }
-import ./backdrop { Backdrop }
+import ./backdrop { Backdrop, Foreground }
 import ./family { Family }
 import ./geometry { Rect, point }
 import ./meadow { Meadow, Shadow }
@@ -17,7 +17,8 @@ const strides_a_second = 0.9
 // How far a walker rises at each step, as a share of its height.
 const bounce_height = 0.012
 
-// In a finished portrait, everyone has arrived, nobody is jumping, and no stroke is under way.
+// In a finished portrait, everyone has arrived, nobody is jumping or faded, and no stroke is under
+// way.
 pub view Portrait(animal: Animal, family: Family, view: Rect, is_finished: Bool = false) {
   live bounds = animal.anatomy.shape.bounds
   live body = animal.body_bounds(animal.adult)
@@ -34,27 +35,29 @@ pub view Portrait(animal: Animal, family: Family, view: Rect, is_finished: Bool 
     horizon={@bounds.bottom - 0.22 * @bounds.height()}
     travel={walk.total_seconds * animal.anatomy.facing()}
   />
-  <Backdrop/>
-  <Shadow under={point(@body.center().x, @bounds.bottom)} width={@body.width()}/>
-  <Relative
-    number={0}
-    animal={animal}
-    net={@net}
-    pose={Pose.unmoved(@bounds.center()).lifted(@lift)}
-    is_finished={is_finished}
-  />
-  for index in 0..family.young.size {
-    <Young
+  <Backdrop is_finished={is_finished}/>
+  <Foreground is_finished={is_finished}>
+    <Shadow under={point(@body.center().x, @bounds.bottom)} width={@body.width()}/>
+    <Relative
+      number={0}
       animal={animal}
-      family={family}
-      index={index}
-      adult_lift={@lift}
+      net={@net}
+      pose={Pose.unmoved(@bounds.center()).lifted(@lift)}
       is_finished={is_finished}
     />
-  }
-  if parts.are_shown and family.ride is some(ride) {
-    <Seat along={ride.seat.map(p => p - point(0.0, @lift))}/>
-  }
+    for index in 0..family.young.size {
+      <Young
+        animal={animal}
+        family={family}
+        index={index}
+        adult_lift={@lift}
+        is_finished={is_finished}
+      />
+    }
+    if parts.are_shown and family.ride is some(ride) {
+      <Seat along={ride.seat.map(p => p - point(0.0, @lift))}/>
+    }
+  </Foreground>
 }
 
 view Young(animal: Animal, family: Family, index: Int, adult_lift: F64, is_finished: Bool) {

@@ -3,12 +3,23 @@ import ./family { Family }
 import ./hand
 import ./scene
 import ./sheet
-import ./tools
+import ./tools { Tool }
 
 pub view Prompt() {
   <p class="prompt" role="status">
-    if scene.family is some(family) { {while_decorating(family)} } else { {while_sketching()} }
+    if tools.is_scenery_on {
+      {for_scenery(tools.tool)}
+    } else if scene.family is some(family) {
+      {while_decorating(family)}
+    } else {
+      {while_sketching()}
+    }
   </p>
+}
+
+table for_scenery(tool: Tool) -> Str {
+  :eraser => "Rub a line of the scenery to take it away."
+  else    => "This is scenery. Add a sun, a pond or your name!"
 }
 
 fn while_sketching() -> Text {
@@ -20,7 +31,7 @@ fn while_sketching() -> Text {
 
 fn while_decorating(family: Family) -> Text {
   if hand.remind.running {
-    return "The young ones copy the grown-up, so draw on the big one!"
+    return "The young ones copy the grown-up, so draw on the big one, or switch on Scenery!"
   }
 
   // The brush is in hand when a family arrives, and the other three can take its seat away.

@@ -1,7 +1,7 @@
 // The paper, where the child draws and the family appears.
 import browser
 import ./artwork { Artwork }
-import ./backdrop { Backdrop }
+import ./backdrop { Backdrop, Foreground }
 import ./examples { Example }
 import ./geometry { Point, Rect }
 import ./hand
@@ -10,6 +10,7 @@ import ./motion
 import ./portrait { Portrait }
 import ./scene
 import ./sheet
+import ./tools
 import ./walk
 
 fn measure(stage: Element) {
@@ -27,8 +28,8 @@ fn press(event: PointerEvent) {
   // The adult stands still to be drawn on, so that a mark lands where it was aimed.
   walk.stop()
   p = under(event)
-  if scene.youngster_at(p) is some(index) { motion.tickle(index) }
-  hand.press(event.id, p)
+  if not tools.is_scenery_on and scene.youngster_at(p) is some(index) { motion.tickle(index) }
+  hand.press(event.id, p, motion.view)
 }
 
 pub view Stage() {
@@ -59,15 +60,17 @@ view Sketch() {
 
   if @inside is none { <Suggestion view={motion.view}/> }
   <Backdrop/>
-  if @inside is some(inside) {
-    <path class="coat" d={inside} fill={sheet.drawing.coat.hex} opacity="0.3"/>
-  }
-  <Artwork
-    number={0}
-    inside={@inside}
-    dry={@dry_lines}
-    wet={hand.wet_strokes.map(stroke => Line.as_drawn(stroke))}
-  />
+  <Foreground>
+    if @inside is some(inside) {
+      <path class="coat" d={inside} fill={sheet.drawing.coat.hex} opacity="0.3"/>
+    }
+    <Artwork
+      number={0}
+      inside={@inside}
+      dry={@dry_lines}
+      wet={hand.wet_strokes.map(stroke => Line.as_drawn(stroke))}
+    />
+  </Foreground>
 }
 
 // Until there's a body, the sheet has a faint animal on it, to trace or to take as a hint.

@@ -87,7 +87,8 @@ test "a youngster that's drawn on jumps, and the page says where to draw" {
   tap_at(tab, rest.x.to_int_clamped(), rest.y.to_int_clamped() - 30)
   wait(200ms)
   expect placed(tab, baby, point(900.0, 650.0)).y < rest.y - 50.0
-  expect prompt(tab) == "The young ones copy the grown-up, so draw on the big one!"
+  expect prompt(tab)
+    == "The young ones copy the grown-up, so draw on the big one, or switch on Scenery!"
   expect tab.is_disabled("Undo")
 
   wait(3s)

@@ -15,16 +15,29 @@ pub table Tool | label: Str | tip: Tip? | first_color: Color? | hint: Str {
 
 var sketching_tool = Tool.pen
 var decorating_tool = Tool.brush
+var scenery_tool = Tool.pen
 var colors = Map<Tool, Color>()
 
-// Before there's a family, every line has to count as outline, so only the pen draws.
-pub live offered: List<Tool> = if scene.animal is none {
+// While this is on, the tools work on the scenery, and not on the animal.
+pub var is_scenery_on = false
+
+// Before there's a family, every line of the animal has to count as outline, so only the pen draws.
+pub live offered: List<Tool> = if @is_scenery_on {
+  [Tool.pen, Tool.brush, Tool.eraser]
+} else if scene.animal is none {
   [Tool.pen, Tool.eraser]
 } else {
   Tool.all.list()
 }
 
-pub live tool = if scene.animal is none { @sketching_tool } else { @decorating_tool }
+pub live tool = if @is_scenery_on {
+  @scenery_tool
+} else if scene.animal is none {
+  @sketching_tool
+} else {
+  @decorating_tool
+}
+
 pub live color = color_of(@tool)
 
 pub fn color_of(tool: Tool) -> Color? {
@@ -32,13 +45,21 @@ pub fn color_of(tool: Tool) -> Color? {
 }
 
 pub fn pick_tool(tool: Tool) {
-  if scene.animal is none { @sketching_tool = tool } else { @decorating_tool = tool }
+  if @is_scenery_on {
+    @scenery_tool = tool
+  } else if scene.animal is none {
+    @sketching_tool = tool
+  } else {
+    @decorating_tool = tool
+  }
 }
+
+pub fn toggle_scenery() { @is_scenery_on = not @is_scenery_on }
 
 // A child who picks a color wants to draw, so this puts down the eraser.
 pub fn pick_color(color: Color) {
   if @color is none {
-    pick_tool(if scene.animal is none { :pen } else { :brush })
+    pick_tool(if @is_scenery_on or scene.animal is none { :pen } else { :brush })
   }
 
   @colors[@tool] = color
@@ -48,4 +69,6 @@ pub fn pick_color(color: Color) {
 pub fn reset() {
   @sketching_tool = :pen
   @decorating_tool = :brush
+  @scenery_tool = :pen
+  @is_scenery_on = false
 }

@@ -1,15 +1,16 @@
 .tray {
   display: flex;
-  flex-wrap: wrap;
   align-items: center;
-  justify-content: space-between;
   gap: 8px 20px;
   padding-top: 4px;
 }
 
 .tools, .colors { display: flex; gap: 6px; }
 
-.tools button {
+/* The tray has to keep its height when more tools appear, or the paper would jump. */
+.tools, .tools button { flex: 0 1 auto; min-width: 0; }
+
+.tools button, .switch {
   position: relative;
   display: grid;
   place-content: center;
@@ -24,7 +25,10 @@
   transition: translate 0.15s;
 }
 
-.tools :global(svg) { width: 26px; height: 26px; }
+.switch { flex: none; margin-left: auto; background: #e3f1d4; }
+.switch[aria-pressed=true] { background: #2c7a58; box-shadow: 0 0 0 3px var(--ink); color: #fff; }
+
+.tray :global(svg) { width: 26px; height: 26px; }
 
 .dab {
   position: absolute;
@@ -51,28 +55,38 @@
   translate: 0 -3px;
 }
 
-/* The tray has to keep its height when more tools appear, or the paper would jump. */
+@media (max-width: 1240px) {
+  .tray { gap: 10px; }
+  .tools { gap: 5px; }
+  .tools button, .switch { font-size: 0.72rem; }
+}
+
 @media (max-width: 1160px) {
-  .tray { flex-wrap: nowrap; gap: 14px; }
-  .tools { flex: 0 1 auto; min-width: 0; gap: 5px; }
-  .tools button { flex: 0 1 auto; min-width: 0; font-size: 0.72rem; }
   .colors { display: grid; grid-template-columns: repeat(6, auto); gap: 5px; }
   .colors button { width: 36px; height: 36px; }
 }
 
-@media (max-width: 640px) {
-  .tray { flex-direction: column; align-items: stretch; gap: 10px; }
-  .tools { justify-content: center; }
-  .tools button { height: 56px; font-size: 0.66rem; }
+@media (max-width: 740px) {
+  .tools button, .switch { font-size: 0.66rem; }
+  .switch { width: 56px; }
   .dab { top: 4px; right: 4px; width: 9px; height: 9px; }
-  .colors { justify-content: space-evenly; }
-  .colors button { width: 46px; height: 38px; }
+}
+
+@media (max-width: 640px) {
+  .tray { display: grid; grid-template-columns: auto minmax(0, 1fr); gap: 10px 8px; }
+  .tools { grid-column: 1 / -1; justify-content: center; }
+  .tools button { height: 56px; }
+  .switch { height: 76px; }
+  .colors { grid-template-columns: repeat(6, minmax(0, 46px)); justify-content: space-evenly; }
+  .colors button { width: 100%; height: 38px; }
 }
 
 @media (max-height: 500px) and (min-width: 641px) {
-  .tray { padding-top: 0; }
-  .tools button { width: 46px; height: 44px; font-size: 0.6rem; }
-  .tools :global(svg) { width: 20px; height: 20px; }
-  .colors { display: flex; min-width: 0; gap: 4px; }
+  .tray { gap: 6px; padding-top: 0; }
+  .tools { gap: 4px; }
+  .tools button, .switch { width: 46px; height: 44px; font-size: 0.6rem; }
+  .switch { width: 52px; }
+  .tray :global(svg) { width: 20px; height: 20px; }
+  .colors { display: flex; min-width: 0; gap: 2px; }
   .colors button { flex: 0 1 auto; min-width: 0; width: 34px; height: 34px; }
 }

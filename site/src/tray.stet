@@ -1,6 +1,7 @@
 // The tools and the colors, below the paper.
 import icons { Icon }
 import ./drawing { Color }
+import ./hand
 import ./tools { Tool }
 
 table icon_for(tool: Tool) -> icons.Drawing {
@@ -11,6 +12,12 @@ table icon_for(tool: Tool) -> icons.Drawing {
   :fill   => icons.paint_bucket
   :eraser => icons.eraser
   :head   => icons.crosshair
+}
+
+// A line or a rub that's under way was begun on the other side of the switch.
+fn switch_scenery() {
+  hand.drop()
+  tools.toggle_scenery()
 }
 
 pub view Tray() {
@@ -26,6 +33,9 @@ pub view Tray() {
         </button>
       }
     </div>
+    <button class="plain switch" aria-pressed={tools.is_scenery_on} on.click={switch_scenery()}>
+      <Icon name={icons.trees}/>"Scenery"
+    </button>
     <div class="colors" role="group" aria-label="Colors">
       for color in Color.all {
         <button
