@@ -47,6 +47,7 @@ fn start_from(drawing: Drawing) {
   shelf.keep(sheet.drawing)
   sheet.replace(drawing)
   tools.reset()
+  hand.forget_reminder()
   motion.arrive_again()
   @is_picking = false
 }
@@ -73,7 +74,7 @@ view Page() {
 
 // The legend takes the prompt's place, unless that has something to say that can't wait.
 view Notices() {
-  live has_legend = parts.are_shown and scene.animal is not none and not hand.remind.running
+  live has_legend = parts.are_shown and scene.animal is not none and hand.reminder is none
 
   <div class="notices">
     if tools.is_scenery_on or not @has_legend { <Prompt/> }

@@ -85,3 +85,14 @@ pub fn Drawing.adding(self, stroke: Stroke) -> Drawing {
   is_addition = stroke.ink.tip == :pen and @head is not none
   Drawing { ..self, strokes: @strokes + [Stroke { ..stroke, is_addition }] }
 }
+
+// Nothing has been lost, doubled, bent or put in another order, and only pen lines have changed.
+pub spec fn has_same_lines(after: Drawing, before: Drawing) -> Bool {
+  after.coat == before.coat
+    and after.strokes.size == before.strokes.size
+    and every i, stroke in before.strokes {
+      after.strokes[i].ink == stroke.ink
+        and after.strokes[i].dots == stroke.dots
+        and (stroke.ink.tip == :pen or after.strokes[i] == stroke)
+    }
+}

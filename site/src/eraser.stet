@@ -1,9 +1,12 @@
 // The eraser takes whole strokes.
-import ./drawing { Stroke }
+import ./drawing { Stroke, Tip }
 import ./geometry { Point, distance, nearest_on_line, points_along }
 import ./silhouette { Silhouette }
 
 const radius = 16.0
+
+// How far the eraser may be from the middle of a line, and still touch it.
+pub fn reach(tip: Tip) -> F64 { radius + tip.width / 2.0 }
 
 // The strokes that the eraser touches on its way from one point to another. If the outline has a
 // `shape`, paint shows only inside that, and can't be touched anywhere else.
@@ -14,8 +17,7 @@ pub fn touched(strokes: [Stroke], shape: Silhouette?, from: Point, to: Point) ->
     line = stroke.points()
     way = if stroke.ink.tip == :brush { over_paint } else { whole_way }
     way.any(
-      p => nearest_on_line(p, line) is some(near)
-        and distance(near, p) <= radius + stroke.ink.tip.width / 2.0
+      p => nearest_on_line(p, line) is some(near) and distance(near, p) <= reach(stroke.ink.tip)
     )
   })
 }

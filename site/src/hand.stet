@@ -4,18 +4,29 @@ import ./eraser
 import ./geometry { Point, Rect }
 import ./scene
 import ./sheet
-import ./silhouette { Silhouette }
+import ./silhouette { has_family }
 import ./stray { is_stray }
+import ./swap { Refusal, swapped }
 import ./tools
 
 // A rub keeps the strokes that it has touched, and not their places, which another tab may change.
-type Work = draw(Stroke) | rub(last: Point, touched: List<Stroke>) | fill | move_head(Dot)
+type Work =
+  | draw(Stroke)
+  | rub(last: Point, touched: List<Stroke>)
+  | fill
+  | move_head(Dot)
+  | swap(Point)
 
 // Only one pointer works at a time. Any other, such as a resting palm, is ignored. The view
 // keeps still until it's done.
 type Gesture { pointer: Int, view: Rect, work: Work }
 
 var gesture: Gesture? = none
+
+pub type Reminder = stray | refused(Refusal)
+
+// Why the last thing that the hand did came to nothing. The prompt says so for a few seconds.
+pub var reminder: Reminder? = none
 
 pub live is_busy = @gesture is not none
 
@@ -46,6 +57,7 @@ fn work_at(p: Point, view: Rect) -> Work? {
   }
 
   if tools.tool == :eraser { return :rub(p, rubbed(p, p)) }
+  if tools.tool == :swap { return :swap(p) }
   if not scene.is_on_animal(p) { return none }
   if tools.tool == :fill { :fill } else { :move_head(try head_at(p)) }
 }
@@ -71,17 +83,20 @@ pub fn move(pointer: Int, p: Point) {
 
         last = p
       }
-      :fill | :move_head(_) => {}
+      :fill | :move_head(_) | :swap(_) => {}
     }
   }
 }
 
 pub fn release(pointer: Int) {
   if @gesture is some(gesture) and gesture.pointer == pointer {
+    if gesture.work is :swap(_) { forget_reminder() }
     if gesture.work is :draw(stroke) and has_strayed(stroke) {
-      remind()
+      remind(:stray)
     } else {
-      sheet.replace(finished(gesture.work, sheet.drawing))
+      sheet.replace(finished(gesture.work, sheet.drawing)) catch refusal {
+        remind(:refused(refusal))
+      }
     }
 
     drop()
@@ -93,12 +108,15 @@ fn has_strayed(stroke: Stroke) -> Bool {
   scene.animal is some(animal) and is_stray(stroke, sheet.animal_strokes, animal.anatomy.shape)
 }
 
-// While this runs, the prompt says where to draw.
-pub action remind() {
+action remind(reason: Reminder) {
   restart if running
 
+  @reminder = reason
   await sleep(3s)
+  @reminder = none
 }
+
+pub fn forget_reminder() { @reminder = none }
 
 fn finished(work: Work, drawing: Drawing) -> Drawing {
   match work {
@@ -107,6 +125,7 @@ fn finished(work: Work, drawing: Drawing) -> Drawing {
     :rub(_, touched) => rubbed_out(drawing, touched)
     :fill => Drawing { ..drawing, coat: tools.color_of(:fill) else drawing.coat }
     :move_head(head) => Drawing { ..drawing, head }
+    :swap(tap) => swapped(drawing, tap)
   }
 }
 
@@ -114,10 +133,11 @@ fn finished(work: Work, drawing: Drawing) -> Drawing {
 // get a family before it was finished.
 fn rubbed_out(drawing: Drawing, touched: [Stroke]) -> Drawing {
   rest = Drawing { ..drawing, strokes: eraser.remaining(drawing.strokes, touched) }
-  if touched.all(stroke => stroke.is_scenery) { return rest }
-  head = drawing.head else return rest
-  is_left = Silhouette.of(rest.outline()) is some(shape) and shape.is_touched_by(head.point())
-  if is_left { rest } else { Drawing { ..rest, head: none } }
+  if touched.all(stroke => stroke.is_scenery) or has_family(rest) {
+    rest
+  } else {
+    Drawing { ..rest, head: none }
+  }
 }
 
 // Until there's a family, a tap on the animal says where its head is.

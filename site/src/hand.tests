@@ -23,7 +23,7 @@ test "the switch has its own tools and prompt, before and after the head tap, an
     (tab.texts(css(".tools button")), tab.texts(css(".tools [aria-pressed=true]")), prompt(tab))
   expect not are_animals_faded(tab)
   tab.click("Scenery")
-  expect tab.texts(css(".tools button")) == ["Pen", "Brush", "Eraser"]
+  expect tab.texts(css(".tools button")) == ["Pen", "Brush", "Eraser", "Swap"]
   expect prompt(tab) == "This is scenery. Add a sun, a pond or your name!"
     and are_animals_faded(tab)
   tab.click("Eraser")

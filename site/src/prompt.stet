@@ -3,11 +3,14 @@ import ./family { Family }
 import ./hand
 import ./scene
 import ./sheet
+import ./swap { Refusal }
 import ./tools { Tool }
 
 pub view Prompt() {
   <p class="prompt" role="status">
-    if tools.is_scenery_on {
+    if hand.reminder is some(:refused(refusal)) {
+      {why_not(refusal)}
+    } else if tools.is_scenery_on {
       {for_scenery(tools.tool)}
     } else if scene.family is some(family) {
       {while_decorating(family)}
@@ -17,9 +20,17 @@ pub view Prompt() {
   </p>
 }
 
-table for_scenery(tool: Tool) -> Str {
-  :eraser => "Rub a line of the scenery to take it away."
-  else    => "This is scenery. Add a sun, a pond or your name!"
+table why_not(refusal: Refusal) -> Str {
+  :needed  => "That line can't be scenery. There'd be no family without it!"
+  :too_far => "That line has to stay scenery. It's so far off that there'd be no family!"
+}
+
+fn for_scenery(tool: Tool) -> Text {
+  match tool {
+    :eraser => "Rub a line of the scenery to take it away."
+    :swap => tool.hint
+    else => "This is scenery. Add a sun, a pond or your name!"
+  }
 }
 
 fn while_sketching() -> Text {
@@ -30,7 +41,7 @@ fn while_sketching() -> Text {
 }
 
 fn while_decorating(family: Family) -> Text {
-  if hand.remind.running {
+  if hand.reminder == :stray {
     return "The young ones copy the grown-up, so draw on the big one, or switch on Scenery!"
   }
 

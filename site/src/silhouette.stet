@@ -1,5 +1,5 @@
 // The solid shape that the outline encloses, and how thick it is in each place.
-import ./drawing { Stroke }
+import ./drawing { Drawing, Stroke }
 import ./gaps { Bridge, find_bridges }
 import ./geometry { Point, Rect, distance, point, points_along }
 import ./grid { Grid, sides }
@@ -34,6 +34,12 @@ pub fn Silhouette.of(outline: [Stroke]) -> Silhouette? {
   thickness = distances(grid, grid.regions(cell => ink[cell] is none)[0])
   if thickness.all(radius => radius < thinnest_body * grid.cell_size) { return none }
   Silhouette { grid, bounds, lines, ink, thickness }
+}
+
+// A drawing has a family if its outline has a body, and its head is on that.
+pub fn has_family(drawing: Drawing) -> Bool {
+  head = drawing.head else return false
+  Silhouette.of(drawing.outline()) is some(shape) and shape.is_touched_by(head.point())
 }
 
 pub fn Silhouette.is_solid(self, cell: Int) -> Bool { @thickness[cell] > 0.0 }

@@ -11,6 +11,7 @@ pub table Tool | label: Str | tip: Tip? | first_color: Color? | hint: Str {
   fill         | "Fill"     | none      | :blue               | "Tap the grown-up to color its coat."
   eraser       | "Eraser"   | none      | none                | "Rub a line on the grown-up to take it away."
   head         | "Head"     | none      | none                | "Wrong end? Tap where the grown-up's head really is."
+  swap         | "Swap"     | none      | none                | "Tap a pen line to swap it between the grown-up and the scenery."
 }
 
 var sketching_tool = Tool.pen
@@ -23,11 +24,11 @@ pub var is_scenery_on = false
 
 // Before there's a family, every line of the animal has to count as outline, so only the pen draws.
 pub live offered: List<Tool> = if @is_scenery_on {
-  [Tool.pen, Tool.brush, Tool.eraser]
+  [Tool.pen, Tool.brush, Tool.eraser, Tool.swap]
 } else if scene.animal is none {
   [Tool.pen, Tool.eraser]
 } else {
-  Tool.all.list()
+  Tool.all.filter(tool => tool != :swap)
 }
 
 pub live tool = if @is_scenery_on {
@@ -56,7 +57,7 @@ pub fn pick_tool(tool: Tool) {
 
 pub fn toggle_scenery() { @is_scenery_on = not @is_scenery_on }
 
-// A child who picks a color wants to draw, so this puts down the eraser.
+// A child who picks a color wants to draw, so this puts down a tool that has none.
 pub fn pick_color(color: Color) {
   if @color is none {
     pick_tool(if @is_scenery_on or scene.animal is none { :pen } else { :brush })

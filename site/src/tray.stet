@@ -12,11 +12,13 @@ table icon_for(tool: Tool) -> icons.Drawing {
   :fill   => icons.paint_bucket
   :eraser => icons.eraser
   :head   => icons.crosshair
+  :swap   => icons.arrow_left_right
 }
 
 // A line or a rub that's under way was begun on the other side of the switch.
 fn switch_scenery() {
   hand.drop()
+  hand.forget_reminder()
   tools.toggle_scenery()
 }
 
