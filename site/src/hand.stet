@@ -5,6 +5,7 @@ import ./geometry { Point, Rect }
 import ./scene
 import ./sheet
 import ./silhouette { has_family }
+import ./sorting { with_head_tapped }
 import ./stray { is_stray }
 import ./swap { Refusal, swapped }
 import ./tools
@@ -120,8 +121,7 @@ pub fn forget_reminder() { @reminder = none }
 
 fn finished(work: Work, drawing: Drawing) -> Drawing {
   match work {
-    :draw(stroke) if tapped_head(stroke) is some(head) => Drawing { ..drawing, head }
-    :draw(stroke) => drawing.adding(stroke)
+    :draw(stroke) => after_head_tap(stroke, drawing) else drawing.adding(stroke)
     :rub(_, touched) => rubbed_out(drawing, touched)
     :fill => Drawing { ..drawing, coat: tools.color_of(:fill) else drawing.coat }
     :move_head(head) => Drawing { ..drawing, head }
@@ -140,10 +140,10 @@ fn rubbed_out(drawing: Drawing, touched: [Stroke]) -> Drawing {
   }
 }
 
-// Until there's a family, a tap on the animal says where its head is.
-fn tapped_head(stroke: Stroke) -> Dot? {
+// Until there's a family, a tap on an animal says where its head is.
+fn after_head_tap(stroke: Stroke, drawing: Drawing) -> Drawing? {
   if stroke.is_scenery or scene.animal is not none or not stroke.is_tap() { return none }
-  head_at(stroke.dots[0].point())
+  with_head_tapped(drawing, stroke.dots[0].point())
 }
 
 fn head_at(tap: Point) -> Dot? { Dot.near(try scene.shape?.point_meant_by(tap)) }

@@ -24,6 +24,12 @@ pub data Silhouette {
 
 // It's none if the outline encloses nothing that could be a body.
 pub fn Silhouette.of(outline: [Stroke]) -> Silhouette? {
+  shape = try Silhouette.of_any(outline)
+  if shape.thickest() < thinnest_body * shape.grid.cell_size { none } else { shape }
+}
+
+// This one may be only lines. It's none if there aren't any.
+pub fn Silhouette.of_any(outline: [Stroke]) -> Silhouette? {
   lines = outline.map(stroke => stroke.points())
   bounds = try Rect.around(lines.flatten())
   grid = Grid.over(bounds)
@@ -32,7 +38,6 @@ pub fn Silhouette.of(outline: [Stroke]) -> Silhouette? {
 
   // The first cell is in the margin, so the first region is the outside.
   thickness = distances(grid, grid.regions(cell => ink[cell] is none)[0])
-  if thickness.all(radius => radius < thinnest_body * grid.cell_size) { return none }
   Silhouette { grid, bounds, lines, ink, thickness }
 }
 
@@ -41,6 +46,8 @@ pub fn has_family(drawing: Drawing) -> Bool {
   head = drawing.head else return false
   Silhouette.of(drawing.outline()) is some(shape) and shape.is_touched_by(head.point())
 }
+
+pub fn Silhouette.thickest(self) -> F64 { @thickness.max() else 0.0 }
 
 pub fn Silhouette.is_solid(self, cell: Int) -> Bool { @thickness[cell] > 0.0 }
 

@@ -70,3 +70,8 @@ pub const horse_head: Dot = Dot { x: 1410, y: 340 }
 pub const ground: Stroke = through([(200, 1130), (1800, 1130)])
 pub const sun: Stroke = oval(200.0, 200.0, 100.0, 100.0)
 pub const letter: Stroke = through([(1800, 100), (1800, 220), (1870, 220)])
+
+// The same line, `scale` times as large and then moved.
+pub fn moved(stroke: Stroke, across: F64, down: F64, scale: F64 = 1.0) -> Stroke {
+  Stroke { ..stroke, dots: stroke.points().map(p => Dot.near(p * scale + point(across, down))) }
+}

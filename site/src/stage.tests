@@ -1,10 +1,10 @@
 import test_tabs { BrowserTab, css, wait }
 import ./drawing { Dot, Drawing }
 import ./geometry { distance, nearest_on_line, point }
-import ./sketches { beast_with_back, encloses, oval, through }
+import ./sketches { beast_with_back, encloses, horse, horse_head, oval, sun, through }
 import ./steps {
-  baby, drag_through, draw, open_beast, open_with, placed, prompt, saved_drawing, settle, stage,
-  tap_at,
+  baby, drag_through, draw, open_beast, open_with, placed, prompt, saved_drawing, scenery_in,
+  settle, stage, tap_at,
 }
 
 with test_tabs
@@ -171,4 +171,20 @@ test "the head that's saved is on the animal, wherever a first tap or the Head t
     tab.click("Undo")
     settle()
   }
+}
+
+test "the head tap sorts out a sun in the same step of Undo, and the Head tool sorts nothing" {
+  set_time_limit(2m)
+  sketch = Drawing { strokes: [sun, horse] }
+  tab = open_with(sketch)
+  tap_at(tab, 1410, 340)
+  expect scenery_in(tab) == [sun.points()] and tab.count(css(".relative .stroke")) == 4
+  tab.click("Undo")
+  expect saved_drawing(tab) == sketch and tab.is_disabled("Undo")
+
+  earlier = open_with(Drawing { ..sketch, head: horse_head })
+  earlier.click("Head")
+  tap_at(earlier, 600, 650)
+  expect saved_drawing(earlier).head != horse_head
+    and saved_drawing(earlier).strokes == sketch.strokes
 }
