@@ -1,6 +1,7 @@
 // The tap that makes a family also decides which of the pen's lines are only scenery.
 import ./drawing { Dot, Drawing, Stroke, has_same_lines }
 import ./geometry { Point }
+import ./ground { without_ground }
 import ./pieces { joined_to }
 import ./silhouette { Silhouette }
 
@@ -19,7 +20,7 @@ pub fn with_head_tapped(drawing: Drawing, tap: Point) -> Drawing? {
   }
 
   lines = drawing.outline()
-  animal = joined_to(tap, lines)
+  animal = joined_to(tap, without_ground(lines, tap))
   shape = try Silhouette.of(animal)
   if shape.bounds.longest_side() < smallest_animal and Silhouette.of(lines) is none { return none }
 

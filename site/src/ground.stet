@@ -1,0 +1,131 @@
+// A ground is a long, level line that the animal stands on or over, and that its body doesn't need.
+import ./drawing { Stroke }
+import ./geometry { Point, Rect, distance, nearest_on_line }
+import ./pieces { joined_to, nearly }
+import ./silhouette { Silhouette }
+
+// Anything shorter may be a foot.
+const shortest = 200.0
+
+// A line that ends this near to the animal was meant to end on it.
+const slip = 40.0
+
+// The lines that aren't ground under the animal that was tapped.
+pub fn without_ground(lines: [Stroke], tap: Point) -> List<Stroke> {
+  level = lines.filter(line => is_level(line) and depth_below(line, tap) < 0.0)
+
+  // A back or a belly may be level too. So all are left out, and put back from the top down unless
+  // they're ground. Each is then judged by what's above it, and not by a second ground.
+  var left_out = level.sorted_by(line => line.bounds().bottom)
+  var above: Above? = none
+  var is_outdated = true
+  for line in copy left_out {
+    whole = level.filter(other => carries_on(line, other))
+
+    // Putting lines back only adds to the animal, so what it hangs below needs no second look.
+    if is_outdated and not (above is some(animal) and animal.sinks_below(line, whole)) {
+      above = Above.of(joined_to(tap, lines.filter(other => not left_out.has(other))))
+      is_outdated = false
+    }
+
+    if above is some(animal) and animal.has_ground(line, whole, lines) { continue }
+    left_out.retain(other => other != line)
+    is_outdated = true
+  }
+
+  lines.filter(line => not left_out.has(line))
+}
+
+fn is_level(line: Stroke) -> Bool {
+  line.bounds().width() >= max(shortest, 3.0 * line.bounds().height())
+}
+
+// A ground may be drawn in several goes, each of which begins where another ends.
+fn carries_on(line: Stroke, other: Stroke) -> Bool {
+  ends_of(line).any(a => ends_of(other).any(b => distance(a, b) <= nearly))
+}
+
+// The animal, as far as it's known without the line that's being judged.
+type Above { lines: List<Stroke>, shape: Silhouette }
+
+fn Above.of(take lines: List<Stroke>) -> Above? { Above { shape: try Silhouette.of(lines), lines } }
+
+// `whole` is the line and those that carry on from it.
+fn Above.has_ground(self, line: Stroke, whole: [Stroke], others: [Stroke]) -> Bool {
+  (box, span) = (@shape.bounds, span_of(whole))
+  is_under = min(span.right, box.right) - max(span.left, box.left) >= box.width() / 4.0
+  if not is_under or @sinks_below(line, whole) { return false }
+
+  // Legs hang from a stick body, and nothing else may join them to the head.
+  deepest = @deepest_below(whole)
+  if others.any(other => hangs_from(line, other, deepest)) { return false }
+
+  if whole.flat_map(ends_of).all(end => @shape.is_within(slip, end)) { return false }
+  @is_passed_by(whole) and @has_stick_legs_on(line) or not @is_closed_by(line)
+}
+
+fn Above.is_passed_by(self, whole: [Stroke]) -> Bool {
+  span_of(whole).left < @shape.bounds.left and @shape.bounds.right < span_of(whole).right
+}
+
+// Feet are often drawn through the ground. A line that runs right past the animal is hardly part of
+// it, so more may hang below that, such as a name.
+fn Above.deepest_below(self, whole: [Stroke]) -> F64 {
+  max(nearly, @shape.bounds.height() / (if @is_passed_by(whole) { 3.0 } else { 8.0 }))
+}
+
+fn Above.sinks_below(self, line: Stroke, whole: [Stroke]) -> Bool {
+  deepest = @deepest_below(whole)
+  @lines.any(own => reaches_below(line, own, deepest))
+}
+
+// Whether the animal is open right up to its back without this line, as a dome is without its
+// belly. The space between two legs may be larger than the body, but it has the body over it.
+fn Above.is_closed_by(self, line: Stroke) -> Bool {
+  // Going there and back, the line has no loose ends to be bridged to a snout or a tail.
+  doubled = Stroke { ..line, dots: line.dots + line.dots.reversed() }
+  closed = Silhouette.of_any(@lines + [doubled]) else panic("there's a line")
+  (grid, thick) = (closed.grid, closed.thickest() / 3.0)
+  var under_back = List<Point>()
+  for column in 0..grid.columns {
+    cells = List.filled_by(grid.rows, row => grid.cell(column, row))
+    under_back.push(
+      grid.center(cells.first_where(cell => closed.thickness[cell] >= thick) else continue)
+    )
+  }
+
+  3 * under_back.count(p => not @shape.is_solid(@shape.grid.cell_at(p))) > under_back.size
+}
+
+// A stick body is open up to its back too. But it stands on four lines, and not on one arch.
+fn Above.has_stick_legs_on(self, line: Stroke) -> Bool {
+  standing = @lines.map(own => ends_of(own).filter(end => is_near(line, end)))
+  standing.count(ends => ends.size == 1) >= 4
+    and not standing.any(ends => ends is [a, b] and distance(a, b) >= shortest)
+}
+
+fn hangs_from(line: Stroke, other: Stroke, depth: F64) -> Bool {
+  reaches_below(line, other, depth) and other.points().any(p => is_near(line, p))
+}
+
+fn reaches_below(line: Stroke, other: Stroke, depth: F64) -> Bool {
+  other.bounds().bottom > line.bounds().top + depth
+    and other.points().any(p => depth_below(line, p) > depth)
+}
+
+fn span_of(lines: [Stroke]) -> Rect {
+  Rect.around(lines.flat_map(line => line.points())) else panic("a line carries on from itself")
+}
+
+fn ends_of(line: Stroke) -> List<Point> {
+  [line.dots[0].point(), line.dots[line.dots.size - 1].point()]
+}
+
+fn is_near(line: Stroke, p: Point) -> Bool { distance(nearest_on(line, p), p) <= nearly }
+
+// It's negative for a point that's above the line.
+fn depth_below(line: Stroke, p: Point) -> F64 { p.y - nearest_on(line, p).y }
+
+fn nearest_on(line: Stroke, p: Point) -> Point {
+  nearest_on_line(p, line.points()) else panic("a stroke has a dot")
+}
