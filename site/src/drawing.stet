@@ -59,6 +59,10 @@ pub fn Stroke.points(self) -> List<Point> { @dots.map(dot => dot.point()) }
 // Goes round the middle of the line, and not its edges.
 pub fn Stroke.bounds(self) -> Rect { Rect.around(@points()) else panic("a stroke has a dot") }
 
+pub fn bounds_of(strokes: [Stroke]) -> Rect? {
+  Rect.around(strokes.flat_map(stroke => stroke.points()))
+}
+
 pub fn on_animal(strokes: [Stroke]) -> List<Stroke> {
   strokes.filter(stroke => not stroke.is_scenery)
 }

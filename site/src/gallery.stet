@@ -2,9 +2,8 @@
 import icons { Icon }
 import widgets/dialog
 import ./artwork { Artwork, Scenery }
-import ./drawing { Drawing, in_scenery, on_animal }
+import ./drawing { Drawing, bounds_of, in_scenery, on_animal }
 import ./examples { Example }
-import ./geometry { Rect }
 import ./lines { Line, path_through, region_within }
 import ./shelf { Kept }
 import ./silhouette { Silhouette }
@@ -110,7 +109,7 @@ view Thumbnail(number: Int, drawing: Drawing) {
   live shape = Silhouette.of(drawing.outline())
   live inside = @shape.map(shape => region_within(shape.borders(_ => true)))
   live sticks = (@shape?.sticks() else []).map(stick => path_through(stick))
-  live inked = Rect.around(drawing.strokes.flat_map(stroke => stroke.points()))
+  live inked = bounds_of(drawing.strokes)
 
   frame = @inked?.padded(40.0) else return
 

@@ -1,5 +1,6 @@
 // A ground is a long, level line that the animal stands on or over, and that its body doesn't need.
-import ./drawing { Stroke }
+import ./core { Circle, Core }
+import ./drawing { Stroke, bounds_of }
 import ./geometry { Point, Rect, distance, nearest_on_line }
 import ./pieces { joined_to, nearly }
 import ./silhouette { Silhouette }
@@ -24,7 +25,7 @@ pub fn without_ground(lines: [Stroke], tap: Point) -> List<Stroke> {
 
     // Putting lines back only adds to the animal, so what it hangs below needs no second look.
     if is_outdated and not (above is some(animal) and animal.sinks_below(line, whole)) {
-      above = Above.of(joined_to(tap, lines.filter(other => not left_out.has(other))))
+      above = Above.at(tap, lines.filter(other => not left_out.has(other)))
       is_outdated = false
     }
 
@@ -46,9 +47,14 @@ fn carries_on(line: Stroke, other: Stroke) -> Bool {
 }
 
 // The animal, as far as it's known without the line that's being judged.
-type Above { lines: List<Stroke>, shape: Silhouette }
+type Above { lines: List<Stroke>, shape: Silhouette, head: Circle }
 
-fn Above.of(take lines: List<Stroke>) -> Above? { Above { shape: try Silhouette.of(lines), lines } }
+fn Above.at(tap: Point, others: [Stroke]) -> Above? {
+  lines = joined_to(tap, others)
+  shape = try Silhouette.of(lines)
+  head = (try Core.find(shape, tap)).head
+  Above { lines, shape, head }
+}
 
 // `whole` is the line and those that carry on from it.
 fn Above.has_ground(self, line: Stroke, whole: [Stroke], others: [Stroke]) -> Bool {
@@ -61,17 +67,15 @@ fn Above.has_ground(self, line: Stroke, whole: [Stroke], others: [Stroke]) -> Bo
   if others.any(other => hangs_from(line, other, deepest)) { return false }
 
   if whole.flat_map(ends_of).all(end => @shape.is_within(slip, end)) { return false }
-  @is_passed_by(whole) and @has_stick_legs_on(line) or not @is_closed_by(line)
-}
-
-fn Above.is_passed_by(self, whole: [Stroke]) -> Bool {
-  span_of(whole).left < @shape.bounds.left and @shape.bounds.right < span_of(whole).right
+  @has_stick_legs_on(line) or not @is_closed_by(line)
 }
 
 // Feet are often drawn through the ground. A line that runs right past the animal is hardly part of
 // it, so more may hang below that, such as a name.
 fn Above.deepest_below(self, whole: [Stroke]) -> F64 {
-  max(nearly, @shape.bounds.height() / (if @is_passed_by(whole) { 3.0 } else { 8.0 }))
+  (box, span) = (@shape.bounds, span_of(whole))
+  runs_past = span.left < box.left and box.right < span.right
+  max(nearly, box.height() / (if runs_past { 3.0 } else { 8.0 }))
 }
 
 fn Above.sinks_below(self, line: Stroke, whole: [Stroke]) -> Bool {
@@ -79,29 +83,32 @@ fn Above.sinks_below(self, line: Stroke, whole: [Stroke]) -> Bool {
   @lines.any(own => reaches_below(line, own, deepest))
 }
 
-// Whether the animal is open right up to its back without this line, as a dome is without its
+// Whether most of the body is open right up to its back without this line, as a dome is without its
 // belly. The space between two legs may be larger than the body, but it has the body over it.
 fn Above.is_closed_by(self, line: Stroke) -> Bool {
   // Going there and back, the line has no loose ends to be bridged to a snout or a tail.
   doubled = Stroke { ..line, dots: line.dots + line.dots.reversed() }
   closed = Silhouette.of_any(@lines + [doubled]) else panic("there's a line")
   (grid, thick) = (closed.grid, closed.thickest() / 3.0)
-  var under_back = List<Point>()
+  var open = 0, covered = 0
   for column in 0..grid.columns {
-    cells = List.filled_by(grid.rows, row => grid.cell(column, row))
-    under_back.push(
-      grid.center(cells.first_where(cell => closed.thickness[cell] >= thick) else continue)
-    )
+    body = List
+      .filled_by(grid.rows, row => grid.cell(column, row))
+      .filter(cell => closed.thickness[cell] >= thick and not @head.has(grid.center(cell)))
+    top = grid.center(body.first() else continue)
+    if @shape.covers(top) { covered += body.size } else { open += body.size }
   }
 
-  3 * under_back.count(p => not @shape.is_solid(@shape.grid.cell_at(p))) > under_back.size
+  open > covered
 }
 
-// A stick body is open up to its back too. But it stands on four lines, and not on one arch.
+// A stick body is open up to its back too. But it stands on four lines, and not on one arch, and
+// its ground sticks out both ways.
 fn Above.has_stick_legs_on(self, line: Stroke) -> Bool {
   standing = @lines.map(own => ends_of(own).filter(end => is_near(line, end)))
   standing.count(ends => ends.size == 1) >= 4
     and not standing.any(ends => ends is [a, b] and distance(a, b) >= shortest)
+    and not ends_of(line).any(end => @shape.is_within(nearly, end))
 }
 
 fn hangs_from(line: Stroke, other: Stroke, depth: F64) -> Bool {
@@ -113,9 +120,7 @@ fn reaches_below(line: Stroke, other: Stroke, depth: F64) -> Bool {
     and other.points().any(p => depth_below(line, p) > depth)
 }
 
-fn span_of(lines: [Stroke]) -> Rect {
-  Rect.around(lines.flat_map(line => line.points())) else panic("a line carries on from itself")
-}
+fn span_of(lines: [Stroke]) -> Rect { bounds_of(lines) else panic("a line carries on from itself") }
 
 fn ends_of(line: Stroke) -> List<Point> {
   [line.dots[0].point(), line.dots[line.dots.size - 1].point()]

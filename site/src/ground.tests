@@ -4,7 +4,7 @@ import ./drawing { Drawing }
 import ./examples { Example }
 import ./geometry { point }
 import ./sketches { ground, horse, horse_head, letter, moved, oval, sun, through }
-import ./sorting { bounds_of, expect_sorted, head_of }
+import ./sorting { box_round, expect_sorted, head_of }
 import ./steps { everyone, family_on, open_with, saved_drawing, scenery_in, settle, tap_at }
 
 const wavy = through([(200, 1150), (500, 1120), (900, 1145), (1300, 1115), (1800, 1140)])
@@ -108,7 +108,8 @@ test "a stick body isn't ground, and it can stand on one" {
     through([(1300, 700 - neck), (1300, 700)]),
     through([(500, 700), (1340, 700)]),
   ] + [520, 680, 1050, 1200].map(x => through([(x, 700), (x, 950)]))
-  beneath = each(List<Stroke>(), [through([(200, 950), (1800, 950)])])
+  beneath =
+    each(List<Stroke>(), [through([(200, 950), (1800, 950)])], [through([(400, 950), (1350, 950)])])
   expect_sorted(animal, beneath, point(1300.0, F64(550 - neck)))
 }
 
@@ -123,9 +124,40 @@ test "nor is a flat body under a head, a tail along the floor, or a flat foot" {
   expect_sorted([head] + each(rest), [], point(1200.0, 500.0))
 }
 
+test "a tail or a snout that droops to the ground doesn't make that part of the body" {
+  legs = [920, 1080].map(x => through([(x, 788), (x, 860)]))
+  mouse = legs + [oval(1000.0, 600.0, 240.0, 200.0), through([(760, 600), (100, 860)])]
+  expect_sorted(mouse, [through([(0, 860), (1600, 860)])], point(1150.0, 600.0))
+
+  beast = Beast {
+    size: 0,
+    body_length: 0,
+    body_height: 0,
+    leg_length: 0,
+    leg_spread: 5,
+    head_size: 2,
+    head_height: 0,
+    snout_length: 17,
+    snout_droop: 20,
+    tail: 0,
+  }
+
+  drawing = beast.figure().drawing
+  expect_sorted(drawing.strokes, [through([(756, 715), (1205, 715)])], head_of(drawing))
+}
+
+test "a small dome needs its belly, even beside a larger head" {
+  animal = [
+    oval(900.0, 900.0, 250.0, -250.0, share: 0.5),
+    oval(1300.0, 680.0, 200.0, 200.0),
+    through([(400, 900), (1700, 900)]),
+  ]
+  expect_sorted(animal, [], point(1300.0, 680.0))
+}
+
 test "each ready-made animal is parted from a ground" {
   drawing = each(Example.all).drawing()
-  box = bounds_of(drawing.outline())
+  box = box_round(drawing.outline())
   y = box.bottom + each(-30.0, 0.0, 40.0)
   floor = line_through([point(box.left - 100.0, y), point(box.right + 100.0, y)])
   expect_sorted(drawing.outline(), [floor], head_of(drawing))
@@ -134,8 +166,8 @@ test "each ready-made animal is parted from a ground" {
 test "so is any beast" (beast: Beast, left: Dial, right: Dial, left_drop: Dial, right_drop: Dial) {
   set_time_limit(2m)
   figure = beast.figure()
-  box = bounds_of(figure.drawing.strokes)
-  feet = bounds_of(figure.legs.map(leg => line_through([leg.tip])))
+  box = box_round(figure.drawing.strokes)
+  feet = box_round(figure.legs.map(leg => line_through([leg.tip])))
   floor = line_through([
     point(feet.left - turned(left, 120.0, 900.0), box.bottom + turned(left_drop, -40.0, 60.0)),
     point(feet.right + turned(right, 120.0, 900.0), box.bottom + turned(right_drop, -40.0, 60.0)),

@@ -4,8 +4,9 @@ import storage
 import ./anatomy { Anatomy }
 import ./animal { Animal }
 import ./camera { Screen, widened }
+import ./drawing { bounds_of }
 import ./family { Family, YoungCount }
-import ./geometry { Point, Rect }
+import ./geometry { Point }
 import ./sheet
 import ./silhouette { Silhouette }
 
@@ -16,7 +17,7 @@ pub live young_count = @saved_count.value
 
 live outline = sheet.drawing.outline()
 live head = sheet.drawing.head
-live inked = Rect.around(sheet.animal_strokes.flat_map(stroke => stroke.points()))
+live inked = bounds_of(sheet.animal_strokes)
 
 pub live shape = Silhouette.of(@outline)
 pub live animal = find_animal()

@@ -51,6 +51,8 @@ pub fn Silhouette.thickest(self) -> F64 { @thickness.max() else 0.0 }
 
 pub fn Silhouette.is_solid(self, cell: Int) -> Bool { @thickness[cell] > 0.0 }
 
+pub fn Silhouette.covers(self, p: Point) -> Bool { @is_solid(@grid.cell_at(p)) }
+
 // Whether a cell is on a line that has nothing inside it, as a stick leg is.
 pub fn Silhouette.is_bare_line(self, cell: Int) -> Bool {
   @is_solid(cell) and not @has_flesh_near(cell)
@@ -96,7 +98,7 @@ pub fn Silhouette.is_touched_by(self, tap: Point) -> Bool {
 
 // Whether a point is inside the shape, or no further than `reach` from one of its lines.
 pub fn Silhouette.is_within(self, reach: F64, p: Point) -> Bool {
-  @is_solid(@grid.cell_at(p))
+  @covers(p)
     or @lines.any(line => nearest_on_line(p, line) is some(near) and distance(near, p) <= reach)
 }
 

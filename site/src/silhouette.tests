@@ -7,7 +7,7 @@ fn shape_of(outline: [Stroke]) -> Silhouette {
   Silhouette.of(outline) else panic("there's no body")
 }
 
-fn Silhouette.has(self, x: F64, y: F64) -> Bool { @is_solid(@grid.cell_at(point(x, y))) }
+fn Silhouette.has(self, x: F64, y: F64) -> Bool { @covers(point(x, y)) }
 
 test "a box is as thick in the middle as half its height" {
   box = shape_of([through([(0, 0), (900, 0), (900, 400), (0, 400), (0, 0)])])

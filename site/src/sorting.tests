@@ -1,5 +1,5 @@
-import ./beasts { Beast }
-import ./drawing { Tip, in_scenery }
+import ./beasts { Beast, line_through }
+import ./drawing { Tip, bounds_of, in_scenery }
 import ./examples { Example }
 import ./geometry { Rect, point }
 import ./silhouette { has_family }
@@ -18,9 +18,7 @@ pub fn expect_sorted(animal: [Stroke], others: [Stroke], tap: Point) {
 
 pub fn head_of(drawing: Drawing) -> Point { drawing.head?.point() else panic("there's no head") }
 
-pub fn bounds_of(lines: [Stroke]) -> Rect {
-  Rect.around(lines.flat_map(line => line.points())) else panic("there are no lines")
-}
+pub fn box_round(lines: [Stroke]) -> Rect { bounds_of(lines) else panic("there are no lines") }
 
 test "a sun with rays and a name are scenery, wherever the head is tapped or nearly missed" {
   rays = [through([(330, 200), (420, 200)]), through([(200, 330), (200, 420)])]
@@ -30,13 +28,25 @@ test "a sun with rays and a name are scenery, wherever the head is tapped or nea
 
 test "of two animals, the one that isn't tapped is scenery" {
   (tapped, other) = (each(Example.all).drawing(), each(Example.cat, :giraffe).drawing())
-  (own, theirs) = (bounds_of(tapped.outline()), bounds_of(other.outline()))
+  (own, theirs) = (box_round(tapped.outline()), box_round(other.outline()))
   shift = each(own.right + 150.0 - theirs.left, own.left - 150.0 - theirs.right)
   expect_sorted(
     tapped.outline(),
     other.outline().map(line => moved(line, shift, 0.0)),
     head_of(tapped),
   )
+}
+
+test "a line of sky, a rainbow or some birds aren't joined on as a gap in the outline would be" {
+  drawing = each(Example.all).drawing()
+  box = box_round(drawing.outline())
+  (middle, sky) = (box.center().x, box.top - each(120.0, 260.0))
+  overhead: List<List<Stroke>> = [
+    [line_through([point(box.left, sky), point(box.right, sky)])],
+    [oval(middle, box.top, box.width() / 2.0 + 120.0, sky - box.top - 300.0, share: 0.5)],
+    [-350.0, 0.0, 350.0].map(x => moved(through([(-60, -50), (0, 0), (60, -50)]), middle + x, sky)),
+  ]
+  expect_sorted(drawing.outline(), each(overhead), head_of(drawing))
 }
 
 test "a piece within 60 stays, as does one that's near that, and a piece at 110 doesn't" {
@@ -62,6 +72,16 @@ test "an outline's pieces stay together across wide gaps that have been closed" 
     through([(500, 980), (500, 620)]),
   ]
   expect_sorted(pieces, [sun, letter], point(1400.0, 700.0))
+}
+
+test "so do a head and a body that it misses by 100, and a spot in a body that has a wide gap" {
+  head = oval(1400.0, 600.0, 150.0, 150.0)
+  body: List<List<Stroke>> = [
+    [through([(1180, 470), (500, 450), (500, 850), (1230, 800)])],
+    [oval(750.0, 600.0, 400.0, 250.0)],
+    [oval(850.0, 650.0, -400.0, 250.0, share: 0.9), oval(850.0, 650.0, 40.0, 40.0)],
+  ]
+  expect_sorted([head] + each(body), [sun, letter], point(1400.0, 600.0))
 }
 
 test "a small animal gets its family, though a name far off leaves the sheet with no body" {
@@ -91,7 +111,7 @@ test "only the pen's lines are sorted, and scenery that touches the animal stays
 test "any beast is kept whole, and parted from a sun and a name" (beast: Beast) {
   set_time_limit(2m)
   drawing = beast.figure().drawing
-  box = bounds_of(drawing.strokes)
+  box = box_round(drawing.strokes)
   others = [
     oval(box.left - 200.0, box.top - 200.0, 100.0, 100.0),
     moved(letter, box.right - 1600.0, box.top - 300.0),

@@ -50,7 +50,7 @@ test "scenery that's swapped in beside a gap in the outline doesn't open the gap
   drawing = Drawing { strokes: [body], head: Dot { x: 650, y: 600 } }.adding(stripe)
   outline = swapped(drawing, point(1300.0, 600.0)).outline()
   shape = Silhouette.of(outline) else panic("there's no body")
-  expect outline.size == 2 and shape.is_solid(shape.grid.cell_at(point(1380.0, 640.0)))
+  expect outline.size == 2 and shape.covers(point(1380.0, 640.0))
 }
 
 // Saves pen lines and a head in the form that the page had before there was any scenery.
