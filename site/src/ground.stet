@@ -1,7 +1,7 @@
 // A ground is a long, level line that the animal stands on or over, and that its body doesn't need.
 import ./core { Circle, Core }
-import ./drawing { Stroke, bounds_of }
-import ./geometry { Point, Rect, distance, nearest_on_line }
+import ./drawing { Stroke }
+import ./geometry { Point, distance, nearest_on_line }
 import ./pieces { joined_to, nearly }
 import ./silhouette { Silhouette }
 
@@ -21,7 +21,8 @@ pub fn without_ground(lines: [Stroke], tap: Point) -> List<Stroke> {
   var above: Above? = none
   var is_outdated = true
   for line in copy left_out {
-    whole = level.filter(other => carries_on(line, other))
+    if not left_out.has(line) { continue }
+    whole = continued(line, level)
 
     // Putting lines back only adds to the animal, so what it hangs below needs no second look.
     if is_outdated and not (above is some(animal) and animal.sinks_below(line, whole)) {
@@ -30,7 +31,7 @@ pub fn without_ground(lines: [Stroke], tap: Point) -> List<Stroke> {
     }
 
     if above is some(animal) and animal.has_ground(line, whole, lines) { continue }
-    left_out.retain(other => other != line)
+    left_out.retain(other => not other.dots.all(dot => whole.dots.has(dot)))
     is_outdated = true
   }
 
@@ -41,9 +42,30 @@ fn is_level(line: Stroke) -> Bool {
   line.bounds().width() >= max(shortest, 3.0 * line.bounds().height())
 }
 
-// A ground may be drawn in several goes, each of which begins where another ends.
-fn carries_on(line: Stroke, other: Stroke) -> Bool {
-  ends_of(line).any(a => ends_of(other).any(b => distance(a, b) <= nearly))
+// A ground or a belly may be drawn in several goes. This joins a line up with those that carry on
+// from either of its ends.
+fn continued(line: Stroke, level: [Stroke]) -> Stroke {
+  var whole = left_to_right(line)
+  others = level.map(left_to_right).sorted_by(other => other.dots[0].x)
+  for other in others {
+    if leads_to(whole, other) { whole.dots += other.dots }
+  }
+
+  for other in reverse others {
+    if leads_to(other, whole) { whole.dots = other.dots + whole.dots }
+  }
+
+  whole
+}
+
+fn left_to_right(line: Stroke) -> Stroke {
+  ends = ends_of(line)
+  if ends[0].x <= ends[1].x { line } else { Stroke { ..line, dots: line.dots.reversed() } }
+}
+
+fn leads_to(line: Stroke, next: Stroke) -> Bool {
+  (ends, next_ends) = (ends_of(line), ends_of(next))
+  ends[0].x < next_ends[0].x and ends[1].x < next_ends[1].x and is_near(line, next_ends[0])
 }
 
 // The animal, as far as it's known without the line that's being judged.
@@ -56,9 +78,9 @@ fn Above.at(tap: Point, others: [Stroke]) -> Above? {
   Above { lines, shape, head }
 }
 
-// `whole` is the line and those that carry on from it.
-fn Above.has_ground(self, line: Stroke, whole: [Stroke], others: [Stroke]) -> Bool {
-  (box, span) = (@shape.bounds, span_of(whole))
+// `whole` is the line, continued both ways.
+fn Above.has_ground(self, line: Stroke, whole: Stroke, others: [Stroke]) -> Bool {
+  (box, span) = (@shape.bounds, whole.bounds())
   is_under = min(span.right, box.right) - max(span.left, box.left) >= box.width() / 4.0
   if not is_under or @sinks_below(line, whole) { return false }
 
@@ -66,19 +88,19 @@ fn Above.has_ground(self, line: Stroke, whole: [Stroke], others: [Stroke]) -> Bo
   deepest = @deepest_below(whole)
   if others.any(other => hangs_from(line, other, deepest)) { return false }
 
-  if whole.flat_map(ends_of).all(end => @shape.is_within(slip, end)) { return false }
-  @has_stick_legs_on(line) or not @is_closed_by(line)
+  if ends_of(whole).all(end => @shape.is_within(slip, end)) { return false }
+  @has_stick_legs_on(whole) or not @is_closed_by(whole)
 }
 
 // Feet are often drawn through the ground. A line that runs right past the animal is hardly part of
 // it, so more may hang below that, such as a name.
-fn Above.deepest_below(self, whole: [Stroke]) -> F64 {
-  (box, span) = (@shape.bounds, span_of(whole))
+fn Above.deepest_below(self, whole: Stroke) -> F64 {
+  (box, span) = (@shape.bounds, whole.bounds())
   runs_past = span.left < box.left and box.right < span.right
   max(nearly, box.height() / (if runs_past { 3.0 } else { 8.0 }))
 }
 
-fn Above.sinks_below(self, line: Stroke, whole: [Stroke]) -> Bool {
+fn Above.sinks_below(self, line: Stroke, whole: Stroke) -> Bool {
   deepest = @deepest_below(whole)
   @lines.any(own => reaches_below(line, own, deepest))
 }
@@ -119,8 +141,6 @@ fn reaches_below(line: Stroke, other: Stroke, depth: F64) -> Bool {
   other.bounds().bottom > line.bounds().top + depth
     and other.points().any(p => depth_below(line, p) > depth)
 }
-
-fn span_of(lines: [Stroke]) -> Rect { bounds_of(lines) else panic("a line carries on from itself") }
 
 fn ends_of(line: Stroke) -> List<Point> {
   [line.dots[0].point(), line.dots[line.dots.size - 1].point()]

@@ -56,6 +56,14 @@ test "a belly that closes the body isn't ground, however long it is and whatever
   expect_sorted([dome, belly, dome_head] + pattern, beneath, point(1380.0, 700.0))
 }
 
+test "nor is a belly that's drawn in several goes" {
+  stops: List<List<Int>> = [[470, 900, 1330], [200, 700, 1000, 1800], [480, 700, 920, 1140, 1400]]
+  (xs, overlap) = (each(stops), each(-10, 50))
+  belly =
+    List.filled_by(xs.size - 1, i => through([(xs[i] - overlap, 900), (xs[i + 1] + overlap, 900)]))
+  expect_sorted([dome, dome_head] + belly, [], point(1380.0, 700.0))
+}
+
 test "nor is a line whose ends both join the animal" {
   belly = through([(470, 900), (1330, 900)])
   expect_sorted(
