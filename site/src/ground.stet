@@ -14,39 +14,48 @@ const slip = 40.0
 // The lines that aren't ground under the animal that was tapped.
 pub fn without_ground(lines: [Stroke], tap: Point) -> List<Stroke> {
   level = lines.filter(line => is_level(line) and depth_below(line, tap) < 0.0)
+  rightward = level.map(left_to_right).sorted_by(line => line.dots[0].x)
 
   // A back or a belly may be level too. So all are left out, and put back from the top down unless
   // they're ground. Each is then judged by what's above it, and not by a second ground.
   var left_out = level.sorted_by(line => line.bounds().bottom)
   var above: Above? = none
-  var is_outdated = true
+  var is_outdated = true, is_first_ground = true
   for line in copy left_out {
     if not left_out.has(line) { continue }
-    whole = continued(line, level)
+    whole = continued(line, rightward)
 
-    // Putting lines back only adds to the animal, so what it hangs below needs no second look.
-    if is_outdated and not (above is some(animal) and animal.sinks_below(line, whole)) {
+    // Putting lines back only adds to the animal, so what it plainly has needs no second look.
+    if is_outdated and not (above is some(animal) and animal.plainly_has(line, whole)) {
       above = Above.at(tap, lines.filter(other => not left_out.has(other)))
       is_outdated = false
     }
 
-    if above is some(animal) and animal.has_ground(line, whole, lines) { continue }
-    left_out.retain(other => not other.dots.all(dot => whole.dots.has(dot)))
-    is_outdated = true
+    verdict = above?.verdict_on(line, whole, lines) else :part
+    if verdict == :ground {
+      // What's lower still, such as scribbled grass, is all ground unless the body needs it.
+      if is_first_ground and above?.is_closed_by(left_out) == false { break }
+      is_first_ground = false
+    } else {
+      left_out.retain(other => not other.dots.all(dot => whole.dots.has(dot)))
+      if verdict == :part { is_outdated = true }
+    }
   }
 
   lines.filter(line => not left_out.has(line))
 }
+
+// A line that's beside the animal can't hold it up or hold it together.
+type Verdict = ground | beside | part
 
 fn is_level(line: Stroke) -> Bool {
   line.bounds().width() >= max(shortest, 3.0 * line.bounds().height())
 }
 
 // A ground or a belly may be drawn in several goes. This joins a line up with those that carry on
-// from either of its ends.
-fn continued(line: Stroke, level: [Stroke]) -> Stroke {
+// from either of its ends. The others go from left to right, and are in that order.
+fn continued(line: Stroke, others: [Stroke]) -> Stroke {
   var whole = left_to_right(line)
-  others = level.map(left_to_right).sorted_by(other => other.dots[0].x)
   for other in others {
     if leads_to(whole, other) { whole.dots += other.dots }
   }
@@ -79,17 +88,16 @@ fn Above.at(tap: Point, others: [Stroke]) -> Above? {
 }
 
 // `whole` is the line, continued both ways.
-fn Above.has_ground(self, line: Stroke, whole: Stroke, others: [Stroke]) -> Bool {
-  (box, span) = (@shape.bounds, whole.bounds())
-  is_under = min(span.right, box.right) - max(span.left, box.left) >= box.width() / 4.0
-  if not is_under or @sinks_below(line, whole) { return false }
+fn Above.verdict_on(self, line: Stroke, whole: Stroke, others: [Stroke]) -> Verdict {
+  if @plainly_has(line, whole) { return :part }
 
   // Legs hang from a stick body, and nothing else may join them to the head.
-  deepest = @deepest_below(whole)
-  if others.any(other => hangs_from(line, other, deepest)) { return false }
+  below = reaching_below(line, others, @deepest_below(whole))
+  if below.any(other => other.points().any(p => is_near(line, p))) { return :part }
 
-  if ends_of(whole).all(end => @shape.is_within(slip, end)) { return false }
-  @has_stick_legs_on(whole) or not @is_closed_by(whole)
+  (box, span) = (@shape.bounds, whole.bounds())
+  if min(span.right, box.right) - max(span.left, box.left) < box.width() / 4.0 { return :beside }
+  if @is_closed_by([whole]) and not @has_stick_legs_on(whole) { :part } else { :ground }
 }
 
 // Feet are often drawn through the ground. A line that runs right past the animal is hardly part of
@@ -100,17 +108,18 @@ fn Above.deepest_below(self, whole: Stroke) -> F64 {
   max(nearly, box.height() / (if runs_past { 3.0 } else { 8.0 }))
 }
 
-fn Above.sinks_below(self, line: Stroke, whole: Stroke) -> Bool {
-  deepest = @deepest_below(whole)
-  @lines.any(own => reaches_below(line, own, deepest))
+// A line isn't ground if both its ends join the animal, or if the animal goes on well below it.
+fn Above.plainly_has(self, line: Stroke, whole: Stroke) -> Bool {
+  ends_of(whole).all(end => @shape.is_within(slip, end))
+    or not reaching_below(line, @lines, @deepest_below(whole)).is_empty()
 }
 
-// Whether most of the body is open right up to its back without this line, as a dome is without its
-// belly. The space between two legs may be larger than the body, but it has the body over it.
-fn Above.is_closed_by(self, line: Stroke) -> Bool {
-  // Going there and back, the line has no loose ends to be bridged to a snout or a tail.
-  doubled = Stroke { ..line, dots: line.dots + line.dots.reversed() }
-  closed = Silhouette.of_any(@lines + [doubled]) else panic("there's a line")
+// Whether most of the body is open right up to its back without some lines, as a dome is without
+// its belly. The space between two legs may be larger than the body, but it has the body over it.
+fn Above.is_closed_by(self, more: [Stroke]) -> Bool {
+  // Going there and back, a line has no loose ends to be bridged to a snout or a tail.
+  doubled = more.map(line => Stroke { ..line, dots: line.dots + line.dots.reversed() })
+  closed = Silhouette.of_any(@lines + doubled) else panic("there's a line")
   (grid, thick) = (closed.grid, closed.thickest() / 3.0)
   var open = 0, covered = 0
   for column in 0..grid.columns {
@@ -133,13 +142,12 @@ fn Above.has_stick_legs_on(self, line: Stroke) -> Bool {
     and not ends_of(line).any(end => @shape.is_within(nearly, end))
 }
 
-fn hangs_from(line: Stroke, other: Stroke, depth: F64) -> Bool {
-  reaches_below(line, other, depth) and other.points().any(p => is_near(line, p))
-}
-
-fn reaches_below(line: Stroke, other: Stroke, depth: F64) -> Bool {
-  other.bounds().bottom > line.bounds().top + depth
-    and other.points().any(p => depth_below(line, p) > depth)
+// Those of `others` that go further than `depth` below a line.
+fn reaching_below(line: Stroke, others: [Stroke], depth: F64) -> List<Stroke> {
+  lowest_safe = line.bounds().top + depth
+  others.filter(other => {
+    other.dots.any(dot => F64(dot.y) > lowest_safe and depth_below(line, dot.point()) > depth)
+  })
 }
 
 fn ends_of(line: Stroke) -> List<Point> {

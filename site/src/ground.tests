@@ -83,6 +83,8 @@ test "a horse's ground may miss its feet, cross them, slope, wobble or be drawn 
     [through([(100, 1260), (1900, 1020)])],
     [through([(0, 1400), (500, 1140), (1250, 1130), (1900, 1400)])],
     [grass],
+    [ground]
+      + List.filled_by(40, i => through([(37 * i, 1140 + 23 * i % 60), (37 * i + 250, 1150)])),
     [ground, wavy, moved(ground, 30.0, 40.0)],
     [through([(200, 1130), (1800, 1130), (220, 1160), (1780, 1180)])],
     [
