@@ -80,12 +80,25 @@ pub fn Stroke.is_tap(self) -> Bool {
   @dots.all(dot => distance(dot.point(), @dots[0].point()) <= widest_tap)
 }
 
+// The relatives are drawn from the first of these lists, and the scenery from the second.
+pub proof fn each_stroke_is_shown_once(strokes: [Stroke]) {
+  claim is_permutation(on_animal(strokes) + in_scenery(strokes), strokes)
+}
+
 pub data Drawing { strokes: List<Stroke> = [], head: Dot? = none, coat: Color = :sand }
 pub Drawing is Json
 
-pub fn Drawing.outline(self) -> List<Stroke> { @strokes.filter(stroke => stroke.is_outline()) }
+pub fn Drawing.outline(self) -> List<Stroke> {
+  claim result == on_animal(@strokes).filter(stroke => stroke.ink.tip == :pen)
+
+  @strokes.filter(stroke => stroke.is_outline())
+}
 
 pub fn Drawing.adding(self, stroke: Stroke) -> Drawing {
+  claim result.head == @head and result.coat == @coat
+  claim if stroke.is_scenery { on_animal(result.strokes) == on_animal(@strokes) }
+  claim if not stroke.is_scenery { in_scenery(result.strokes) == in_scenery(@strokes) }
+
   is_addition = stroke.ink.tip == :pen and @head is not none
   Drawing { ..self, strokes: @strokes + [Stroke { ..stroke, is_addition }] }
 }

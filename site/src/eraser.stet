@@ -1,5 +1,5 @@
 // The eraser takes whole strokes.
-import ./drawing { Stroke, Tip }
+import ./drawing { Stroke, Tip, in_scenery, on_animal }
 import ./geometry { Point, distance, nearest_on_line, points_along }
 import ./silhouette { Silhouette }
 
@@ -46,6 +46,12 @@ pub fn remaining(strokes: [Stroke], touched: [Stroke]) -> List<Stroke> {
   // The family is drawn from what remains, so that has nothing new, and is all of it between rubs.
   claim result == strokes.filter(stroke => result.has(stroke))
   claim if touched.is_empty() { result == strokes }
+
+  // A rub on one side of the Scenery switch leaves the other side as it was.
+  claim if touched.all(stroke => stroke.is_scenery) { on_animal(result) == on_animal(strokes) }
+  claim if not touched.any(stroke => stroke.is_scenery) {
+    in_scenery(result) == in_scenery(strokes)
+  }
 
   spares_outline = touched.any(stroke => not stroke.is_outline())
   strokes.filter(stroke => spares_outline and stroke.is_outline() or not touched.has(stroke))

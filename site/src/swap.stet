@@ -45,15 +45,40 @@ fn with_side_changed(take drawing: Drawing, at: Int) -> Drawing {
 // lines lie over the scenery, and later lines over earlier ones.
 fn tapped_line(strokes: [Stroke], tap: Point) -> Int? {
   claim if result is some(at) { 0 <= at < strokes.size and strokes[at].ink.tip == :pen }
+  claim if result is some(at) { miss(strokes[at], tap) is not none }
+  claim every i, other in strokes {
+    if other.ink.tip == :pen and miss(other, tap) is some(its_miss) {
+      result is some(at)
+        and miss(strokes[at], tap) is some(least)
+        and (least < its_miss or least == its_miss and not lies_over(other, i, strokes[at], at))
+    }
+  }
 
   var best: (Int, Bool, Int)? = none
   for i, stroke in strokes {
+    invariant if best is some((least, is_scenery, place)) {
+      0 <= -place < i
+        and strokes[-place].ink.tip == :pen
+        and miss(strokes[-place], tap) == least
+        and strokes[-place].is_scenery == is_scenery
+    }
+
+    invariant every j in 0..i {
+      if strokes[j].ink.tip == :pen and miss(strokes[j], tap) is some(its_miss) {
+        best is some(found) and found <= (its_miss, strokes[j].is_scenery, -j)
+      }
+    }
+
     if stroke.ink.tip != :pen { continue }
     rank = (miss(stroke, tap) else continue, stroke.is_scenery, -i)
     best = min(best else rank, rank)
   }
 
   -(try best).2
+}
+
+spec fn lies_over(stroke: Stroke, place: Int, other: Stroke, other_place: Int) -> Bool {
+  if stroke.is_scenery == other.is_scenery { place > other_place } else { other.is_scenery }
 }
 
 // How far a tap is from a line that's in reach. It's in whole hundredths, so that two lines along
