@@ -1,7 +1,7 @@
 // A ground is a long, level line that the animal stands on or over, and that its body doesn't need.
 import ./core { Circle, Core }
 import ./drawing { Stroke }
-import ./geometry { Point, distance, nearest_on_line }
+import ./geometry { Point, distance, nearest_on_line, points_along }
 import ./pieces { joined_to, nearly }
 import ./silhouette { Silhouette }
 
@@ -45,8 +45,8 @@ pub fn without_ground(lines: [Stroke], tap: Point) -> List<Stroke> {
   lines.filter(line => not left_out.has(line))
 }
 
-// A line that's beside the animal can't hold it up or hold it together.
-type Verdict = ground | beside | part
+// Putting back a line that's apart from the animal doesn't change the animal.
+type Verdict = ground | apart | part
 
 fn is_level(line: Stroke) -> Bool {
   line.bounds().width() >= max(shortest, 3.0 * line.bounds().height())
@@ -93,10 +93,13 @@ fn Above.verdict_on(self, line: Stroke, whole: Stroke, others: [Stroke]) -> Verd
 
   // Legs hang from a stick body, and nothing else may join them to the head.
   below = reaching_below(line, others, @deepest_below(whole))
-  if below.any(other => other.points().any(p => is_near(line, p))) { return :part }
+  if below.any(other => way_along(other).any(p => is_near(line, p))) { return :part }
 
   (box, span) = (@shape.bounds, whole.bounds())
-  if min(span.right, box.right) - max(span.left, box.left) < box.width() / 4.0 { return :beside }
+  if min(span.right, box.right) - max(span.left, box.left) < box.width() / 4.0 {
+    return if way_along(whole).any(p => @shape.is_within(nearly, p)) { :part } else { :apart }
+  }
+
   if @is_closed_by([whole]) and not @has_stick_legs_on(whole) { :part } else { :ground }
 }
 
@@ -149,6 +152,9 @@ fn reaching_below(line: Stroke, others: [Stroke], depth: F64) -> List<Stroke> {
     other.dots.any(dot => F64(dot.y) > lowest_safe and depth_below(line, dot.point()) > depth)
   })
 }
+
+// A quick line has few dots, so this fills in between them.
+fn way_along(line: Stroke) -> List<Point> { points_along(line.points(), nearly / 2.0) }
 
 fn ends_of(line: Stroke) -> List<Point> {
   [line.dots[0].point(), line.dots[line.dots.size - 1].point()]

@@ -156,6 +156,27 @@ test "a tail or a snout that droops to the ground doesn't make that part of the 
   expect_sorted(drawing.strokes, [through([(756, 715), (1205, 715)])], head_of(drawing))
 }
 
+test "a long, flat body is known to be the animal's before the ground under it is judged" {
+  beast = Beast {
+    size: 17,
+    body_length: 16,
+    body_height: 0,
+    leg_length: 0,
+    leg_width: 17,
+    leg_spread: 1,
+    head_size: 0,
+    head_height: 0,
+    neck: 2,
+    snout_length: 0,
+  }
+
+  drawing = beast.figure().drawing
+  expect_sorted(drawing.strokes, [through([(270, 1244), (1730, 1244)])], head_of(drawing))
+
+  slug = [oval(1500.0, 700.0, 150.0, 150.0), oval(850.0, 730.0, 520.0, 120.0)]
+  expect_sorted(slug, [through([(200, 855), (1300, 855)])], point(1500.0, 700.0))
+}
+
 test "a small dome needs its belly, even beside a larger head" {
   animal = [
     oval(900.0, 900.0, 250.0, -250.0, share: 0.5),
