@@ -1,9 +1,10 @@
 // Measures the adult's back, and seats the baby on it.
 import ./anatomy { Anatomy }
 import ./animal { Animal }
+import ./baby_size { BabySize, percent_of }
 import ./geometry { Point, mean, point }
 import ./pose { Pose }
-import ./seat { Height, Stretch, flattest, is_level_within, is_unbroken, longest_stretch }
+import ./seat { Height, Stretch, flattest, is_level_within, is_unbroken, longest_stretch, reseated }
 
 pub const baby_scale = 0.4
 
@@ -28,7 +29,7 @@ spec fn holds(back: [Height?], from: Int, to: Int, body: F64, scale: F64) -> Boo
 
 // It's none if no stretch of back is long enough, even for the tiniest baby.
 pub fn Ride.on(animal: Animal) -> Ride? {
-  spec heights = back_of(animal.anatomy)
+  spec heights = back_of(animal.anatomy, baby_scale)
   spec body = body_length(animal)
 
   // The baby walks only if no stretch would hold it even at half its usual size.
@@ -71,12 +72,42 @@ pub fn Ride.on(animal: Animal) -> Ride? {
   }
 
   grid = animal.anatomy.shape.grid
-  back = back_of(animal.anatomy)
+  back = back_of(animal.anatomy, baby_scale)
   (scale, length) = size_to_fit(body_length(animal), longest_stretch(back))
   middle = grid.cell_at(animal.body_bounds(animal.adult).center()) % grid.columns
-  columns = (try flattest(back, length, middle)).stretch
-  seat = points_of(columns, back, animal.anatomy)
+  astride(animal, back, (try flattest(back, length, middle)).stretch, scale)
+}
 
+// The usual ride, for a baby of this size. A Big one grows only as far as some stretch holds it.
+pub fn Ride.sized(animal: Animal, size: BabySize) -> Ride? {
+  usual = try Ride.on(animal)
+  if size == :tiny {
+    return usual.at_scale(animal, percent_of(usual.pose.scale, size.percent))
+  }
+
+  for percent in reverse 101..=size.percent {
+    if usual.at_scale(animal, percent_of(usual.pose.scale, percent)) is some(ride) { return ride }
+  }
+
+  usual
+}
+
+// It's none if no stretch would hold the baby at this scale.
+fn Ride.at_scale(self, animal: Animal, scale: F64) -> Ride? {
+  back = back_of(animal.anatomy, max(scale, baby_scale))
+  length = whole_columns(scale * body_length(animal))
+  ride = astride(animal, back, try reseated(back, @columns, length), scale)
+
+  // If it can stay, it's resized about its belly, and doesn't sink or lean any differently.
+  if ride.columns == @columns.resized(length) {
+    Ride { ..ride, pose: Pose { ..@pose, scale } }
+  } else {
+    ride
+  }
+}
+
+fn astride(animal: Animal, back: [Height?], columns: Stretch, scale: F64) -> Ride {
+  seat = points_of(columns, back, animal.anatomy)
   half = seat.size.ceil_div(2)
   across = mean(seat.last_items(half)) - mean(seat.first_items(half))
   pose = Pose {
@@ -123,15 +154,16 @@ fn points_of(stretch: Stretch, back: [Height?], anatomy: Anatomy) -> List<Point>
   })
 }
 
-fn back_of(anatomy: Anatomy) -> List<Height?> {
-  List.filled_by(anatomy.shape.grid.columns, column => back_height(anatomy, column))
+// The back, where it has room above it for a baby of this scale.
+fn back_of(anatomy: Anatomy, scale: F64) -> List<Height?> {
+  headroom = scale * 2.0 * anatomy.body.radius
+  List.filled_by(anatomy.shape.grid.columns, column => back_height(anatomy, column, headroom))
 }
 
 // Goes down a column to the body. Spikes on the way are part of a bumpy back, but if a head, a neck
 // or a tail leaves no room above the body there, it's no back at all.
-fn back_height(anatomy: Anatomy, column: Int) -> Height? {
+fn back_height(anatomy: Anatomy, column: Int, headroom: F64) -> Height? {
   grid = anatomy.shape.grid
-  headroom = baby_scale * 2.0 * anatomy.body.radius
   var top: Point? = none, ceiling: F64? = none
   for row in 0..grid.rows {
     cell = grid.cell(column, row)

@@ -3,10 +3,10 @@ import ./drawing { Dot, Drawing }
 import ./examples { Example }
 import ./family { Family }
 import ./geometry { Rect, distance, mix, nearest_on_line }
-import ./sketches { anatomy_of, beast_with_back, encloses, oval, through }
+import ./sketches { anatomy_of, beast_with_back, encloses, moved, oval, through }
 
-fn ride_on(drawing: Drawing) -> Ride {
-  Ride.on(Animal.of(anatomy_of(drawing))) else panic("there's no seat")
+fn ride_on(drawing: Drawing, size: BabySize = :usual) -> Ride {
+  Ride.sized(Animal.of(anatomy_of(drawing)), size) else panic("there's no seat")
 }
 
 fn Ride.lies_between(self, left: F64, right: F64) -> Bool { @seat.all(p => left <= p.x <= right) }
@@ -30,7 +30,7 @@ test "a level ledge that's too short is passed over for a gentle slope that's lo
 
 test "the seat is as long as the baby's body, whose belly is on it" {
   animal = Animal.of(anatomy_of(each(Example.all).drawing()))
-  ride = Ride.on(animal) else panic("there's no seat")
+  ride = Ride.sized(animal, each(BabySize.all)) else panic("there's no seat")
   cell_size = animal.anatomy.shape.grid.cell_size
   expect F64(ride.seat.size) * cell_size
     >= animal.body_bounds(animal.baby).width() * ride.pose.scale
@@ -104,22 +104,24 @@ test "on any bumpy back, the baby's body lies along the flattest stretch" (dips:
   shoulder = [(1400, 420), (1480, 420), (1481, 250)]
   line = (corners + shoulder).map(((x, y)) => point(F64(x), F64(y)))
   animal = Animal.of(anatomy_of(beast_with_back(corners)))
-  ride = Ride.on(animal) else panic("there's no seat")
-  cell_size = animal.anatomy.shape.grid.cell_size
-  expect ride.seat.all(
-    p => nearest_on_line(p, line) is some(near) and distance(near, p) < cell_size
-  )
+  for size in BabySize.all {
+    ride = Ride.sized(animal, size) else panic("there's no seat")
+    cell_size = animal.anatomy.shape.grid.cell_size
+    expect ride.seat.all(
+      p => nearest_on_line(p, line) is some(near) and distance(near, p) < cell_size
+    )
 
-  // A sharp rump may be taken for a tail, and the shoulder for a neck, but the rest is all back.
-  (left, right) = (ride.seat[0].x, ride.seat[ride.seat.size - 1].x)
-  for from in 400..1330 - (right - left).to_int_clamped() by 5 {
-    other = drawn_rise(line, F64(from), F64(from) + right - left)
-    expect drawn_rise(line, left, right) < other + cell_size
+    // A sharp rump may be taken for a tail, and the shoulder for a neck, but the rest is all back.
+    (left, right) = (ride.seat[0].x, ride.seat[ride.seat.size - 1].x)
+    for from in 400..1330 - (right - left).to_int_clamped() by 5 {
+      other = drawn_rise(line, F64(from), F64(from) + right - left)
+      expect drawn_rise(line, left, right) < other + cell_size
+    }
+
+    body = animal.body_bounds(animal.baby)
+    ends = [body.left, body.right].map(x => ride.pose.place(point(x, ride.pose.anchor.y)))
+    expect ends.all(end => left - cell_size < end.x < right + cell_size)
   }
-
-  body = animal.body_bounds(animal.baby)
-  ends = [body.left, body.right].map(x => ride.pose.place(point(x, ride.pose.anchor.y)))
-  expect ends.all(end => left - cell_size < end.x < right + cell_size)
 }
 
 test "the baby sits on a slim body, and not on the large head that was tapped" {
@@ -159,10 +161,64 @@ test "wherever the head hangs, the baby's body is clear of it, and it rides if t
   (body, head) = (oval(0.0, 0.0, 350.0, 200.0), oval(x, -200.0 - gap - radius, radius, radius))
   animal =
     Animal.of(anatomy_of(Drawing { strokes: [body, head], head: Dot.near(mean(head.points())) }))
-  ride = Ride.on(animal)
-  if x > radius or gap > 200.0 { expect ride is not none }
+  for baby_size in BabySize.all {
+    ride = Ride.sized(animal, baby_size)
+    if x > radius or gap > 200.0 { expect ride is not none }
 
-  pose = ride?.pose else return
-  rider = body.points().map(p => pose.place(animal.lattice.carry(animal.baby, p)))
-  expect rider.count(p => encloses([head.points()], p)) == 0
+    pose = ride?.pose else continue
+    rider = body.points().map(p => pose.place(animal.lattice.carry(animal.baby, p)))
+    expect rider.count(p => encloses([head.points()], p)) == 0
+  }
+}
+
+test "where the back allows, a Big or a Tiny baby differs from the usual one only in scale" {
+  (size, scale) = each((BabySize.big, 0.5), (BabySize.tiny, 0.3))
+  beast = beast_with_back([(200, 500), (1380, 500)])
+  pose = ride_on(beast, size: size).pose
+  expect pose.scale.is_near(scale, 1e-9) and Pose { ..pose, scale: 0.4 } == ride_on(beast).pose
+}
+
+test "a Tiny baby that stays on a curved back doesn't rise or lean any differently" {
+  giraffe = Example.giraffe.drawing()
+  expect Pose { ..ride_on(giraffe, size: :tiny).pose, scale: 0.4 } == ride_on(giraffe).pose
+}
+
+// The level ledge at the rear ends at `end`, and there's a long, gentle slope in front of it.
+fn beast_with_ledge_to(end: Int) -> Drawing {
+  beast_with_back([(200, 400), (end, 400), (end + 40, 560), (end + 100, 480), (1380, 520)])
+}
+
+test "a Big baby leaves a ledge that only holds a usual one, and a Tiny one finds a shorter" {
+  for (end, on_ledge) in [(680, [true, false, true]), (560, [false, false, true])] {
+    rides = BabySize.all.map(size => ride_on(beast_with_ledge_to(end), size: size))
+    expect rides.map(ride => ride.seat.all(p => p.y == 400.0)) == on_ledge
+    expect rides.all(ride => ride.seat.all(p => p.y == 400.0) or ride.seat[0].x > F64(end))
+  }
+}
+
+// In percent of the size that it usually has on this animal.
+fn percent_on(animal: Animal, size: BabySize) -> Int? {
+  (usual, sized) = (try Ride.on(animal), try Ride.sized(animal, size))
+  (100.0 * sized.pose.scale / usual.pose.scale).round().to_int()
+}
+
+test "a baby that was made small is resized from that, and grows only as far as its back holds it" {
+  bears = [350, 260, 190, 180, 170].map(forward => bear_with_head_at(forward))
+  expect bears.map(bear => percent_on(bear, :big)) == [some(125), 125, 111, 101, none]
+  expect bears.map(bear => percent_on(bear, :tiny)) == [some(75), 75, 75, 75, none]
+}
+
+// A box whose head reaches back over all of it, so far above.
+fn beast_under_head(gap: Int) -> Animal {
+  body = through([(500, 600), (1200, 600), (1200, 1000), (500, 1000), (500, 600)])
+  neck = through([(1200, 700), (1400, 700), (1400, 450 - gap), (1300, 450 - gap)])
+  head = through([(400, 600), (1300, 600), (1300, 300), (400, 300), (400, 600)])
+  strokes = [body, neck, moved(head, 0.0, -F64(gap))]
+  Animal.of(anatomy_of(Drawing { strokes: strokes.list(), head: Dot { x: 850, y: 450 - gap } }))
+}
+
+test "under a low head, a Big baby grows only as far as there's room above it" {
+  // The body is 400 high, so a usual baby needs 160 and a Big one 200.
+  expect [205, 185, 165, 150].map(gap => percent_on(beast_under_head(gap), :big))
+    == [some(125), 114, 102, none]
 }

@@ -10,6 +10,12 @@ pub data Stretch { from: Int, to: Int }
 
 pub fn Stretch.length(self) -> Int { @to - @from }
 
+// The shortest stretch that has the same middle, and at least `length` columns.
+pub fn Stretch.resized(self, length: Size) -> Stretch {
+  more = (length - @length()).ceil_div(2)
+  Stretch { from: @from - more, to: @to + more }
+}
+
 pub spec fn is_unbroken(back: [Height?], from: Int, to: Int) -> Bool {
   0 <= from < to <= back.size and every i in from..to { back[i] is not none }
 }
@@ -95,6 +101,17 @@ pub fn flattest(back: [Height?], length: Size, middle: Size) -> Seat? {
 
 fn Seat.rank(self, middle: Int) -> (Int, Int) {
   (@rise, (@stretch.from + @stretch.to - 2 * middle).abs())
+}
+
+// The seat for a baby that was on `usual`, and now needs `length` columns. It keeps its middle,
+// unless there's a gap there or somewhere else is flatter.
+pub fn reseated(back: [Height?], usual: Stretch, length: Size) -> Stretch? {
+  require length >= 1 and 0 <= usual.from < usual.to
+
+  best = try flattest(back, length, (usual.from + usual.to) / 2)
+  here = usual.resized(length)
+  is_on_back = 0 <= here.from and here.to <= back.size
+  if is_on_back and rise(back, here.from, here.to) == best.rise { here } else { best.stretch }
 }
 
 // The length of the longest stretch that has no gap.

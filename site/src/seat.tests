@@ -28,3 +28,26 @@ test "there's a seat for any baby up to the longest stretch, and for no larger" 
   expect longest == 0 or seat_on(back, longest) is not none
   expect seat_on(back, longest + 1) is none
 }
+
+fn reseated_on(back: [Height?], from: Int, to: Int, length: Size) -> (Int, Int)? {
+  seat = try reseated(back, Stretch { from, to }, length)
+  (seat.from, seat.to)
+}
+
+test "on a level back, a resized baby keeps its middle, even if that takes a column more" {
+  back = List.filled(12, some(Height(7)))
+  expect [2, 3, 5, 6].map(length => reseated_on(back, 3, 7, length))
+    == [some((4, 6)), (3, 7), (2, 8), (2, 8)]
+}
+
+test "it moves as little as it can from a gap, the end of the back or a bump" {
+  expect reseated_on([none, 7, 7, 7, 7, 7, 7, 7], 1, 3, 4) == (1, 5)
+  expect reseated_on([7, 7, 7, 7, 7, 7, 7, 7], 6, 8, 4) == (4, 8)
+  expect reseated_on([9, 7, 7, 7, 7, 7, 7, 7], 1, 3, 4) == (1, 5)
+  expect reseated_on([7, 7, 7, none], 0, 2, 4) is none
+}
+
+test "it leaves a ledge that's now too short, or takes one that's now long enough" {
+  expect reseated_on(two_ledges, 1, 3, 4) == (5, 9)
+  expect reseated_on(two_ledges, 5, 9, 2) == (1, 3)
+}

@@ -1,0 +1,9 @@
+// How large the child wants the baby, as a percentage of the size that it would usually be.
+
+pub table BabySize | label: Str   | percent: Int {
+  usual            | "Usual baby" | 100
+  big              | "Big baby"   | 125
+  tiny             | "Tiny baby"  | 75
+}
+
+pub fn percent_of(scale: F64, percent: Int) -> F64 { scale * (F64(percent) / 100.0) }
