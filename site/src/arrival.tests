@@ -1,3 +1,4 @@
+import ./baby_size { BabySize }
 import ./examples { Example }
 import ./family { most_young }
 import ./geometry { distance }
@@ -5,7 +6,7 @@ import ./sketches { anatomy_of }
 
 test "the young start as copies of the adult, and end in their places" {
   animal = Animal.of(anatomy_of(each(Example.anteater, Example.elephant).drawing()))
-  family = Family.of(animal, each(1, most_young), 2.0)
+  family = Family.of(animal, each(1, most_young), 2.0, size: each(BabySize.all))
   for i, one in family.young {
     start = arriving(animal, family, i, 0.0)
     expect start.youth == 0.0

@@ -1,5 +1,6 @@
 // The whole family: who is in it, and where each of them stands.
 import ./animal { Animal }
+import ./baby_size { BabySize, percent_of }
 import ./drawing { Stroke }
 import ./geometry { Point, Rect, mix, point }
 import ./net { Net }
@@ -25,15 +26,20 @@ pub fn Youngster.placed_bounds(self) -> Rect { @pose.place_rect(@bounds) }
 pub data Family { young: List<Youngster>, ride: Ride?, bounds: Rect }
 
 // Arranges the family to suit a picture that is `aspect` times as wide as it's high.
-pub fn Family.of(animal: Animal, count: YoungCount, aspect: F64) -> Family {
+pub fn Family.of(
+  animal: Animal,
+  count: YoungCount,
+  aspect: F64,
+  size: BabySize = :usual,
+) -> Family {
   claim result.young.size == count
 
   // Whichever way they stand, the last of them has any seat that there is, at the size that fits.
-  claim identical(result.ride, Ride.on(animal))
+  claim identical(result.ride, Ride.sized(animal, size))
   claim if result.ride is some(ride) { identical(result.young[count - 1].pose, ride.pose) }
 
-  var young = List.filled_by(count, i => youngster(animal, F64(i + 1) / F64(count)))
-  ride = Ride.on(animal)
+  var young = List.filled_by(count, i => youngster(animal, F64(i + 1) / F64(count), size))
+  ride = Ride.sized(animal, size)
   if ride is some(found) { young[count - 1].pose = found.pose }
   walkers = if ride is none { count } else { count - 1 }
 
@@ -66,16 +72,12 @@ pub fn Family.bounds_with_marks(self, animal: Animal, strokes: [Stroke]) -> Rect
   @bounds.joined(Rect.around(marks.flatten() + on_young) else @bounds)
 }
 
-fn youngster(animal: Animal, youth: F64) -> Youngster {
+fn youngster(animal: Animal, youth: F64, size: BabySize) -> Youngster {
   net = animal.net_at(youth)
   bounds = animal.bounds(net)
   feet = point(bounds.center().x, bounds.bottom)
-  Youngster {
-    youth,
-    net,
-    bounds,
-    pose: Pose { ..Pose.unmoved(feet), scale: mix(grown_scale, baby_scale, youth) },
-  }
+  scale = mix(grown_scale, percent_of(baby_scale, size.percent), youth)
+  Youngster { youth, net, bounds, pose: Pose { ..Pose.unmoved(feet), scale } }
 }
 
 fn Family.picture_height(self, aspect: F64) -> F64 {

@@ -1,3 +1,4 @@
+import ./beasts { Beast }
 import ./drawing { Dot, Drawing }
 import ./examples { Example }
 import ./sketches { anatomy_of, oval }
@@ -9,9 +10,9 @@ fn are_apart(a: Rect, b: Rect) -> Bool {
 }
 
 test "each of the young is smaller than the one before, and only the smallest rides" {
-  animal = animal_of(each(Example.all))
+  (animal, size) = (animal_of(each(Example.all)), each(BabySize.all))
   for count in 1..=most_young {
-    family = Family.of(animal, count, 2.0)
+    family = Family.of(animal, count, 2.0, size: size)
     heights = [animal.anatomy.shape.bounds.height()]
       + family.young.map(one => one.bounds.height() * one.pose.scale)
     expect heights.size == count + 1 and heights.reversed().is_sorted()
@@ -21,8 +22,9 @@ test "each of the young is smaller than the one before, and only the smallest ri
 
 test "those on foot don't overlap the adult or each other, in a picture of any shape" {
   animal = animal_of(each(Example.anteater, Example.giraffe, Example.elephant))
+  size = each(BabySize.all)
   for aspect in [0.4, 1.0, 2.0, 5.0] {
-    family = Family.of(animal, most_young, aspect)
+    family = Family.of(animal, most_young, aspect, size: size)
     standing =
       [animal.anatomy.shape.bounds] + family.young[..most_young - 1].map(one => one.placed_bounds())
     for i, a in standing {
@@ -45,8 +47,21 @@ test "the young follow behind in a wide picture, and stand in front in a tall on
 test "a baby with nowhere to sit stands on the ground" {
   bear = [oval(1000.0, 800.0, 200.0, 200.0), oval(1000.0, 450.0, 330.0, 300.0)]
   animal = Animal.of(anatomy_of(Drawing { strokes: bear.list(), head: Dot { x: 1000, y: 400 } }))
-  family = Family.of(animal, 1, 2.0)
-  expect family.ride is none
+  (size, scale) = each((BabySize.usual, 0.4), (BabySize.big, 0.5), (BabySize.tiny, 0.3))
+  family = Family.of(animal, 1, 2.0, size: size)
+  expect family.ride is none and family.young[0].pose.scale.is_near(scale, 1e-9)
   expect family.young[0].placed_bounds().bottom.is_near(1000.0, 0.01)
   expect are_apart(family.young[0].placed_bounds(), animal.anatomy.shape.bounds)
+}
+
+// A baby's head is larger for its scale, and a Big one among five is nearest to its elder's size.
+test "on any beast, the baby is the shortest and the narrowest, at every size" (beast: Beast) {
+  set_time_limit(3m)
+  animal = beast.figure().animal()
+  for size in BabySize.all {
+    [.., elder, baby] =
+      Family.of(animal, most_young, 2.0, size: size).young else panic("there are five")
+    expect baby.bounds.height() * baby.pose.scale < elder.bounds.height() * elder.pose.scale
+    expect baby.bounds.width() * baby.pose.scale < elder.bounds.width() * elder.pose.scale
+  }
 }
