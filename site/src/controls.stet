@@ -32,5 +32,6 @@ pub view Controls() {
     <button aria-pressed={parts.are_shown} on.click={parts.toggle()}>
       <Icon name={icons.bone}/>"Parts"
     </button>
+    <button class="baby-size" on.click={scene.next_baby_size()}>{scene.baby_size.label}</button>
   </div>
 }

@@ -2,16 +2,9 @@
 import test_tabs { BrowserTab, css, wait }
 import ./drawing { Drawing }
 import ./geometry { point }
-import ./steps { baby, open_beast, open_with, placed, settle, stage, tap_at }
+import ./steps { baby, open_beast, open_with, placed, saved_picture, settle, stage, tap_at }
 
 with test_tabs
-
-fn saved_picture(tab: BrowserTab) -> Text {
-  earlier = tab.downloads().size
-  tab.click("Save picture")
-  [file] = tab.downloads()[earlier..] else panic("there should be one more download")
-  file.text()
-}
 
 test "the elephants' picture is the same while they arrive, once they have, and in mid-jump" {
   set_time_limit(2m)

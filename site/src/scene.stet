@@ -3,6 +3,7 @@
 import storage
 import ./anatomy { Anatomy }
 import ./animal { Animal }
+import ./baby_size { BabySize }
 import ./camera { Screen, widened }
 import ./drawing { bounds_of }
 import ./family { Family, YoungCount }
@@ -15,13 +16,18 @@ pub var screen = Screen { width: 1200.0, height: 600.0 }
 live saved_count = storage.slot<YoungCount>("young", 3)
 pub live young_count = @saved_count.value
 
+live saved_size = storage.slot("baby_size", BabySize.usual)
+pub live baby_size = @saved_size.value
+
 live outline = sheet.drawing.outline()
 live head = sheet.drawing.head
 live inked = bounds_of(sheet.animal_strokes)
 
 pub live shape = Silhouette.of(@outline)
 pub live animal = find_animal()
-pub live family = @animal.map(found => Family.of(found, @young_count, @screen.aspect()))
+
+pub live family =
+  @animal.map(found => Family.of(found, @young_count, @screen.aspect(), size: @baby_size))
 
 // The part of the paper that the stage should show.
 pub live framing = widened(@animal_framing, sheet.scenery)
@@ -47,6 +53,8 @@ pub fn youngster_at(p: Point) -> Int? {
 pub fn add_young(more: Int) {
   @saved_count.set(YoungCount.of(@young_count + more) else return)
 }
+
+pub fn next_baby_size() { @saved_size.set(@baby_size.next()) }
 
 pub fn resize(width: F64, height: F64) {
   if width > 0.0 and height > 0.0 { @screen = Screen { width, height } }

@@ -3,6 +3,7 @@ import json
 import test_tabs { BrowserTab, css, open_blank_tab, wait }
 import ./drawing { Drawing, in_scenery }
 import ./geometry { Point, Rect, point }
+import ./pose { Pose }
 import ./sketches { beast_with_back }
 
 pub fn stage() -> Text { css("#stage") }
@@ -21,6 +22,13 @@ pub fn settle() { wait(3500ms) }
 
 pub fn saved_drawing(tab: BrowserTab) -> Drawing {
   json.decode<Drawing>(tab.stored(:local, "drawing") else panic("nothing is saved"))
+}
+
+pub fn saved_picture(tab: BrowserTab) -> Text {
+  earlier = tab.downloads().size
+  tab.click("Save picture")
+  [file] = tab.downloads()[earlier..] else panic("there should be one more download")
+  file.text()
 }
 
 // Presses at the first of some points on the paper, and drags through the rest.
@@ -50,14 +58,20 @@ pub const adult: Text = "[data-number='0']"
 pub const baby: Text = "[data-number='3']"
 pub const everyone: List<Text> = [adult, "[data-number='1']", "[data-number='2']", baby]
 
-// Where a point of a relative's own is in the picture, going by its `transform` attribute.
-pub fn placed(tab: BrowserTab, relative: Str, p: Point) -> Point {
+// A relative's pose, going by its `transform` attribute.
+pub fn pose_of(tab: BrowserTab, relative: Str) -> Pose {
   transform = tab.attribute(css(relative), "transform") else panic("{relative} has no transform")
   numbers =
     transform.replace("(", " ").replace(")", " ").words().list().filter_map(word => word.to_float())
   [x, y, degrees, scale, back_x, back_y] = numbers else panic("the transform has another form")
-  turn = point(degrees.to_radians().cos(), degrees.to_radians().sin())
-  point(x, y) + (p + point(back_x, back_y)).rotate(turn) * scale
+  Pose { anchor: point(-back_x, -back_y), position: point(x, y), scale, degrees }
+}
+
+// Where a point of a relative's own is in the picture.
+pub fn placed(tab: BrowserTab, relative: Str, p: Point) -> Point {
+  pose = pose_of(tab, relative)
+  turn = point(pose.degrees.to_radians().cos(), pose.degrees.to_radians().sin())
+  pose.position + (p - pose.anchor).rotate(turn) * pose.scale
 }
 
 // A square-cut beast with a level back, and its family.
