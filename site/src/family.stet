@@ -25,6 +25,14 @@ pub fn Youngster.placed_bounds(self) -> Rect { @pose.place_rect(@bounds) }
 // The adult stays where it was drawn. `young` goes from the eldest to the baby.
 pub data Family { young: List<Youngster>, ride: Ride?, bounds: Rect }
 
+// The adult's scale is 1.
+spec fn is_baby_smallest(young: [Youngster]) -> Bool {
+  last = young.size - 1
+  last >= 0
+    and young[last].pose.scale < 1.0
+    and every i in 0..last { young[last].pose.scale < young[i].pose.scale }
+}
+
 // Arranges the family to suit a picture that is `aspect` times as wide as it's high.
 pub fn Family.of(
   animal: Animal,
@@ -38,9 +46,16 @@ pub fn Family.of(
   claim identical(result.ride, Ride.sized(animal, size))
   claim if result.ride is some(ride) { identical(result.young[count - 1].pose, ride.pose) }
 
-  var young = List.filled_by(count, i => youngster(animal, F64(i + 1) / F64(count), size))
+  claim is_baby_smallest(result.young)
+
+  var young = List.filled_by(count, i => youngster(animal, youth_of(i, count), size))
   ride = Ride.sized(animal, size)
+  proof rider_is_small(animal, size)
   if ride is some(found) { young[count - 1].pose = found.pose }
+  prove young[count - 1].pose.scale < dividing_scale(size)
+  prove every i in 0..count - 1 { young[i].pose.scale > dividing_scale(size) }
+
+  prove is_baby_smallest(young)
   walkers = if ride is none { count } else { count - 1 }
 
   var best = arranged(animal, young, ride, in_file(animal, young[..walkers]))
@@ -48,6 +63,8 @@ pub fn Family.of(
   // A single file looks best, so rows are used only if they let the animals be a good deal larger.
   var height_to_beat = best.picture_height(aspect) / 1.25
   for rows in 1..=walkers {
+    invariant is_baby_smallest(best.young)
+
     family =
       arranged(animal, young, ride, in_rows(animal, young[..walkers], walkers.ceil_div(rows)))
     if family.picture_height(aspect) < height_to_beat {
@@ -72,12 +89,50 @@ pub fn Family.bounds_with_marks(self, animal: Animal, strokes: [Stroke]) -> Rect
   @bounds.joined(Rect.around(marks.flatten() + on_young) else @bounds)
 }
 
+// A scale that's between the baby's and its elders'.
+spec fn dividing_scale(size: BabySize) -> F64 {
+  match size {
+    :usual => 0.43
+    :big => 0.53
+    :tiny => 0.33
+  }
+}
+
+proof fn rider_is_small(animal: Animal, size: BabySize) {
+  claim if Ride.sized(animal, size) is some(ride) { ride.pose.scale < dividing_scale(size) }
+
+  usual = Ride.on(animal) else return
+  prove 0.2 <= usual.pose.scale <= 0.4
+  prove usual.pose.scale * 1.25 <= 0.501 and usual.pose.scale * 0.75 <= 0.301
+}
+
+fn youth_of(index: Int, count: YoungCount) -> F64 {
+  require 0 <= index < count
+  claim if index == count - 1 { 0.999 <= result <= 1.001 } else { 0.0 <= result <= 0.81 }
+
+  F64(index + 1) / F64(count)
+}
+
 fn youngster(animal: Animal, youth: F64, size: BabySize) -> Youngster {
+  claim identical(result.pose.scale, scale_at(youth, size))
+
   net = animal.net_at(youth)
   bounds = animal.bounds(net)
   feet = point(bounds.center().x, bounds.bottom)
-  scale = mix(grown_scale, percent_of(baby_scale, size.percent), youth)
-  Youngster { youth, net, bounds, pose: Pose { ..Pose.unmoved(feet), scale } }
+  Youngster {
+    youth,
+    net,
+    bounds,
+    pose: Pose { ..Pose.unmoved(feet), scale: scale_at(youth, size) },
+  }
+}
+
+// The young step down evenly to the baby.
+fn scale_at(youth: F64, size: BabySize) -> F64 {
+  claim if 0.0 <= youth <= 0.81 { result > dividing_scale(size) }
+  claim if 0.999 <= youth <= 1.001 { result < dividing_scale(size) }
+
+  mix(grown_scale, percent_of(baby_scale, size.percent), youth)
 }
 
 fn Family.picture_height(self, aspect: F64) -> F64 {
@@ -88,6 +143,7 @@ fn Family.picture_height(self, aspect: F64) -> F64 {
 fn arranged(animal: Animal, take young: List<Youngster>, ride: Ride?, places: [Point]) -> Family {
   claim result.young.size == old young.size and identical(result.ride, ride)
   claim every i in places.size..result.young.size { identical(result.young[i], (old young)[i]) }
+  claim if is_baby_smallest(old young) { is_baby_smallest(result.young) }
 
   for i, place in places { young[i].pose.position = place }
   var bounds = animal.anatomy.shape.bounds

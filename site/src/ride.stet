@@ -27,6 +27,34 @@ spec fn holds(back: [Height?], from: Int, to: Int, body: F64, scale: F64) -> Boo
   is_unbroken(back, from, to) and F64(to - from) >= scale * body
 }
 
+// The back as a baby of this scale finds it. None gets less room above it than a usual one.
+fn back_for(animal: Animal, scale: F64) -> List<Height?> {
+  back_of(animal.anatomy, max(scale, baby_scale))
+}
+
+// Whether some stretch of back would hold the baby at this scale.
+spec fn has_room(animal: Animal, scale: F64) -> Bool {
+  back = back_for(animal, scale)
+  any from in 0..back.size {
+    any to in from..=back.size { holds(back, from, to, body_length(animal), scale) }
+  }
+}
+
+// Whether these columns hold the baby at this scale, and no others that would are flatter.
+spec fn is_best_seat(animal: Animal, columns: Stretch, scale: F64) -> Bool {
+  back = back_for(animal, scale)
+  holds(back, columns.from, columns.to, body_length(animal), scale) and every from in 0..back.size {
+    every to in from..=back.size {
+      every rise: Int {
+        if holds(back, from, to, body_length(animal), scale)
+            and is_level_within(back, from, to, rise) {
+          is_level_within(back, columns.from, columns.to, rise)
+        }
+      }
+    }
+  }
+}
+
 // It's none if no stretch of back is long enough, even for the tiniest baby.
 pub fn Ride.on(animal: Animal) -> Ride? {
   spec heights = back_of(animal.anatomy, baby_scale)
@@ -80,22 +108,85 @@ pub fn Ride.on(animal: Animal) -> Ride? {
 
 // The usual ride, for a baby of this size. A Big one grows only as far as some stretch holds it.
 pub fn Ride.sized(animal: Animal, size: BabySize) -> Ride? {
-  usual = try Ride.on(animal)
-  if size == :tiny {
-    return usual.at_scale(animal, percent_of(usual.pose.scale, size.percent))
+  claim if size == :usual { identical(result, Ride.on(animal)) }
+
+  // Its size never costs the baby its seat, or puts it on one that's too short or not the flattest.
+  claim (result is none) == (Ride.on(animal) is none)
+  claim if result is some(ride) { is_best_seat(animal, ride.columns, ride.pose.scale) }
+
+  // A Tiny baby is a quarter smaller, and a Big one a quarter larger if any stretch holds that.
+  claim if size == :tiny and result is some(ride) and Ride.on(animal) is some(before) {
+    ride.pose.scale == before.pose.scale * 0.75
   }
 
-  for percent in reverse 101..=size.percent {
+  claim if size == :big and result is some(ride) and Ride.on(animal) is some(before) {
+    before.pose.scale <= ride.pose.scale <= before.pose.scale * 1.25
+      and if has_room(animal, before.pose.scale * 1.25) {
+        ride.pose.scale == before.pose.scale * 1.25
+      }
+  }
+
+  claim if result is some(ride) and Ride.on(animal) is some(before) {
+    is_in_place(animal, ride, before)
+  }
+
+  usual = try Ride.on(animal)
+  prove is_best_seat(animal, usual.columns, usual.pose.scale)
+  prove is_in_place(animal, usual, usual)
+  if size == :usual { return usual }
+
+  wanted = percent_of(usual.pose.scale, size.percent)
+  prove if size == :big { identical(wanted, usual.pose.scale * 1.25) }
+  prove 0.1 <= wanted <= 1.0
+  if size == :tiny {
+    proof holds_smaller(animal, usual.columns, usual.pose.scale, wanted)
+  }
+
+  if usual.at_scale(animal, wanted) is some(ride) { return ride }
+  prove size == :big
+  for percent in reverse 101..size.percent {
     if usual.at_scale(animal, percent_of(usual.pose.scale, percent)) is some(ride) { return ride }
   }
 
   usual
 }
 
-// It's none if no stretch would hold the baby at this scale.
+// A seat that holds a baby would do for a smaller one.
+proof fn holds_smaller(animal: Animal, columns: Stretch, scale: F64, smaller: F64) {
+  require 0.1 <= smaller <= scale <= baby_scale
+  require holds(back_for(animal, scale), columns.from, columns.to, body_length(animal), scale)
+  claim has_room(animal, smaller)
+
+  prove smaller * body_length(animal) <= scale * body_length(animal)
+  prove holds(back_for(animal, smaller), columns.from, columns.to, body_length(animal), smaller)
+}
+
+// A resized baby keeps its place and its lean if the columns that it covers there are a best seat.
+// If it has moved, its belly is at the middle of its new seat.
+spec fn is_in_place(animal: Animal, ride: Ride, before: Ride) -> Bool {
+  scale = ride.pose.scale
+  if not (0.1 <= scale <= 1.0) { return false }
+  covered = before.columns.resized(columns_needed(body_length(animal), scale))
+  identical(ride.seat, points_of(ride.columns, back_for(animal, scale), animal.anatomy))
+    and if is_best_seat(animal, covered, scale) {
+      ride.columns == covered and identical(ride.pose, Pose { ..before.pose, scale })
+    } else {
+      identical(ride.pose.position, mean(ride.seat))
+        and identical(ride.pose.anchor, animal.belly(animal.baby))
+    }
+}
+
 fn Ride.at_scale(self, animal: Animal, scale: F64) -> Ride? {
-  back = back_of(animal.anatomy, max(scale, baby_scale))
-  length = whole_columns(scale * body_length(animal))
+  require 0.1 <= scale <= 1.0 and 0 <= @columns.from < @columns.to
+  claim (result is not none) == has_room(animal, scale)
+  claim if result is some(ride) {
+    ride.pose.scale == scale
+      and is_best_seat(animal, ride.columns, scale)
+      and is_in_place(animal, ride, self)
+  }
+
+  back = back_for(animal, scale)
+  length = columns_needed(body_length(animal), scale)
   ride = astride(animal, back, try reseated(back, @columns, length), scale)
 
   // If it can stay, it's resized about its belly, and doesn't sink or lean any differently.
@@ -135,6 +226,13 @@ fn size_to_fit(body: BodyLength, room: Size) -> (F64, Size) {
   prove scale == tiniest_baby or scale * body <= F64(room)
   prove tiniest_baby * body <= scale * body
   (scale, whole_columns(scale * body))
+}
+
+fn columns_needed(body: BodyLength, scale: F64) -> Size {
+  require 0.1 <= scale <= 1.0
+  claim 1 <= result <= 1_000_001 and F64(result - 1) < scale * body <= F64(result)
+
+  whole_columns(scale * body)
 }
 
 // Rounds up. It's written without `ceil`, which the prover follows less closely.

@@ -12,6 +12,8 @@ pub fn Stretch.length(self) -> Int { @to - @from }
 
 // The shortest stretch that has the same middle, and at least `length` columns.
 pub fn Stretch.resized(self, length: Size) -> Stretch {
+  claim result.from + result.to == @from + @to and length <= result.length() <= length + 1
+
   more = (length - @length()).ceil_div(2)
   Stretch { from: @from - more, to: @to + more }
 }
@@ -27,6 +29,21 @@ pub spec fn is_level_within(back: [Height?], from: Int, to: Int, limit: Int) -> 
   every i in from..to {
     every j in from..to { drop(back, i, j) <= limit }
   }
+}
+
+// Whether a stretch has no gap and at least `length` columns, and no other such stretch is flatter.
+pub spec fn is_flattest(back: [Height?], stretch: Stretch, length: Int) -> Bool {
+  is_unbroken(back, stretch.from, stretch.to)
+    and stretch.to - stretch.from >= length
+    and every from in 0..back.size {
+      every to in from + length..=back.size {
+        every rise: Int {
+          if is_unbroken(back, from, to) and is_level_within(back, from, to, rise) {
+            is_level_within(back, stretch.from, stretch.to, rise)
+          }
+        }
+      }
+    }
 }
 
 // How far the highest part of a stretch is above its lowest, or none if the stretch has a gap.
@@ -107,6 +124,9 @@ fn Seat.rank(self, middle: Int) -> (Int, Int) {
 // unless there's a gap there or somewhere else is flatter.
 pub fn reseated(back: [Height?], usual: Stretch, length: Size) -> Stretch? {
   require length >= 1 and 0 <= usual.from < usual.to
+  claim (result is none) == not any from in 0..back.size { is_unbroken(back, from, from + length) }
+  claim if result is some(seat) { is_flattest(back, seat, length) }
+  claim if is_flattest(back, usual.resized(length), length) { result == usual.resized(length) }
 
   best = try flattest(back, length, (usual.from + usual.to) / 2)
   here = usual.resized(length)
