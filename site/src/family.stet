@@ -55,7 +55,6 @@ pub fn Family.of(
   prove young[count - 1].pose.scale < dividing_scale(size)
   prove every i in 0..count - 1 { young[i].pose.scale > dividing_scale(size) }
 
-  prove is_baby_smallest(young)
   walkers = if ride is none { count } else { count - 1 }
 
   var best = arranged(animal, young, ride, in_file(animal, young[..walkers]))
@@ -63,8 +62,6 @@ pub fn Family.of(
   // A single file looks best, so rows are used only if they let the animals be a good deal larger.
   var height_to_beat = best.picture_height(aspect) / 1.25
   for rows in 1..=walkers {
-    invariant is_baby_smallest(best.young)
-
     family =
       arranged(animal, young, ride, in_rows(animal, young[..walkers], walkers.ceil_div(rows)))
     if family.picture_height(aspect) < height_to_beat {

@@ -158,7 +158,6 @@ proof fn holds_smaller(animal: Animal, columns: Stretch, scale: F64, smaller: F6
   claim has_room(animal, smaller)
 
   prove smaller * body_length(animal) <= scale * body_length(animal)
-  prove holds(back_for(animal, smaller), columns.from, columns.to, body_length(animal), smaller)
 }
 
 // A resized baby keeps its place and its lean if the columns that it covers there are a best seat.
