@@ -1,23 +1,14 @@
 // The button that makes the baby Big or Tiny.
 import test_tabs { BrowserTab, css, open_tab, wait }
-import ./drawing { Dot, Drawing }
+import ./drawing { Drawing }
 import ./geometry { distance, point }
-import ./sketches { oval, through }
+import ./sketches { dog }
 import ./steps {
   adult, baby, draw, everyone, family_on, open_with, pose_of, saved_drawing, saved_picture, settle,
   stage, tap_at,
 }
 
 with test_tabs
-
-fn dog() -> Drawing {
-  body = through([(550, 480), (1250, 480), (1250, 800), (550, 800), (550, 480)])
-  legs = [650, 780, 1020, 1150].map(x => through([(x, 830), (x, 1080)]))
-  Drawing {
-    strokes: [body, oval(1430.0, 460.0, 150.0, 150.0)] + legs,
-    head: Dot { x: 1430, y: 460 },
-  }
-}
 
 fn label(tab: BrowserTab) -> Text { tab.texts(css(".baby-size"))[0] }
 

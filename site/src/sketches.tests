@@ -1,9 +1,10 @@
 // Simple strokes for tests to draw with.
 import math { tau }
-import ./anatomy { Anatomy }
+import ./anatomy { Anatomy, Kind }
 import ./drawing { Dot, Drawing, Ink, Stroke, Tip }
 import ./geometry { Point, point }
 import ./silhouette { Silhouette }
+import ./sorting { with_head_tapped }
 
 pub fn through(corners: [(Int, Int)], tip: Tip = :pen) -> Stroke {
   Stroke { ink: Ink { tip, color: :ink }, dots: corners.map(((x, y)) => Dot { x, y }) }
@@ -41,6 +42,24 @@ pub fn anatomy_of(drawing: Drawing) -> Anatomy {
   shape = Silhouette.of(drawing.outline()) else panic("there's no body")
   tap = drawing.head else panic("there's no head")
   Anatomy.find(shape, tap.point()) else panic("the tap missed")
+}
+
+// Some pen lines, once the page has had a tap on their head.
+pub fn tapped_at(lines: [Stroke], tap: Point) -> Drawing {
+  with_head_tapped(Drawing { strokes: lines.list() }, tap) else panic("the tap made no family")
+}
+
+pub fn count_of(kind: Kind, anatomy: Anatomy) -> Int {
+  anatomy.parts.count(part => part.kind == kind)
+}
+
+// A dog whose head and stick legs just miss its body.
+pub const dog_body: Stroke = through([(550, 480), (1250, 480), (1250, 800), (550, 800), (550, 480)])
+pub const dog_head: Stroke = oval(1430.0, 460.0, 150.0, 150.0)
+pub const dog_legs: List<Stroke> = [650, 780, 1020, 1150].map(x => through([(x, 830), (x, 1080)]))
+
+pub fn dog() -> Drawing {
+  Drawing { strokes: [dog_body, dog_head] + dog_legs, head: Dot { x: 1430, y: 460 } }
 }
 
 // A square-cut beast that faces right, whose back goes through these corners from x = 200 to 1400.
