@@ -49,7 +49,7 @@ pub fn line_through(points: [Point], tip: Tip = :pen) -> Stroke {
   Stroke { ink: Ink { tip, color: :ink }, dots: points.map(p => Dot.near(p)) }
 }
 
-fn heading(degrees: F64) -> Point {
+pub fn heading(degrees: F64) -> Point {
   point(degrees.to_radians().cos(), degrees.to_radians().sin())
 }
 

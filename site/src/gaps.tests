@@ -3,8 +3,10 @@ import test_tabs { css }
 import ./anatomy { Anatomy }
 import ./animal { Animal }
 import ./baby_size { BabySize }
-import ./drawing { Drawing, Stroke }
-import ./geometry { point }
+import ./beasts { Dial, heading, line_through, turned }
+import ./drawing { Dot, Drawing, Stroke }
+import ./examples { Example }
+import ./geometry { mean, point, points_along }
 import ./ride { Ride }
 import ./sketches {
   anatomy_of, count_of, dog_body, dog_head, dog_legs, encloses, oval, tapped_at, through,
@@ -76,4 +78,117 @@ test "a body and a head that each have a gap get their coat" {
   expect has_coat(dog, 900.0, 640.0) and has_coat(dog, 1430.0, 460.0)
   expect not has_coat(dog, 900.0, 950.0)
   expect dog.parts.map(part => part.kind) == [:body, :head, :leg, :leg, :leg, :leg]
+}
+
+// A tail, a leg or a horn that's a single line. It turns by `curl` over its whole length.
+data Sprout { place: Dial, slant: Dial, curl: Dial, length: Dial }
+
+fn is_clear_of(lines: [List<Point>], p: Point, by: F64) -> Bool {
+  lines.all(line => nearest_on_line(p, line) is some(near) and distance(near, p) > by)
+}
+
+// It stops before it could seem to touch another line, so it never shuts anything in.
+fn grown(root: Point, degrees: F64, curl: F64, length: F64, others: [List<Point>]) -> List<Point> {
+  var line: List<Point> = [root]
+  for step in 0..30 {
+    next = line[step] + heading(degrees + curl * F64(step) / 30.0) * (length / 30.0)
+    if not is_clear_of(others, next, min(distance(next, root) / 2.0, 80.0)) { break }
+    line.push(next)
+  }
+
+  line
+}
+
+// The middles of the cells that have a coat and shouldn't, or that should and haven't. Those that
+// are on a line may go either way.
+fn wrongly_coated(anatomy: Anatomy, flesh: [List<Point>]) -> List<Point> {
+  (shape, grid) = (anatomy.shape, anatomy.shape.grid)
+  List
+    .filled_by(grid.count() / 7, i => grid.center(7 * i))
+    .filter(p => shape.covers(p) != flesh.any(rim => encloses([rim], p)))
+    .filter(p => is_clear_of(shape.lines + flesh, p, 4.0 * grid.cell_size))
+}
+
+data Gap { place: Dial, width: Dial }
+
+// A closed line, less a stretch that's from 40 to `widest` long.
+fn with_gap(rim: [Point], gap: Gap?, widest: F64) -> List<Point> {
+  Gap { place, width } = gap else return rim.list()
+  turned_round = rim[3 * place..].list() + rim[..3 * place].list()
+  var line = points_along(turned_round, 10.0)
+  while distance(line[0], line[line.size - 1]) < turned(width, 40.0, widest) { _ = line.pop() }
+  line
+}
+
+data Pet {
+  faces_left: Bool,
+  length: Dial,
+  depth: Dial,
+  head_size: Dial,
+  body_gap: Gap?,
+  head_gap: Gap?,
+  has_eye: Bool,
+  legs: [Sprout; 4],
+  tail: Sprout,
+}
+
+test "a body and a head have a coat, gaps or no gaps, and the air round their limbs has none" (
+  pet: Pet,
+) {
+  set_time_limit(2m)
+  (across, down) = (turned(pet.length, 330.0, 480.0), turned(pet.depth, 150.0, 230.0))
+  radius = turned(pet.head_size, 110.0, 260.0)
+  center = point(across + radius * 0.9, -radius * 0.6)
+  flesh = [oval(0.0, 0.0, across, down).points(), oval(center.x, center.y, radius, radius).points()]
+  var limbs = List<List<Point>>()
+  for i, leg in pet.legs {
+    degrees = turned(leg.slant, 65.0, 115.0)
+    hip = flesh[0][[21, 18, 12, 9][i]]
+    length = turned(leg.length, 200.0, 450.0)
+    limbs.push(grown(hip, degrees, turned(leg.curl, -20.0, 20.0), length, flesh + limbs))
+  }
+
+  limbs.push(
+    grown(
+      flesh[0][27 + pet.tail.place / 2],
+      turned(pet.tail.slant, 170.0, 230.0),
+      turned(pet.tail.curl, -200.0, 240.0),
+      turned(pet.tail.length, 400.0, 1000.0),
+      flesh + limbs,
+    )
+  )
+
+  var lines =
+    limbs + [with_gap(flesh[0], pet.body_gap, down), with_gap(flesh[1], pet.head_gap, radius)]
+  if pet.has_eye { lines.push(oval(center.x, center.y, 25.0, 25.0).points()) }
+  facing = point(if pet.faces_left { -1.0 } else { 1.0 }, 1.0)
+  anatomy = anatomy_of(Drawing {
+    strokes: lines.map(line => line_through(line.map(p => p * facing))),
+    head: Dot.near(center * facing),
+  })
+
+  expect wrongly_coated(anatomy, flesh.map(rim => rim.map(p => p * facing))) == []
+}
+
+test "a line that sprouts from a whole animal gives it no more coat, before the tap or after" (
+  example: Example,
+  sprout: Sprout,
+  is_addition: Bool,
+) {
+  set_time_limit(2m)
+  drawing = example.drawing()
+  shape = anatomy_of(drawing).shape
+  rim = shape.lines[0]
+  at = (sprout.place + 1) * rim.size / 22
+  outward = rim[at] - mean(rim)
+  line = grown(
+    rim[at],
+    outward.y.atan2(outward.x).to_degrees() + turned(sprout.slant, -40.0, 40.0),
+    turned(sprout.curl, -240.0, 240.0),
+    turned(sprout.length, 400.0, 1000.0),
+    shape.lines,
+  )
+
+  strokes = drawing.strokes + [Stroke { ..line_through(line), is_addition }]
+  expect wrongly_coated(anatomy_of(Drawing { ..drawing, strokes }), shape.borders(_ => true)) == []
 }
