@@ -37,7 +37,7 @@ test "a tap on the snout, the ear or the cheek finds the same head" {
 }
 
 test "a tap on empty paper finds no head" {
-  shape = Silhouette.of(Example.anteater.drawing().outline()) else panic("there's no body")
+  shape = Silhouette.of(Example.anteater.drawing().outline(), none) else panic("there's no body")
   expect Anatomy.find(shape, point(1750.0, 950.0)) is none
 }
 

@@ -31,7 +31,7 @@ fn tapped(strokes: [Stroke], tap: u8) -> Drawing {
 
 fn animal_from(doodles: [Doodle], tap: u8) -> Animal? {
   strokes = doodles.map(doodle => doodle.stroke())
-  if Silhouette.of(strokes) is none { return none }
+  if Silhouette.of(strokes, tapped(strokes, tap).head?.point()) is none { return none }
   Animal.of(anatomy_of(tapped(strokes, tap)))
 }
 
@@ -228,7 +228,7 @@ test "on any scribble's young, lines meet as they did and marks keep to their pa
 ) {
   set_time_limit(2m)
   strokes = doodles.map(doodle => doodle.stroke())
-  if Silhouette.of(strokes) is none { return }
+  if Silhouette.of(strokes, tapped(strokes, tap).head?.point()) is none { return }
   expect_true_likenesses(tapped(strokes, tap), zigzags)
 }
 

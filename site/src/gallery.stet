@@ -106,7 +106,7 @@ view Question(drawing: Drawing, on.answer: Bool) {
 }
 
 view Thumbnail(number: Int, drawing: Drawing) {
-  live shape = Silhouette.of(drawing.outline())
+  live shape = Silhouette.of(drawing.outline(), drawing.head?.point())
   live inside = @shape.map(shape => region_within(shape.borders(_ => true)))
   live sticks = (@shape?.sticks() else []).map(stick => path_through(stick))
   live inked = bounds_of(drawing.strokes)

@@ -80,19 +80,61 @@ test "a body and a head that each have a gap get their coat" {
   expect dog.parts.map(part => part.kind) == [:body, :head, :leg, :leg, :leg, :leg]
 }
 
+test "a gap's own space is filled, and not the air beside it or behind a tail" {
+  tail = through([(550, 520), (380, 700), (340, 900), (450, 1060)])
+  dog = dog_of([open_body, open_head, tail] + dog_legs)
+  expect has_coat(dog, 900.0, 640.0) and has_coat(dog, 1430.0, 460.0)
+  expect not has_coat(dog, 480.0, 880.0)
+}
+
+test "a large closed head, fat legs or a bushy tail don't stand in for a body that has a gap" {
+  head = oval(1500.0, 400.0, 280.0, 250.0)
+  legs =
+    [600, 760, 960, 1120].map(x => through([(x, 800), (x, 1150), (x + 90, 1150), (x + 90, 800)]))
+  dog = dog_of([open_body, head, oval(450.0, 350.0, 120.0, 180.0)] + legs)
+  expect has_coat(dog, 900.0, 640.0)
+}
+
+test "a stick animal's slanting legs and curled tail aren't taken for a body" {
+  tail = each(
+    through([(500, 600), (330, 700), (290, 880), (380, 1000)]),
+    through([(500, 600), (400, 480), (430, 340), (570, 300), (690, 390)]),
+  )
+  legs = [(600, 540), (690, 750), (1100, 1040), (1190, 1250)].map(((hip, foot)) => through([
+    (hip, 600),
+    (foot, 1000),
+  ]))
+  stick = dog_of([dog_head, through([(500, 600), (1350, 600)]), tail] + legs)
+  expect wrongly_coated(stick, [dog_head.points()]) == []
+}
+
+test "the Head tool finds a head that has a gap, after a tap on the wrong end" with test_tabs {
+  tab = open_with(tapped_at([dog_body, open_head] + dog_legs, point(650.0, 640.0)))
+  tab.click("Head")
+  tap_at(tab, 1430, 460)
+  expect encloses(path_borders(tab, "{adult} .coat"), point(1430.0, 460.0))
+}
+
 // A tail, a leg or a horn that's a single line. It turns by `curl` over its whole length.
 data Sprout { place: Dial, slant: Dial, curl: Dial, length: Dial }
+
+const limb_spacing = 80.0
 
 fn is_clear_of(lines: [List<Point>], p: Point, by: F64) -> Bool {
   lines.all(line => nearest_on_line(p, line) is some(near) and distance(near, p) > by)
 }
 
-// It stops before it could seem to touch another line, so it never shuts anything in.
+// It grows out of the first of `others`. It stops before it could seem to touch any of them, so it
+// never shuts anything in.
 fn grown(root: Point, degrees: F64, curl: F64, length: F64, others: [List<Point>]) -> List<Point> {
   var line: List<Point> = [root]
   for step in 0..30 {
     next = line[step] + heading(degrees + curl * F64(step) / 30.0) * (length / 30.0)
-    if not is_clear_of(others, next, min(distance(next, root) / 2.0, 80.0)) { break }
+    by = min(distance(next, root) / 2.0, limb_spacing)
+    if not is_clear_of(others[..1], next, by) or not is_clear_of(others[1..], next, limb_spacing) {
+      break
+    }
+
     line.push(next)
   }
 
@@ -132,10 +174,8 @@ data Pet {
   tail: Sprout,
 }
 
-test "a body and a head have a coat, gaps or no gaps, and the air round their limbs has none" (
-  pet: Pet,
-) {
-  set_time_limit(2m)
+// Its drawing, and the rims of its body and its head, which are its first two strokes.
+fn drawn(pet: Pet) -> (Drawing, List<List<Point>>) {
   (across, down) = (turned(pet.length, 330.0, 480.0), turned(pet.depth, 150.0, 230.0))
   radius = turned(pet.head_size, 110.0, 260.0)
   center = point(across + radius * 0.9, -radius * 0.6)
@@ -148,26 +188,43 @@ test "a body and a head have a coat, gaps or no gaps, and the air round their li
     limbs.push(grown(hip, degrees, turned(leg.curl, -20.0, 20.0), length, flesh + limbs))
   }
 
+  // If the body has a gap, a curl that's about as large may be taken for it.
+  longest_tail = if pet.body_gap is none { 1000.0 } else { 550.0 }
   limbs.push(
     grown(
       flesh[0][27 + pet.tail.place / 2],
       turned(pet.tail.slant, 170.0, 230.0),
       turned(pet.tail.curl, -200.0, 240.0),
-      turned(pet.tail.length, 400.0, 1000.0),
+      turned(pet.tail.length, 400.0, longest_tail),
       flesh + limbs,
     )
   )
 
-  var lines =
-    limbs + [with_gap(flesh[0], pet.body_gap, down), with_gap(flesh[1], pet.head_gap, radius)]
+  rims = [with_gap(flesh[0], pet.body_gap, down), with_gap(flesh[1], pet.head_gap, radius)]
+  var lines = rims + limbs
   if pet.has_eye { lines.push(oval(center.x, center.y, 25.0, 25.0).points()) }
   facing = point(if pet.faces_left { -1.0 } else { 1.0 }, 1.0)
-  anatomy = anatomy_of(Drawing {
-    strokes: lines.map(line => line_through(line.map(p => p * facing))),
-    head: Dot.near(center * facing),
+  strokes = lines.map(line => line_through(line.map(p => p * facing)))
+  (Drawing { strokes, head: Dot.near(center * facing) }, flesh.map(rim => rim.map(p => p * facing)))
+}
+
+test "a body and a head have a coat, gaps or no gaps, and the air round their limbs has none" (
+  pet: Pet,
+) {
+  set_time_limit(2m)
+  (drawing, flesh) = drawn(pet)
+  anatomy = anatomy_of(drawing)
+
+  // Nobody drew the edge at a gap, so it may be a little further in or out.
+  gaps = anatomy.shape.lines[..2].map(line => (line[0], line[line.size - 1]))
+  wrong = wrongly_coated(anatomy, flesh).filter(p => {
+    gaps.all(((from, to)) => distance(p, from.mix(to, 0.5)) > distance(from, to))
   })
 
-  expect wrongly_coated(anatomy, flesh.map(rim => rim.map(p => p * facing))) == []
+  expect wrong.filter(p => not anatomy.shape.covers(p)) == []
+
+  // A wide gap may lead to two limbs whose tips are closer, and that looks just like one fat limb.
+  if distance(gaps[0].0, gaps[0].1) < limb_spacing { expect wrong == [] }
 }
 
 test "a line that sprouts from a whole animal gives it no more coat, before the tap or after" (

@@ -48,6 +48,19 @@ pub fn Grid.points_along(self, from: Point, to: Point) -> List<Point> {
   points_along([from, to], @cell_size / 1.5)
 }
 
+// The cells that a straight line passes through, and a point of it for each. A diagonal step takes
+// in the corner too, so that even a stick leg's cells are joined side to side.
+pub fn Grid.cells_along(self, from: Point, to: Point) -> List<(Int, Point)> {
+  var cells = List<(Int, Point)>(), last = from
+  for p in @points_along(from, to) {
+    cells.push((@cell_at(point(p.x, last.y)), p))
+    cells.push((@cell_at(p), p))
+    last = p
+  }
+
+  cells
+}
+
 // The groups of wanted cells that are joined side to side, in the order of their first cells.
 pub fn Grid.regions(self, is_wanted: fn(Int) -> Bool) -> List<List<Int>> {
   var is_left = List.filled_by(@count(), cell => is_wanted(cell))
@@ -59,7 +72,8 @@ pub fn Grid.regions(self, is_wanted: fn(Int) -> Bool) -> List<List<Int>> {
   regions
 }
 
-fn Grid.take_region(self, start: Int, edit is_left: List<Bool>) -> List<Int> {
+// The cells that are left and are joined to `start`. They're no longer left afterward.
+pub fn Grid.take_region(self, start: Int, edit is_left: List<Bool>) -> List<Int> {
   var region: List<Int> = [start]
   is_left[start] = false
   var done = 0

@@ -82,7 +82,7 @@ type Above { lines: List<Stroke>, shape: Silhouette, head: Circle }
 
 fn Above.at(tap: Point, others: [Stroke]) -> Above? {
   lines = joined_to(tap, others)
-  shape = try Silhouette.of(lines)
+  shape = try Silhouette.of(lines, tap)
   head = (try Core.find(shape, tap)).head
   Above { lines, shape, head }
 }
@@ -122,7 +122,7 @@ fn Above.plainly_has(self, line: Stroke, whole: Stroke) -> Bool {
 fn Above.is_closed_by(self, more: [Stroke]) -> Bool {
   // Going there and back, a line has no loose ends to be bridged to a snout or a tail.
   doubled = more.map(line => Stroke { ..line, dots: line.dots + line.dots.reversed() })
-  closed = Silhouette.of_any(@lines + doubled) else panic("there's a line")
+  closed = Silhouette.of_any(@lines + doubled, @head.center) else panic("there's a line")
   (grid, thick) = (closed.grid, closed.thickest() / 3.0)
   var open = 0, covered = 0
   for column in 0..grid.columns {

@@ -4,7 +4,7 @@ import ./eraser
 import ./geometry { Point, Rect }
 import ./scene
 import ./sheet
-import ./silhouette { has_family }
+import ./silhouette { Silhouette, has_family }
 import ./sorting { with_head_tapped }
 import ./stray { is_stray }
 import ./swap { Refusal, swapped }
@@ -59,8 +59,8 @@ fn work_at(p: Point, view: Rect) -> Work? {
 
   if tools.tool == :eraser { return :rub(p, rubbed(p, p)) }
   if tools.tool == :swap { return :swap(p) }
-  if not scene.is_on_animal(p) { return none }
-  if tools.tool == :fill { :fill } else { :move_head(try head_at(p)) }
+  if tools.tool == :head { return :move_head(try head_at(p)) }
+  if scene.is_on_animal(p) { :fill } else { none }
 }
 
 // Scenery stops short of the edge, or the view would have to widen to show the line's whole width.
@@ -146,7 +146,10 @@ fn after_head_tap(stroke: Stroke, drawing: Drawing) -> Drawing? {
   with_head_tapped(drawing, stroke.dots[0].point())
 }
 
-fn head_at(tap: Point) -> Dot? { Dot.near(try scene.shape?.point_meant_by(tap)) }
+// A head that has a wide gap is no part of the shape until it's tapped.
+fn head_at(tap: Point) -> Dot? {
+  Dot.near(try Silhouette.of(sheet.drawing.outline(), tap)?.point_meant_by(tap))
+}
 
 pub fn cancel(pointer: Int) {
   if @gesture?.pointer == pointer { drop() }

@@ -16,7 +16,7 @@ const longest_neck = 100.0
 // of its own, it may be just part of an animal, so it's joined up across wider gaps.
 pub fn joined_to(tap: Point, lines: [Stroke]) -> List<Stroke> {
   if tapped_piece(tap, lines) is some(piece) { return piece }
-  shape = Silhouette.of_any(lines) else return []
+  shape = Silhouette.of_any(lines, tap) else return []
   start = shape.point_meant_by(tap) else return []
   solid = shape.grid.cells_where(cell => shape.is_solid(cell))
   piece_at = pieces_of(shape.grid, solid, longest_neck)
@@ -37,7 +37,7 @@ fn tapped_piece(tap: Point, lines: [Stroke]) -> List<Stroke>? {
   // The tap may be on an eye, so the largest piece round it is the one that's meant.
   shapes = pieces.values()
     .filter(piece => bounds_of(piece)?.padded(nearly).has(tap) == true)
-    .filter_map(piece => Silhouette.of(piece))
+    .filter_map(piece => Silhouette.of(piece, tap))
     .filter(shape => shape.is_touched_by(tap))
   shape = try shapes.max_by(it => it.bounds.longest_side())
   core = try Core.find(shape, tap)

@@ -20,10 +20,10 @@ live saved_size = storage.slot("baby_size", BabySize.usual)
 pub live baby_size = @saved_size.value
 
 live outline = sheet.drawing.outline()
-live head = sheet.drawing.head
+live head = sheet.drawing.head?.point()
 live inked = bounds_of(sheet.animal_strokes)
 
-pub live shape = Silhouette.of(@outline)
+pub live shape = Silhouette.of(@outline, @head)
 pub live animal = find_animal()
 
 pub live family =
@@ -40,7 +40,7 @@ live animal_framing = if @animal is some(animal) and @family is some(family) {
 
 fn find_animal() -> Animal? {
   tap = try @head
-  Animal.of(try Anatomy.find(try @shape, tap.point()))
+  Animal.of(try Anatomy.find(try @shape, tap))
 }
 
 pub fn is_on_animal(p: Point) -> Bool { @shape is some(shape) and shape.is_touched_by(p) }

@@ -3,6 +3,7 @@ import ./drawing { Drawing, Stroke }
 import ./gaps { Bridge, find_bridges }
 import ./geometry { Point, Rect, distance, nearest_on_line, point, points_along }
 import ./grid { Grid, sides }
+import ./hollows { needed_bridges }
 import ./spread { distances }
 
 // A gap of up to this many cells is always closed, and a tap may miss by as much.
@@ -22,29 +23,31 @@ pub data Silhouette {
   thickness: List<F64>,
 }
 
-// It's none if the outline encloses nothing that could be a body.
-pub fn Silhouette.of(outline: [Stroke]) -> Silhouette? {
-  shape = try Silhouette.of_any(outline)
+// It's none if the outline encloses nothing that could be a body. A wide gap in the head is closed
+// only once it's known where that is.
+pub fn Silhouette.of(outline: [Stroke], head: Point?) -> Silhouette? {
+  shape = try Silhouette.of_any(outline, head)
   if shape.thickest() < thinnest_body * shape.grid.cell_size { none } else { shape }
 }
 
 // This one may be only lines. It's none if there aren't any.
-pub fn Silhouette.of_any(outline: [Stroke]) -> Silhouette? {
+pub fn Silhouette.of_any(outline: [Stroke], head: Point?) -> Silhouette? {
   lines = outline.map(stroke => stroke.points())
   bounds = try Rect.around(lines.flatten())
   grid = Grid.over(bounds)
-  var ink = closed(grid, lines).ink
-  for bridge in settled_bridges(outline) { draw(edit ink, grid, bridge.from, bridge.to) }
+  ink = closed(grid, lines, head, settled_bridges(outline, head)).ink
+  Silhouette { grid, bounds, lines, ink, thickness: thickness_within(grid, ink) }
+}
 
+pub fn thickness_within(grid: Grid, ink: [Point?]) -> List<F64> {
   // The first cell is in the margin, so the first region is the outside.
-  thickness = distances(grid, grid.regions(cell => ink[cell] is none)[0])
-  Silhouette { grid, bounds, lines, ink, thickness }
+  distances(grid, grid.regions(cell => ink[cell] is none)[0])
 }
 
 // A drawing has a family if its outline has a body, and its head is on that.
 pub fn has_family(drawing: Drawing) -> Bool {
-  head = drawing.head else return false
-  Silhouette.of(drawing.outline()) is some(shape) and shape.is_touched_by(head.point())
+  head = drawing.head?.point() else return false
+  Silhouette.of(drawing.outline(), head) is some(shape) and shape.is_touched_by(head)
 }
 
 pub fn Silhouette.thickest(self) -> F64 { @thickness.max() else 0.0 }
@@ -113,85 +116,32 @@ pub fn Silhouette.point_meant_by(self, tap: Point) -> Point? {
 
 // The bridges that the animal had before any additions. They stay, since a new line could make a
 // gap look like the space between two legs, and then the body would leak away.
-fn settled_bridges(outline: [Stroke]) -> List<Bridge> {
+fn settled_bridges(outline: [Stroke], head: Point?) -> List<Bridge> {
   if not outline.any(stroke => stroke.is_addition) { return [] }
   lines = outline.filter(stroke => not stroke.is_addition).map(stroke => stroke.points())
-  closed(Grid.over(Rect.around(lines.flatten()) else return []), lines).bridges
+  closed(Grid.over(Rect.around(lines.flatten()) else return []), lines, head, []).bridges
 }
 
 // The ink of some lines, and of the bridges over their gaps.
 type Closed { ink: List<Point?>, bridges: List<Bridge> }
 
-fn closed(grid: Grid, lines: [List<Point>]) -> Closed {
+fn closed(grid: Grid, lines: [List<Point>], head: Point?, settled: [Bridge]) -> Closed {
   var ink = List<Point?>.filled(grid.count(), none)
   for line in lines {
     for i, p in line { draw(edit ink, grid, line[max(i - 1, 0)], p) }
   }
 
   found = find_bridges(lines, F64(slip_cells) * grid.cell_size)
-  for bridge in found.sure { draw(edit ink, grid, bridge.from, bridge.to) }
-  needed = over_leaks(found.possible, grid, ink)
+  for bridge in found.sure + settled { draw(edit ink, grid, bridge.from, bridge.to) }
+  needed = needed_bridges(found.possible, grid, ink, head)
   for bridge in needed { draw(edit ink, grid, bridge.from, bridge.to) }
   Closed { ink, bridges: found.sure + needed }
 }
 
-// A diagonal step inks the corner too, so that even a stick leg's cells are joined side to side.
-fn draw(edit ink: List<Point?>, grid: Grid, from: Point, to: Point) {
-  var last = from
-  for p in grid.points_along(from, to) {
-    for cell in [grid.cell_at(point(p.x, last.y)), grid.cell_at(p)] {
-      if ink[cell] is none { ink[cell] = p }
-    }
-
-    last = p
+pub fn draw(edit ink: List<Point?>, grid: Grid, from: Point, to: Point) {
+  for (cell, p) in grid.cells_along(from, to) {
+    if ink[cell] is none { ink[cell] = p }
   }
-}
-
-// Keeps the bridges that shut a room wider than themselves. A gap in a belly does that, but the
-// space between two stick legs is no wider than its mouth.
-fn over_leaks(possible: [Bridge], grid: Grid, ink: [Point?]) -> List<Bridge> {
-  var bridges = possible.filter(bridge => not crosses_ink(bridge, grid, ink))
-  if bridges.is_empty() { return [] }
-
-  // Leaving out one bridge may open the room that another was kept for.
-  clearance = distances(grid, grid.cells_where(cell => ink[cell] is not none))
-  loop {
-    kept = shutting_wide_rooms(bridges, grid, ink, clearance)
-    if kept.is_empty() or kept.size == bridges.size { return kept }
-    bridges = kept
-  }
-}
-
-fn shutting_wide_rooms(
-  bridges: [Bridge],
-  grid: Grid,
-  ink: [Point?],
-  clearance: [F64],
-) -> List<Bridge> {
-  var bridged = ink.list()
-  for bridge in bridges { draw(edit bridged, grid, bridge.from, bridge.to) }
-  var room_width = List.filled(grid.count(), 0.0)
-  for room in grid.regions(cell => bridged[cell] is none)[1..] {
-    width = 2.0 * (room.map(cell => clearance[cell]).max() else 0.0)
-    for cell in room { room_width[cell] = width }
-  }
-
-  widest = room_width.max() else 0.0
-  bridges.filter(bridge => {
-    middle = bridge.from.mix(bridge.to, 0.5)
-    aside = (bridge.to - bridge.from).normalize_or_zero().perpendicular() * (2.5 * grid.cell_size)
-    width = max(room_width[grid.cell_at(middle + aside)], room_width[grid.cell_at(middle - aside)])
-
-    // A small room is likelier to be between two feet, so its gap has to be narrower.
-    width >= bridge.length() * (if width >= widest / 2.0 { 1.2 } else { 2.5 })
-  })
-}
-
-fn crosses_ink(bridge: Bridge, grid: Grid, ink: [Point?]) -> Bool {
-  grid.points_along(bridge.from, bridge.to).any(p => {
-    from_ends = min((p - bridge.from).length(), (p - bridge.to).length())
-    from_ends > F64(slip_cells) * grid.cell_size and ink[grid.cell_at(p)] is not none
-  })
 }
 
 // The closed lines that go round the wanted cells. They follow the pen wherever it passed, so that

@@ -4,7 +4,7 @@ import ./geometry { point }
 import ./sketches { encloses, oval, through }
 
 fn shape_of(outline: [Stroke]) -> Silhouette {
-  Silhouette.of(outline) else panic("there's no body")
+  Silhouette.of(outline, none) else panic("there's no body")
 }
 
 fn Silhouette.has(self, x: F64, y: F64) -> Bool { @covers(point(x, y)) }
@@ -17,10 +17,10 @@ test "a box is as thick in the middle as half its height" {
 }
 
 test "dots, lines and shallow curves have no body" {
-  expect Silhouette.of([]) is none
-  expect Silhouette.of([through([(5, 5)])]) is none
-  expect Silhouette.of([through([(0, 0), (900, 300)]), through([(0, 300), (900, 0)])]) is none
-  expect Silhouette.of([oval(0.0, 0.0, 400.0, 300.0, share: 0.45)]) is none
+  expect Silhouette.of([], none) is none
+  expect Silhouette.of([through([(5, 5)])], none) is none
+  expect Silhouette.of([through([(0, 0), (900, 300)]), through([(0, 300), (900, 0)])], none) is none
+  expect Silhouette.of([oval(0.0, 0.0, 400.0, 300.0, share: 0.45)], none) is none
 }
 
 test "an outline that stops short is closed" {
@@ -67,7 +67,8 @@ test "the space between two feet that point at each other isn't closed" {
 // The claim on `lattice_over` begins at this size.
 test "nothing that's under 27 across has a body" {
   side = each(0..27)
-  expect Silhouette.of([through([(0, 0), (side, 0), (side, side), (0, side), (0, 0)])]) is none
+  expect Silhouette.of([through([(0, 0), (side, 0), (side, side), (0, side), (0, 0)])], none)
+    is none
 }
 
 test "stick legs aren't webbed by bridges that lead only to a wider one, which was left out" {

@@ -39,9 +39,9 @@ pub fn encloses(borders: [List<Point>], p: Point) -> Bool {
 
 // The parts of a drawing that has a body, and a head that's been tapped.
 pub fn anatomy_of(drawing: Drawing) -> Anatomy {
-  shape = Silhouette.of(drawing.outline()) else panic("there's no body")
-  tap = drawing.head else panic("there's no head")
-  Anatomy.find(shape, tap.point()) else panic("the tap missed")
+  tap = drawing.head?.point() else panic("there's no head")
+  shape = Silhouette.of(drawing.outline(), tap) else panic("there's no body")
+  Anatomy.find(shape, tap) else panic("the tap missed")
 }
 
 // Some pen lines, once the page has had a tap on their head.

@@ -21,8 +21,10 @@ pub fn with_head_tapped(drawing: Drawing, tap: Point) -> Drawing? {
 
   lines = drawing.outline()
   animal = joined_to(tap, without_ground(lines, tap))
-  shape = try Silhouette.of(animal)
-  if shape.bounds.longest_side() < smallest_animal and Silhouette.of(lines) is none { return none }
+  shape = try Silhouette.of(animal, tap)
+  if shape.bounds.longest_side() < smallest_animal and Silhouette.of(lines, tap) is none {
+    return none
+  }
 
   // A near miss is judged by the animal alone, so that the scenery has no say in where the head is.
   head = Dot.near(try shape.point_meant_by(tap))

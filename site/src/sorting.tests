@@ -86,7 +86,7 @@ test "so do a head and a body that it misses by 100, and a spot in a body that h
 
 test "a small animal gets its family, though a name far off leaves the sheet with no body" {
   foal = moved(horse, 0.0, 600.0, scale: 0.3)
-  expect Silhouette.of([foal, letter]) is none
+  expect Silhouette.of([foal, letter], none) is none
   expect_sorted([foal], [letter], point(423.0, 702.0))
 }
 

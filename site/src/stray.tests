@@ -4,7 +4,7 @@ const body = oval(0.0, 0.0, 400.0, 300.0)
 const hat = through([(0, -300), (0, -600)], tip: :crayon)
 
 fn strays(stroke: Stroke) -> Bool {
-  is_stray(stroke, [body, hat], Silhouette.of([body]) else panic("there's no body"))
+  is_stray(stroke, [body, hat], Silhouette.of([body], none) else panic("there's no body"))
 }
 
 test "a stripe may start and end outside the animal" {

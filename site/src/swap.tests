@@ -49,7 +49,7 @@ test "scenery that's swapped in beside a gap in the outline doesn't open the gap
   stripe = as_scenery(through([(1300, 414), (1300, 786)]))
   drawing = Drawing { strokes: [body], head: Dot { x: 650, y: 600 } }.adding(stripe)
   outline = swapped(drawing, point(1300.0, 600.0)).outline()
-  shape = Silhouette.of(outline) else panic("there's no body")
+  shape = Silhouette.of(outline, drawing.head?.point()) else panic("there's no body")
   expect outline.size == 2 and shape.covers(point(1380.0, 640.0))
 }
 
