@@ -1,8 +1,9 @@
 // Animals whose body is a single line.
 import ./animal { Animal }
 import ./baby_size { BabySize }
-import ./drawing { Stroke }
-import ./geometry { Point, point, points_along }
+import ./beasts { Dial, heading, line_through, turned }
+import ./drawing { Dot, Drawing, Stroke }
+import ./geometry { Point, nearest_on_line, point, points_along }
 import ./ride { Ride }
 import ./sketches { anatomy_of, oval, tapped_at, through }
 
@@ -21,4 +22,86 @@ test "a stick animal's baby lies on its spine" {
     + legs_at([550, 700, 1100, 1250])
   animal = Animal.of(anatomy_of(tapped_at(lines + tail, point(1450.0, 520.0))))
   expect sag_of(animal, each(BabySize.all), 550.0, 1250.0).abs() <= 14.0
+}
+
+// With no `depth`, its body is a single line.
+data Build {
+  faces_left: Bool = false,
+  depth: Dial? = none,
+  length: Dial = 10,
+  slope: Dial = 10,
+  arch: Dial = 10,
+  head_size: Dial = 10,
+  neck: Dial = 0,
+  leg_spread: Dial = 0,
+  tail: Dial? = none,
+}
+
+// The point that's `along` the body, from -1 to 1, and on its back at -1 or its belly at 1.
+fn Build.at(self, along: F64, side: F64) -> Point {
+  x = along * turned(@length, 350.0, 550.0)
+  bulge = 1.0 - along * along
+  down = @depth.map(depth => turned(depth, 15.0, 200.0)) else 0.0
+  y = x * turned(@slope, -0.2, 0.2)
+    + bulge * turned(@arch, -50.0, 50.0)
+    + side * down * bulge.sqrt()
+  point(x, y)
+}
+
+fn Build.on_paper(self, p: Point) -> Point {
+  point(if @faces_left { -p.x } else { p.x }, p.y)
+}
+
+// The back or the belly, as far as `reach` each way.
+fn Build.edge(self, side: F64, reach: F64) -> List<Point> {
+  List.filled_by(41, i => @at(reach * (F64(i) - 20.0) / 20.0, side))
+}
+
+fn Build.drawing(self) -> Drawing {
+  (rump, shoulder) = (@at(-1.0, 0.0), @at(1.0, 0.0))
+  radius = turned(@head_size, 110.0, 250.0)
+  throat = shoulder + heading(-55.0) * turned(@neck, 0.0, 200.0)
+  center = throat + heading(-35.0) * radius
+  var lines: List<List<Point>> = [
+    @edge(-1.0, 1.0) + [throat],
+    oval(center.x, center.y, radius, radius).points(),
+  ]
+  if @depth is not none { lines.push(@edge(1.0, 1.0)) }
+  for along in [-0.75, -0.45, 0.4, 0.7] {
+    hip = @at(along, 1.0)
+    lines.push([hip, point(hip.x * turned(@leg_spread, 1.0, 1.3), 520.0)])
+  }
+
+  if @tail is some(tail) {
+    lines.push([rump, rump + heading(turned(tail, 150.0, 250.0)) * 380.0])
+  }
+
+  Drawing {
+    strokes: lines.map(line => line_through(line.map(p => @on_paper(p)))),
+    head: Dot.near(@on_paper(center)),
+  }
+}
+
+// This goes by the lines that were drawn, and knows nothing of the belly that the page finds.
+test "whatever its build, a riding baby neither floats over its parent's back nor hangs under it" (
+  build: Build,
+) {
+  set_time_limit(2m)
+  drawing = build.drawing()
+  animal = Animal.of(anatomy_of(drawing))
+  for size in BabySize.all {
+    ride = Ride.sized(animal, size) else panic("there's no seat")
+
+    // How far the lowest point of the baby's back, and then of its belly, is below the seat.
+    [back, belly] = [-1.0, 1.0].map(side => {
+      depths = build.edge(side, 0.7).map(p => {
+        placed = ride.pose.place(animal.lattice.carry(animal.baby, build.on_paper(p)))
+        placed.y - (nearest_on_line(placed, ride.seat)?.y else panic("the seat is empty"))
+      })
+
+      depths.max() else 0.0
+    }) else panic("there are two sides")
+
+    expect back <= 14.0 and belly >= -14.0
+  }
 }
