@@ -28,6 +28,9 @@ pub data Anatomy {
   shape: Silhouette,
   head: Circle,
   body: Circle,
+  is_stick: Bool,
+  // What the animal lies on when it rides, from left to right. A round body has just one point.
+  underside: List<Point>,
   parts: List<Part>,
   // The number of each cell's part. A cell outside the animal has the nearest part's.
   part_of: List<Int>,
@@ -53,7 +56,34 @@ pub fn Anatomy.find(take shape: Silhouette, tap: Point) -> Anatomy? {
 
   nearest = spread_through(shape, grid.cells_where(cell => seeds[cell] is not none)).source
   part_of = nearest.map(cell => seeds[cell] else panic("every source is a seed"))
-  Anatomy { shape, head: core.head, body: core.body, parts, part_of }
+  underside = underside_of(core, shape, parts)
+  Anatomy { shape, head: core.head, body: core.body, is_stick: core.is_stick, underside, parts, part_of }
+}
+
+// A round body sits astride, so it sinks in a little. A stick lies on the stretch between its legs,
+// since its line may run on into a tail or a neck.
+fn underside_of(core: Core, shape: Silhouette, parts: [Part]) -> List<Point> {
+  if not core.is_stick { return [core.body.center + point(0.0, core.body.radius * 0.85)] }
+
+  grid = shape.grid
+  line = List
+    .filled_by(grid.columns, column => body_in(column, core, grid).last())
+    .filter_map(cell => grid.center(try cell))
+
+  // The very top of a leg counts as body, so the line dips there.
+  hips = parts.filter(part => part.kind == :leg).map(leg => leg.root.x)
+  between = line.filter(p => {
+    hips.any(x => x < p.x)
+      and hips.any(x => x > p.x)
+      and hips.all(x => (x - p.x).abs() > 3.0 * grid.cell_size)
+  })
+
+  if 4 * between.size < line.size { line } else { between }
+}
+
+// The body's cells in one column of the grid, from the top down.
+fn body_in(column: Int, core: Core, grid: Grid) -> List<Int> {
+  List.filled_by(grid.rows, row => grid.cell(column, row)).filter(cell => core.is_body[cell])
 }
 
 pub fn Anatomy.kind_at(self, p: Point) -> Kind { @parts[@part_of[@shape.grid.cell_at(p)]].kind }
@@ -75,7 +105,7 @@ fn with_legged_lumps(take core: Core, shape: Silhouette) -> Core {
   lumps = core.other_lumps(shape)
   for is_lump in lumps {
     is_body = List.filled_by(is_lump.size, cell => is_lump[cell] or core.is_body[cell])
-    larger = Core { head: core.head, body: core.body, is_body }
+    larger = Core { ..core, is_body }
     has_leg = find_limbs(shape, larger).any(limb => {
       is_lump[shape.grid.cell_at(limb.root)]
         and kind_of(limb, larger, shape.grid) == :leg
@@ -195,9 +225,7 @@ fn hanging_tails(limbs: [Limb], core: Core, grid: Grid) -> List<Limb> {
 
 // Halfway between the back and the belly, at this place along the body.
 fn middle_level(x: F64, core: Core, grid: Grid) -> F64 {
-  column = grid.cell_at(point(x, 0.0)) % grid.columns
-  cells =
-    List.filled_by(grid.rows, row => grid.cell(column, row)).filter(cell => core.is_body[cell])
+  cells = body_in(grid.cell_at(point(x, 0.0)) % grid.columns, core, grid)
   if cells.is_empty() { core.body.center.y } else { middle_of(cells, grid).y }
 }
 

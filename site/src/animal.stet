@@ -37,10 +37,14 @@ pub fn Animal.body_bounds(self, net: Net) -> Rect {
   @bounds_of(points.map(p => @lattice.pin(p)), net)
 }
 
+pub fn Animal.underside(self, net: Net) -> List<Point> {
+  @anatomy.underside.map(p => @lattice.carry(net, p))
+}
+
 // The middle of the underside of the body, which is what a rider sits on.
 pub fn Animal.belly(self, net: Net) -> Point {
-  lowest = @anatomy.body.center + point(0.0, @anatomy.body.radius * 0.85)
-  point(@body_bounds(net).center().x, @lattice.carry(net, lowest).y)
+  (underside, middle) = (@underside(net), @body_bounds(net).center().x)
+  point(middle, underside.min_by(p => (p.x - middle).abs())?.y else panic("it has an underside"))
 }
 
 fn Animal.bounds_of(self, pins: [Knot], net: Net) -> Rect {

@@ -21,7 +21,8 @@ pub data Circle { center: Point, radius: F64 }
 
 pub fn Circle.has(self, p: Point) -> Bool { distance(p, @center) <= @radius }
 
-pub data Core { head: Circle, body: Circle, is_body: List<Bool> }
+// A stick body is too thin to hold a circle, so its `body` is in the air above it.
+pub data Core { head: Circle, body: Circle, is_body: List<Bool>, is_stick: Bool = false }
 
 // It's none if the tap missed the animal.
 pub fn Core.find(shape: Silhouette, tap: Point) -> Core? {

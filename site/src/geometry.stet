@@ -15,6 +15,13 @@ pub fn mean(points: [Point]) -> Point {
   point(points.sum(p => p.x), points.sum(p => p.y)) / F64(points.size)
 }
 
+// The angle at which some points run downhill from left to right, going by their two halves.
+pub fn slope_of(points: [Point]) -> F64 {
+  half = points.size.ceil_div(2)
+  across = mean(points.last_items(half)) - mean(points.first_items(half))
+  across.y.atan2(across.x)
+}
+
 // Points on a line through `corners`, with each no further than `step` from the one before.
 pub fn points_along(corners: [Point], step: F64) -> List<Point> {
   var points = corners.first_items(1).list()

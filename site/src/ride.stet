@@ -2,7 +2,7 @@
 import ./anatomy { Anatomy }
 import ./animal { Animal }
 import ./baby_size { BabySize, percent_of }
-import ./geometry { Point, mean, point }
+import ./geometry { Point, mean, point, slope_of }
 import ./pose { Pose }
 import ./seat { Height, Stretch, flattest, is_level_within, is_unbroken, longest_stretch, reseated }
 
@@ -55,6 +55,16 @@ spec fn is_best_seat(animal: Animal, columns: Stretch, scale: F64) -> Bool {
   }
 }
 
+// Whether a baby's belly is at a place. A stick's may be higher or lower, so as to lie on the seat.
+spec fn is_at(animal: Animal, belly: Point, place: Point) -> Bool {
+  if animal.anatomy.is_stick { identical(belly.x, place.x) } else { identical(belly, place) }
+}
+
+spec fn is_at_middle(animal: Animal, ride: Ride) -> Bool {
+  identical(ride.pose.anchor, animal.belly(animal.baby))
+    and is_at(animal, ride.pose.position, mean(ride.seat))
+}
+
 // It's none if no stretch of back is long enough, even for the tiniest baby.
 pub fn Ride.on(animal: Animal) -> Ride? {
   spec heights = back_of(animal.anatomy, baby_scale)
@@ -95,8 +105,7 @@ pub fn Ride.on(animal: Animal) -> Ride? {
   // Its belly is put at the middle of that stretch.
   claim if result is some(ride) {
     identical(ride.seat, points_of(ride.columns, heights, animal.anatomy))
-      and identical(ride.pose.position, mean(ride.seat))
-      and identical(ride.pose.anchor, animal.belly(animal.baby))
+      and is_at_middle(animal, ride)
   }
 
   grid = animal.anatomy.shape.grid
@@ -168,10 +177,11 @@ spec fn is_in_place(animal: Animal, ride: Ride, before: Ride) -> Bool {
   covered = before.columns.resized(columns_needed(body_length(animal), scale))
   identical(ride.seat, points_of(ride.columns, back_for(animal, scale), animal.anatomy))
     and if is_best_seat(animal, covered, scale) {
-      ride.columns == covered and identical(ride.pose, Pose { ..before.pose, scale })
+      ride.columns == covered
+        and identical(ride.pose, Pose { ..before.pose, scale, position: ride.pose.position })
+        and is_at(animal, ride.pose.position, before.pose.position)
     } else {
-      identical(ride.pose.position, mean(ride.seat))
-        and identical(ride.pose.anchor, animal.belly(animal.baby))
+      is_at_middle(animal, ride)
     }
 }
 
@@ -188,9 +198,9 @@ fn Ride.at_scale(self, animal: Animal, scale: F64) -> Ride? {
   length = columns_needed(body_length(animal), scale)
   ride = astride(animal, back, try reseated(back, @columns, length), scale)
 
-  // If it can stay, it's resized about its belly, and doesn't sink or lean any differently.
+  // If it can stay, it's resized about its belly, and doesn't lean any differently.
   if ride.columns == @columns.resized(length) {
-    Ride { ..ride, pose: Pose { ..@pose, scale } }
+    Ride { ..ride, pose: settled(animal, Pose { ..@pose, scale }, ride.seat) }
   } else {
     ride
   }
@@ -198,16 +208,32 @@ fn Ride.at_scale(self, animal: Animal, scale: F64) -> Ride? {
 
 fn astride(animal: Animal, back: [Height?], columns: Stretch, scale: F64) -> Ride {
   seat = points_of(columns, back, animal.anatomy)
-  half = seat.size.ceil_div(2)
-  across = mean(seat.last_items(half)) - mean(seat.first_items(half))
+  lean = slope_of(seat) - slope_of(animal.underside(animal.baby))
   pose = Pose {
     anchor: animal.belly(animal.baby),
     position: mean(seat),
     scale,
-    degrees: across.y.atan2(across.x).to_degrees().clamp(-steepest_degrees, steepest_degrees),
+    degrees: lean.to_degrees().clamp(-steepest_degrees, steepest_degrees),
   }
 
-  Ride { columns, seat, pose }
+  Ride { columns, seat, pose: settled(animal, pose, seat) }
+}
+
+// A stick has no depth to sink into a hump with, so it's moved until it just touches the seat.
+fn settled(animal: Animal, take pose: Pose, seat: [Point]) -> Pose {
+  claim identical(result, Pose { ..old pose, position: result.position })
+  claim is_at(animal, result.position, old pose.position)
+
+  if animal.anatomy.is_stick {
+    depths = animal.underside(animal.baby).map(p => depth_below(seat, pose.place(p)))
+    pose.position.y -= depths.max() else panic("an animal has an underside")
+  }
+
+  pose
+}
+
+fn depth_below(seat: [Point], p: Point) -> F64 {
+  p.y - (seat.min_by(it => (it.x - p.x).abs())?.y else panic("a seat has a column"))
 }
 
 fn body_length(animal: Animal) -> BodyLength {

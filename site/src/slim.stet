@@ -49,7 +49,7 @@ pub fn with_slim_body(guess: Core, shape: Silhouette, circles: [Circle]) -> Core
   center = mean(spine.map(cell => grid.center(cell))) - point(0.0, radius)
   var is_body = List.filled(grid.count(), false)
   for cell in spine { is_body[cell] = true }
-  Core { head, body: Circle { center, radius }, is_body }
+  Core { head, body: Circle { center, radius }, is_body, is_stick: true }
 }
 
 fn bounds_of(is_in: [Bool], grid: Grid) -> Rect? {

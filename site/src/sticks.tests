@@ -89,12 +89,15 @@ test "whatever its build, a riding baby neither floats over its parent's back no
   set_time_limit(2m)
   drawing = build.drawing()
   animal = Animal.of(anatomy_of(drawing))
+
+  // A baby with flesh sits astride, and one end of it may sink into its parent's coat.
+  reach = if build.depth is none { 0.7 } else { 0.0 }
   for size in BabySize.all {
     ride = Ride.sized(animal, size) else panic("there's no seat")
 
     // How far the lowest point of the baby's back, and then of its belly, is below the seat.
-    [back, belly] = [-1.0, 1.0].map(side => {
-      depths = build.edge(side, 0.7).map(p => {
+    [back, belly] = [(-1.0, reach), (1.0, 1.0)].map(((side, along)) => {
+      depths = build.edge(side, along).map(p => {
         placed = ride.pose.place(animal.lattice.carry(animal.baby, build.on_paper(p)))
         placed.y - (nearest_on_line(placed, ride.seat)?.y else panic("the seat is empty"))
       })
