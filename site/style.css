@@ -33,8 +33,11 @@ body { background: var(--table); }
 
 h1 { margin: 0 auto 0 4px; font-size: 1.6rem; font-weight: 800; white-space: nowrap; }
 
+/* Its rows are for the notices, the family and the buttons. The stage lies under all three. */
 .easel {
   position: relative;
+  display: grid;
+  grid-template: 56px minmax(0, 1fr) 56px / minmax(0, 1fr);
   overflow: hidden;
   border-radius: 22px;
   background: var(--paper);
@@ -50,9 +53,13 @@ h1 { margin: 0 auto 0 4px; font-size: 1.6rem; font-weight: 800; white-space: now
   touch-action: none;
 }
 
+.clearing { grid-row: 2; }
+
 .notices {
-  position: absolute;
-  inset: 12px 12px auto;
+  position: relative;
+  grid-row: 1;
+  align-self: start;
+  margin: 12px 12px 0;
   display: grid;
   justify-items: center;
   gap: 4px;
@@ -71,8 +78,33 @@ dialog { width: min(32rem, 100vw - 24px); max-width: none; }
   .studio { gap: 8px; padding: 6px 10px 8px; }
   .studio > header { gap: 2px; }
   .studio > header button { min-width: 38px; min-height: 38px; padding: 0 8px; }
-  .notices { top: 6px; }
+  .notices { margin-top: 6px; }
   h1 { font-size: 1rem; line-height: 1.05; white-space: normal; }
+
+  /* There's room for the longest prompt, so that the view keeps still. A legend may take more. */
+  .easel { grid-template-rows: minmax(var(--prompt-room, 56px), auto) minmax(0, 1fr) var(--button-room, 56px); }
+}
+
+@media (max-width: 480px) {
+  .easel { --prompt-room: 76px; }
+}
+
+@media (max-height: 500px) {
+  .easel { --prompt-room: 58px; --button-room: 48px; }
+  .notices { margin: 4px 6px 0; gap: 2px; }
+}
+
+@media (max-height: 500px) and (min-width: 560px) {
+  .easel { --prompt-room: 42px; }
+}
+
+/* A phone that's held sideways has no height to spare, so the bar and the colors go at the sides. */
+@media (max-height: 500px) and (orientation: landscape) {
+  .studio { grid-template: minmax(0, 1fr) auto / auto minmax(0, 1fr) auto; gap: 9px 8px; padding: 7px 6px 5px; }
+  .studio > header { grid-row: 1 / -1; flex-direction: column; justify-content: space-between; max-height: 300px; }
+  .studio > header button { flex-direction: column; gap: 0; width: 42px; padding: 2px 0; font-size: 0.65rem; }
+  .caption { display: none; }
+  h1 { position: absolute; width: 1px; height: 1px; overflow: hidden; clip-path: inset(50%); }
 }
 
 @media (prefers-reduced-motion: no-preference) {

@@ -6,10 +6,8 @@ import ./geometry { Point, Rect, mix, point }
 const sheet_area = 2_800_000.0
 const sheet_center = point(1000.0, 625.0)
 
-const overlay_pixels = 56.0
-
-// The stage's size, in pixels.
-pub data Screen { width: F64, height: F64 }
+// The stage's size, and how much of it the prompt above and the buttons below may hide, in pixels.
+pub data Screen { width: F64, height: F64, above: F64 = 56.0, below: F64 = 56.0 }
 
 pub fn Screen.aspect(self) -> F64 { @width / @height }
 
@@ -25,12 +23,15 @@ pub fn Screen.sheet_view(self, drawn: Rect?) -> Rect {
 // Shows a family as large as it can be, clear of the prompt above it and the buttons below.
 pub fn Screen.family_view(self, family: Rect) -> Rect {
   wanted = family.padded(0.03 * family.longest_side())
-  clear_height = max(@height - 2.0 * overlay_pixels, 0.7 * @height)
-  zoom = max(wanted.width() / @width, wanted.height() / clear_height)
+
+  // A window may be so low that nothing is clear, and there still has to be a view.
+  clear_height = max(@height - @above - @below, 1.0)
 
   // A tiny drawing isn't blown up so far that the pen would be too fat to use.
   least_zoom = 0.5 * @sheet_view(none).width() / @width
-  centered(wanted.center(), @width * max(zoom, least_zoom), @height * max(zoom, least_zoom))
+  zoom = max(max(wanted.width() / @width, wanted.height() / clear_height), least_zoom)
+  center = wanted.center() + point(0.0, (@below - @above) / 2.0 * zoom)
+  centered(center, @width * zoom, @height * zoom)
 }
 
 // Widens a view just enough to take in the scenery. It keeps its center, so the answer depends only

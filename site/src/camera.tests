@@ -28,6 +28,16 @@ test "a family is shown whole and centered, on a screen of any shape" {
   expect (view.width() / view.height()).is_near(screen.aspect(), 0.001)
 }
 
+test "a family is shown between the prompt and the buttons, however much room those take" {
+  (above, below) = each((42.0, 48.0), (120.0, 48.0), (10.0, 120.0))
+  screen = Screen { width: 500.0, height: 220.0, above, below }
+  view = screen.family_view(Rect { left: 0.0, top: 100.0, right: 900.0, bottom: 1100.0 })
+
+  // The family has a margin of 30 round it.
+  expect screen.point_at(view, 0.0, above).y.is_near(70.0, 0.001)
+  expect screen.point_at(view, 0.0, 220.0 - below).y.is_near(1130.0, 0.001)
+}
+
 fn dab(dot: Dot, tip: Tip) -> Stroke { Stroke { ink: Ink { tip, color: :ink }, dots: [dot] } }
 
 test "a view is widened about its center, just enough for the edge of the paint" {

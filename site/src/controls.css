@@ -37,7 +37,7 @@
 }
 
 /* The row stays single, since the view leaves room for no more, so its buttons fold in two. */
-@media (max-width: 480px) {
+@media (max-width: 480px), (max-width: 660px) and (max-height: 500px) {
   .controls { gap: 5px; font-size: 0.75rem; }
   .controls > * { min-height: 42px; }
   .controls > button { flex: 0 1 56px; flex-direction: column; gap: 1px; min-width: 0; padding: 0; border-radius: 16px; line-height: 1.15; }

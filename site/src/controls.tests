@@ -4,7 +4,7 @@ import test_tabs { BoundingBox, BrowserTab, css, open_blank_tab, wait }
 import ./baby_size { BabySize }
 import ./drawing { Color }
 import ./examples { Example }
-import ./steps { prompt, settle, stage, tap_at, view_of }
+import ./steps { adult, prompt, settle, stage, tap_at, view_of }
 
 with test_tabs
 
@@ -39,6 +39,8 @@ fn expect_nobody_hidden(tab: BrowserTab) {
     expect is_inside(box, paper) and not covers.any(cover => cover.overlaps(box))
   }
 
+  // It wouldn't do to keep clear by shrinking them to nothing.
+  expect tab.bounding_box(css("{adult} .coat")).height >= 15.0
   for i, cover in covers { expect not covers[..i].any(other => other.overlaps(cover)) }
 }
 

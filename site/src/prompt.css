@@ -9,6 +9,10 @@
   text-align: center;
 }
 
-@media (max-width: 640px), (max-height: 500px) {
+@media (max-width: 640px) {
   .prompt { padding: 5px 14px; font-size: 0.92rem; }
+}
+
+@media (max-height: 500px) {
+  .prompt { padding: 3px 10px; font-size: 0.8rem; line-height: 1.2; }
 }

@@ -56,6 +56,6 @@ pub fn add_young(more: Int) {
 
 pub fn next_baby_size() { @saved_size.set(@baby_size.next()) }
 
-pub fn resize(width: F64, height: F64) {
-  if width > 0.0 and height > 0.0 { @screen = Screen { width, height } }
+pub fn resize(measured: Screen) {
+  if measured.width > 0.0 and measured.height > 0.0 { @screen = measured }
 }

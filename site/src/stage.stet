@@ -2,6 +2,7 @@
 import browser
 import ./artwork { Artwork }
 import ./backdrop { Backdrop, Foreground }
+import ./camera { Screen }
 import ./examples { Example }
 import ./geometry { Point, Rect }
 import ./hand
@@ -13,9 +14,15 @@ import ./sheet
 import ./tools
 import ./walk
 
-fn measure(stage: Element) {
-  box = stage.get_bounding_client_rect()
-  scene.resize(box.width, box.height)
+fn measure() {
+  stage = document.element("svg#stage").get_bounding_client_rect()
+  clearing = document.element("div.clearing").get_bounding_client_rect()
+  scene.resize(Screen {
+    width: stage.width,
+    height: stage.height,
+    above: clearing.top - stage.top,
+    below: stage.bottom - clearing.bottom,
+  })
 }
 
 fn under(event: PointerEvent) -> Point { scene.screen.point_at(motion.view, event.x, event.y) }
@@ -38,7 +45,7 @@ pub view Stage() {
     viewBox="{motion.view.left} {motion.view.top} {motion.view.width()} {motion.view.height()}"
     role="img"
     aria-label={scene.family?.description() else "The paper"}
-    on.mount={ResizeObserver(_ => measure(element)).observe(element)}
+    on.mount={ResizeObserver(_ => measure()).observe(element)}
     on.pointerdown={press(event)}
     on.pointermove={hand.move(event.id, under(event))}
     on.pointerup={hand.release(event.id)}
@@ -51,6 +58,9 @@ pub view Stage() {
       <Sketch/>
     }
   </svg>
+
+  // The style sheet lays this out between the prompt and the buttons, and the family stays in it.
+  <div class="clearing" on.mount={ResizeObserver(_ => measure()).observe(element)}></div>
 }
 
 // The drawing by itself. A pale wash shows that its outline has closed.

@@ -81,12 +81,18 @@
   .colors button { width: 100%; height: 38px; }
 }
 
-@media (max-height: 500px) and (min-width: 641px) {
-  .tray { gap: 6px; padding-top: 0; }
-  .tools { gap: 4px; }
-  .tools button, .switch { width: 46px; height: 44px; font-size: 0.6rem; }
-  .switch { width: 52px; }
+@media (max-width: 400px) {
+  .tools { gap: 3px; }
+  .tools button { font-size: 0.6rem; }
+}
+
+/* The tools go under the paper and the colors beside it, in the page's own grid. */
+@media (max-height: 500px) and (orientation: landscape) {
+  .tray { display: contents; }
+  .tools { grid-area: 2 / 2; justify-content: center; gap: 5px; }
+  .tools button, .switch { height: 42px; border-radius: 12px; font-size: 0.66rem; line-height: 1.2; }
+  .switch { grid-area: 2 / 3; width: 100%; }
   .tray :global(svg) { width: 20px; height: 20px; }
-  .colors { display: flex; min-width: 0; gap: 2px; }
-  .colors button { flex: 0 1 auto; min-width: 0; width: 34px; height: 34px; }
+  .colors { display: grid; grid-area: 1 / 3; grid-template: repeat(6, minmax(0, 40px)) / repeat(2, 36px); align-content: center; gap: 4px; }
+  .colors button { width: 100%; height: 100%; }
 }
