@@ -1,0 +1,41 @@
+// Which tool is in hand, as families come and go.
+import test_tabs { BrowserTab, css }
+import ./examples { Example }
+import ./sketches { dog, oval }
+import ./steps { draw, open_with, settle, tap_at }
+
+fn in_hand(tab: BrowserTab) -> Text { tab.texts(css(".tools [aria-pressed=true]")).join(" ") }
+
+fn has_family(tab: BrowserTab) -> Bool { tab.count(css(".relative")) > 0 }
+
+test "a head that's rubbed out, drawn again and tapped brings the Brush" with test_tabs {
+  set_time_limit(2m)
+  tab = open_with(dog())
+  tab.click("Eraser")
+  tap_at(tab, 1430, 310)
+  expect not has_family(tab) and tab.count(css(".stroke")) == 5 and in_hand(tab) == "Eraser"
+
+  tab.click("Pen")
+  settle()
+  draw(tab, oval(1430.0, 460.0, 180.0, 180.0).dots.map(dot => (dot.x, dot.y)))
+  tap_at(tab, 1430, 460)
+  expect in_hand(tab) == "Brush"
+  settle()
+  draw(tab, [(900, 440), (900, 820)])
+  expect tab.count(css("[data-ink=brush]")) == 4 and tab.count(css("[data-ink=pen]")) == 4 * 6
+}
+
+test "the Eraser stays through a rub, Undo and Redo, and doesn't come if it wasn't there"
+    with test_tabs {
+  tab = open_with(Example.anteater.drawing())
+  tab.click("Eraser")
+  tap_at(tab, 920, 380)
+  expect tab.count(css("[data-ink=pen]")) == 0 and in_hand(tab) == "Eraser"
+  tab.click("Undo")
+  expect has_family(tab) and in_hand(tab) == "Eraser"
+  tab.click("Brush")
+  tab.click("Redo")
+  expect not has_family(tab) and in_hand(tab) == "Pen"
+  tab.click("Undo")
+  expect has_family(tab) and in_hand(tab) == "Brush"
+}
