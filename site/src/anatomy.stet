@@ -57,13 +57,23 @@ pub fn Anatomy.find(take shape: Silhouette, tap: Point) -> Anatomy? {
   nearest = spread_through(shape, grid.cells_where(cell => seeds[cell] is not none)).source
   part_of = nearest.map(cell => seeds[cell] else panic("every source is a seed"))
   underside = underside_of(core, shape, parts)
-  Anatomy { shape, head: core.head, body: core.body, is_stick: core.is_stick, underside, parts, part_of }
+  Anatomy {
+    shape,
+    head: core.head,
+    body: core.body,
+    is_stick: core.is_stick,
+    underside,
+    parts,
+    part_of,
+  }
 }
 
 // A round body sits astride, so it sinks in a little. A stick lies on the stretch between its legs,
 // since its line may run on into a tail or a neck.
 fn underside_of(core: Core, shape: Silhouette, parts: [Part]) -> List<Point> {
-  if not core.is_stick { return [core.body.center + point(0.0, core.body.radius * 0.85)] }
+  if not core.is_stick {
+    return [core.body.center + point(0.0, core.body.radius * 0.85)]
+  }
 
   grid = shape.grid
   line = List

@@ -6,14 +6,14 @@ import ./steps { draw, open_with, settle, tap_at }
 
 fn in_hand(tab: BrowserTab) -> Text { tab.texts(css(".tools [aria-pressed=true]")).join(" ") }
 
-fn has_family(tab: BrowserTab) -> Bool { tab.count(css(".relative")) > 0 }
+fn shows_family(tab: BrowserTab) -> Bool { tab.count(css(".relative")) > 0 }
 
 test "a head that's rubbed out, drawn again and tapped brings the Brush" with test_tabs {
   set_time_limit(2m)
   tab = open_with(dog())
   tab.click("Eraser")
   tap_at(tab, 1430, 310)
-  expect not has_family(tab) and tab.count(css(".stroke")) == 5 and in_hand(tab) == "Eraser"
+  expect not shows_family(tab) and tab.count(css(".stroke")) == 5 and in_hand(tab) == "Eraser"
 
   tab.click("Pen")
   settle()
@@ -32,10 +32,10 @@ test "the Eraser stays through a rub, Undo and Redo, and doesn't come if it wasn
   tap_at(tab, 920, 380)
   expect tab.count(css("[data-ink=pen]")) == 0 and in_hand(tab) == "Eraser"
   tab.click("Undo")
-  expect has_family(tab) and in_hand(tab) == "Eraser"
+  expect shows_family(tab) and in_hand(tab) == "Eraser"
   tab.click("Brush")
   tab.click("Redo")
-  expect not has_family(tab) and in_hand(tab) == "Pen"
+  expect not shows_family(tab) and in_hand(tab) == "Pen"
   tab.click("Undo")
-  expect has_family(tab) and in_hand(tab) == "Brush"
+  expect shows_family(tab) and in_hand(tab) == "Brush"
 }
