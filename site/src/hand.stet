@@ -94,6 +94,9 @@ pub fn release(pointer: Int) {
     if gesture.work is :swap(_) { forget_reminder() }
     if gesture.work is :draw(stroke) and has_strayed(stroke) {
       remind(:stray)
+    } else if gesture.work is :draw(stroke) and after_head_tap(stroke) is some(tapped) {
+      sheet.replace(tapped)
+      tools.pick_for_new_family()
     } else {
       sheet.replace(finished(gesture.work, sheet.drawing)) catch refusal {
         remind(:refused(refusal))
@@ -121,7 +124,7 @@ pub fn forget_reminder() { @reminder = none }
 
 fn finished(work: Work, drawing: Drawing) -> Drawing {
   match work {
-    :draw(stroke) => after_head_tap(stroke, drawing) else drawing.adding(stroke)
+    :draw(stroke) => drawing.adding(stroke)
     :rub(_, touched) => rubbed_out(drawing, touched)
     :fill => Drawing { ..drawing, coat: tools.color_of(:fill) else drawing.coat }
     :move_head(head) => Drawing { ..drawing, head }
@@ -141,9 +144,9 @@ fn rubbed_out(drawing: Drawing, touched: [Stroke]) -> Drawing {
 }
 
 // Until there's a family, a tap on an animal says where its head is.
-fn after_head_tap(stroke: Stroke, drawing: Drawing) -> Drawing? {
+fn after_head_tap(stroke: Stroke) -> Drawing? {
   if stroke.is_scenery or scene.animal is not none or not stroke.is_tap() { return none }
-  with_head_tapped(drawing, stroke.dots[0].point())
+  with_head_tapped(sheet.drawing, stroke.dots[0].point())
 }
 
 // A head that has a wide gap is no part of the shape until it's tapped.

@@ -100,6 +100,7 @@ test "an outline that's rubbed out and drawn again waits for its head to be tapp
   tab = open_beast()
   tab.click("Eraser")
   tap_at(tab, 800, 500)
+  tab.click("Pen")
   settle()
   draw_beast(tab)
   expect prompt(tab) == "All drawn? Tap its head!"

@@ -3,17 +3,19 @@ import ./tools { Tool }
 
 // While the Scenery switch is on, the tools work on the scenery, and not on the animal.
 pub type Toolbox {
-  sketching: Tool,
+  is_erasing: Bool,
+  // What's in hand otherwise, once there's a family. Until then it's the pen.
   decorating: Tool,
   scenery: Tool,
   pub readonly is_scenery_on: Bool,
 }
+  claim @decorating != :eraser
 
 pub fn Toolbox.new() -> Toolbox {
   claim result.in_hand(false) == :pen and result.in_hand(true) == :brush
   claim not result.is_scenery_on and result.switched().in_hand(true) == :pen
 
-  Toolbox { sketching: :pen, decorating: :brush, scenery: :pen, is_scenery_on: false }
+  Toolbox { is_erasing: false, decorating: :brush, scenery: :pen, is_scenery_on: false }
 }
 
 // Before there's a family, every line of the animal has to count as outline, so only the pen draws.
@@ -28,7 +30,8 @@ pub fn Toolbox.offered(self, has_family: Bool) -> List<Tool> {
 }
 
 pub fn Toolbox.in_hand(self, has_family: Bool) -> Tool {
-  if @is_scenery_on { @scenery } else if has_family { @decorating } else { @sketching }
+  if @is_scenery_on { return @scenery }
+  if @is_erasing { :eraser } else if has_family { @decorating } else { :pen }
 }
 
 // Whatever ends a family or brings one back, it neither takes the Eraser away nor hands it over.
@@ -47,10 +50,9 @@ pub fn Toolbox.pick(edit self, tool: Tool, has_family: Bool) {
 
   if @is_scenery_on {
     @scenery = tool
-  } else if has_family {
-    @decorating = tool
   } else {
-    @sketching = tool
+    @is_erasing = tool == :eraser
+    if has_family and not @is_erasing { @decorating = tool }
   }
 }
 

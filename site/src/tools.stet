@@ -31,6 +31,8 @@ pub fn color_of(tool: Tool) -> Color? {
 
 pub fn pick_tool(tool: Tool) { @toolbox.pick(tool, @has_family) }
 
+pub fn pick_for_new_family() { @toolbox.pick(:brush, true) }
+
 pub fn toggle_scenery() { @toolbox = @toolbox.switched() }
 
 // A child who picks a color wants to draw, so this puts down a tool that has none.

@@ -1,5 +1,6 @@
 // Which tool is in hand, as families come and go.
 import test_tabs { BrowserTab, css }
+import ./drawing { Drawing }
 import ./examples { Example }
 import ./sketches { dog, oval }
 import ./steps { draw, open_with, settle, tap_at }
@@ -38,4 +39,17 @@ test "the Eraser stays through a rub, Undo and Redo, and doesn't come if it wasn
   expect not shows_family(tab) and in_hand(tab) == "Pen"
   tab.click("Undo")
   expect shows_family(tab) and in_hand(tab) == "Brush"
+}
+
+test "a new family gets the Brush whatever the last one had, and the scenery keeps its own tool"
+    with test_tabs {
+  tab = open_with(Drawing { ..dog(), head: none })
+  for label in ["Scenery", "Eraser", "Scenery"] { tab.click(label) }
+  tap_at(tab, 1430, 460)
+  for label in ["Crayon", "Undo"] { tab.click(label) }
+  settle()
+  tap_at(tab, 1430, 460)
+  expect shows_family(tab) and in_hand(tab) == "Brush"
+  tab.click("Scenery")
+  expect in_hand(tab) == "Eraser"
 }
