@@ -5,7 +5,7 @@ import ./beasts { Dial, heading, line_through, turned }
 import ./drawing { Dot, Drawing, Stroke }
 import ./geometry { Point, nearest_on_line, point, points_along }
 import ./ride { Ride }
-import ./sketches { anatomy_of, oval, tapped_at, through }
+import ./sketches { anatomy_of, count_of, oval, tapped_at, through }
 
 // How far the lowest point of the baby's spine is below a level one at y = 600, between two places.
 fn sag_of(animal: Animal, size: BabySize, hind: F64, front: F64) -> F64 {
@@ -22,6 +22,20 @@ test "a stick animal's baby lies on its spine" {
     + legs_at([550, 700, 1100, 1250])
   animal = Animal.of(anatomy_of(tapped_at(lines + tail, point(1450.0, 520.0))))
   expect sag_of(animal, each(BabySize.all), 550.0, 1250.0).abs() <= 14.0
+}
+
+test "so does that of a stick anteater, whose head is small" {
+  lines = legs_at([550, 700, 1200, 1350]) + [
+    oval(1500.0, 500.0, 50.0, 50.0),
+    through([(500, 600), (1400, 600), (1465, 535)]),
+    through([(500, 600), (100, 400)]),
+    through([(1550, 500), (1800, 550)]),
+  ]
+  drawing = tapped_at(lines, point(1500.0, 500.0))
+  animal = Animal.of(anatomy_of(drawing))
+  expect drawing.outline().size == 8 and count_of(:leg, animal.anatomy) == 4
+  expect animal.anatomy.kind_at(point(1780.0, 546.0)) == :snout
+  expect sag_of(animal, each(BabySize.all), 550.0, 1350.0).abs() <= 14.0
 }
 
 // With no `depth`, its body is a single line.
