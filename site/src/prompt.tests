@@ -1,6 +1,11 @@
 // What the page says of an animal that's thin.
+import json
 import test_tabs { css }
-import ./drawing { Drawing }
+import ./beasts { Dial, heading, line_through, turned }
+import ./drawing { Drawing, Stroke }
+import ./geometry { point }
+import ./silhouette { has_family }
+import ./sketches { oval, tapped_at }
 import ./steps { draw, everyone, open_with, prompt, tap_at }
 
 const fatter = "It's too thin to have a family. Make it fatter!"
@@ -24,4 +29,36 @@ test "one that's far thinner is told to be fatter" with test_tabs {
   expect prompt(tab) == fatter
   tap_at(tab, 1800, 700)
   expect prompt(tab) == fatter
+}
+
+fn sausage(length: F64, width: F64, degrees: F64) -> Stroke {
+  rim = oval(0.0, 0.0, length / 2.0, width / 2.0).points()
+  line_through(rim.map(p => point(1000.0, 600.0) + p.rotate(heading(degrees))))
+}
+
+test "any closed shape that's a 25th as wide as it's long gets a family, if it isn't tiny" (
+  length: Dial,
+  width: Dial,
+  slope: Dial,
+) {
+  set_time_limit(2m)
+  long = turned(length, 200.0, 3000.0)
+  (wide, degrees) = (max(long / turned(width, 25.0, 10.0), 40.0), turned(slope, -90.0, 90.0))
+  tap = point(1000.0, 600.0) + heading(degrees) * (0.4 * long)
+  expect has_family(tapped_at([sausage(long, wide, degrees)], tap))
+}
+
+test "however thin or small a closed shape is, it either gets a family or is told to be fatter"
+    with test_tabs {
+  set_time_limit(2m)
+  tab = open_with(Drawing {})
+  for (length, degrees) in [(60.0, 0.0), (700.0, 90.0), (1800.0, 0.0), (1800.0, 20.0)] {
+    for width in [4.0, 12.0, 24.0, 40.0, 56.0, 80.0] {
+      drawing = Drawing { strokes: [sausage(length, width, degrees)] }
+      tab.store(:local, "drawing", json.encode(drawing))
+      if prompt(tab) == fatter { continue }
+      expect prompt(tab) == "All drawn? Tap its head!"
+      expect has_family(tapped_at(drawing.strokes, point(1000.0, 600.0)))
+    }
+  }
 }

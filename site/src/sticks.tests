@@ -73,7 +73,7 @@ fn Build.edge(self, side: F64, reach: F64) -> List<Point> {
 
 fn Build.drawing(self) -> Drawing {
   (rump, shoulder) = (@at(-1.0, 0.0), @at(1.0, 0.0))
-  radius = turned(@head_size, 110.0, 250.0)
+  radius = turned(@head_size, 40.0, 250.0)
   throat = shoulder + heading(-55.0) * turned(@neck, 0.0, 200.0)
   center = throat + heading(-35.0) * radius
   var lines: List<List<Point>> = [
