@@ -80,8 +80,10 @@ fn underside_of(core: Core, shape: Silhouette, parts: [Part]) -> List<Point> {
     .filled_by(grid.columns, column => body_in(column, core, grid).last())
     .filter_map(cell => grid.center(try cell))
 
-  // The very top of a leg counts as body, so the line dips there.
-  hips = parts.filter(part => part.kind == :leg).map(leg => leg.root.x)
+  // A steep neck may pass for a leg, but doesn't reach below the line. The very top of a leg counts
+  // as body, so the line dips there.
+  legs = parts.filter(part => part.kind == :leg and line.all(p => p.y < part.tip.y))
+  hips = legs.map(leg => leg.root.x)
   between = line.filter(p => {
     hips.any(x => x < p.x)
       and hips.any(x => x > p.x)

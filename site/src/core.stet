@@ -37,7 +37,8 @@ pub fn Core.find(shape: Silhouette, tap: Point) -> Core? {
   var body = body_apart_from(head, circles) else thickest
 
   // An animal that's one round lump has no second thick part, so its head is a patch of its body.
-  if body.radius < 0.3 * head.radius or body == thickest and head.has(body.center) {
+  is_only_line = shape.is_bare_line(shape.grid.cell_at(body.center))
+  if is_only_line or body.radius < 0.3 * head.radius or body == thickest and head.has(body.center) {
     body = thickest
     inward = circles.filter(circle => circle.radius >= thinnest_head * thickest.radius)
     patch = try inward.min_by(circle => distance(circle.center, tap))

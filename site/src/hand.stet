@@ -2,9 +2,10 @@
 import ./drawing { Dot, Drawing, Ink, Stroke, Tip, in_scenery, on_animal }
 import ./eraser
 import ./geometry { Point, Rect }
+import ./pieces { joined_to }
 import ./scene
 import ./sheet
-import ./silhouette { Silhouette, has_family }
+import ./silhouette { Silhouette, has_family, is_too_thin }
 import ./sorting { with_head_tapped }
 import ./stray { is_stray }
 import ./swap { Refusal, swapped }
@@ -24,7 +25,7 @@ type Gesture { pointer: Int, view: Rect, work: Work }
 
 var gesture: Gesture? = none
 
-pub type Reminder = stray | refused(Refusal)
+pub type Reminder = stray | too_thin | refused(Refusal)
 
 // Why the last thing that the hand did came to nothing. The prompt says so for a few seconds.
 pub var reminder: Reminder? = none
@@ -98,6 +99,7 @@ pub fn release(pointer: Int) {
       sheet.replace(tapped)
       tools.pick_for_new_family()
     } else {
+      if gesture.work is :draw(stroke) and is_tap_on_thin(stroke) { remind(:too_thin) }
       sheet.replace(finished(gesture.work, sheet.drawing)) catch refusal {
         remind(:refused(refusal))
       }
@@ -145,8 +147,17 @@ fn rubbed_out(drawing: Drawing, touched: [Stroke]) -> Drawing {
 
 // Until there's a family, a tap on an animal says where its head is.
 fn after_head_tap(stroke: Stroke) -> Drawing? {
+  with_head_tapped(sheet.drawing, try head_tap(stroke))
+}
+
+fn head_tap(stroke: Stroke) -> Point? {
   if stroke.is_scenery or scene.animal is not none or not stroke.is_tap() { return none }
-  with_head_tapped(sheet.drawing, stroke.dots[0].point())
+  stroke.dots[0].point()
+}
+
+// The prompt goes by the whole sheet, which may have a fat sun beside a thin animal.
+fn is_tap_on_thin(stroke: Stroke) -> Bool {
+  head_tap(stroke) is some(tap) and is_too_thin(joined_to(tap, sheet.drawing.outline()))
 }
 
 // A head that has a wide gap is no part of the shape until it's tapped.

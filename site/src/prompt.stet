@@ -36,6 +36,10 @@ fn for_scenery(tool: Tool) -> Text {
 fn while_sketching() -> Text {
   if sheet.animal_strokes.is_empty() { return "Draw a big grown-up animal, from the side." }
   if tools.tool == :eraser { return "Rub a line to take it away." }
+  if hand.reminder == :too_thin or scene.is_too_thin {
+    return "It's too thin to have a family. Make it fatter!"
+  }
+
   if scene.shape is none { return "Keep going! Join up the line to give it a body." }
   "All drawn? Tap its head!"
 }

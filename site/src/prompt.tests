@@ -5,7 +5,7 @@ import ./beasts { Dial, heading, line_through, turned }
 import ./drawing { Drawing, Stroke }
 import ./geometry { point }
 import ./silhouette { has_family }
-import ./sketches { oval, tapped_at }
+import ./sketches { oval, sun, tapped_at, through }
 import ./steps { draw, everyone, open_with, prompt, tap_at }
 
 const fatter = "It's too thin to have a family. Make it fatter!"
@@ -29,6 +29,22 @@ test "one that's far thinner is told to be fatter" with test_tabs {
   expect prompt(tab) == fatter
   tap_at(tab, 1800, 700)
   expect prompt(tab) == fatter
+}
+
+test "so is one in two lines, and one under a sun once it's tapped" with test_tabs {
+  halves = [through(snake(15)[..4]), through(snake(15)[3..])]
+  expect prompt(open_with(Drawing { strokes: halves.list() })) == fatter
+
+  tab = open_with(Drawing { strokes: [through(snake(10)), sun] })
+  tap_at(tab, 1800, 700)
+  expect prompt(tab) == fatter
+}
+
+test "an outline that's still open is told to join up, though it has an eye or overlaps itself"
+    with test_tabs {
+  more = each(oval(1000.0, 450.0, 40.0, 40.0), through([(600, 400), (800, 340), (1000, 200)]))
+  tab = open_with(Drawing { strokes: [through([(200, 600), (1000, 200), (1800, 600)]), more] })
+  expect prompt(tab) == "Keep going! Join up the line to give it a body."
 }
 
 fn sausage(length: F64, width: F64, degrees: F64) -> Stroke {

@@ -24,6 +24,7 @@ live head = sheet.drawing.head?.point()
 live inked = bounds_of(sheet.animal_strokes)
 
 pub live shape = Silhouette.of(@outline, @head)
+pub live is_too_thin = @shape is none and silhouette.is_too_thin(@outline)
 pub live animal = find_animal()
 
 pub live family =

@@ -9,8 +9,13 @@ import ./spread { distances }
 // A gap of up to this many cells is always closed, and a tap may miss by as much.
 const slip_cells = 4
 
-// A shape that's nowhere this thick, in cells, is only lines.
-const thinnest_body = 6.0
+// A shape that's nowhere this thick, in cells, is only lines. A loop that stands apart from the
+// largest piece has to be thicker, since it may be the eye of an animal that's not finished.
+const thinnest_body = 3.5
+const thinnest_apart = 6.0
+
+// However small a drawing is, its body has to be this thick on the paper.
+const smallest_radius = 18.0
 
 pub data Silhouette {
   grid: Grid,
@@ -27,7 +32,34 @@ pub data Silhouette {
 // only once it's known where that is.
 pub fn Silhouette.of(outline: [Stroke], head: Point?) -> Silhouette? {
   shape = try Silhouette.of_any(outline, head)
-  if shape.thickest() < thinnest_body * shape.grid.cell_size { none } else { shape }
+  if shape.has_body() { shape } else { none }
+}
+
+fn Silhouette.has_body(self) -> Bool {
+  least = max(thinnest_body * @grid.cell_size, smallest_radius)
+  @thickest() >= thinnest_apart * @grid.cell_size
+    or @largest_piece().any(cell => @thickness[cell] >= least)
+}
+
+fn Silhouette.largest_piece(self) -> List<Int> {
+  @grid.regions(cell => @is_solid(cell)).max_by(cells => cells.size) else panic("there's a line")
+}
+
+// Whether an outline has no body even though it's closed: one of its lines comes back to its start,
+// or they shut in most of its length. A sliver where two lines overlap doesn't count.
+pub fn is_too_thin(outline: [Stroke]) -> Bool {
+  shape = Silhouette.of_any(outline, none) else return false
+  (grid, piece) = (shape.grid, Set.of(shape.largest_piece()))
+  has_loop = shape.lines.any(line => {
+    gap = distance(line[0], line[line.size - 1])
+    piece.has(grid.cell_at(line[0]))
+      and gap <= F64(slip_cells) * grid.cell_size
+      and line.any(p => distance(p, line[0]) > gap + grid.cell_size)
+  })
+
+  inside = grid.cells_where(cell => piece.has(cell) and shape.ink[cell] is none)
+  span = Rect.around(inside.map(cell => grid.center(cell)))?.longest_side() else 0.0
+  not shape.has_body() and (has_loop or span > shape.bounds.longest_side() / 2.0)
 }
 
 // This one may be only lines. It's none if there aren't any.

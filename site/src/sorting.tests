@@ -86,8 +86,9 @@ test "so do a head and a body that it misses by 100, and a spot in a body that h
 
 test "a small animal gets its family, though a name far off leaves the sheet with no body" {
   foal = moved(horse, 0.0, 600.0, scale: 0.3)
-  expect Silhouette.of([foal, letter], none) is none
-  expect_sorted([foal], [letter], point(423.0, 702.0))
+  name = moved(letter, 2500.0, 0.0)
+  expect Silhouette.of([foal, name], none) is none
+  expect_sorted([foal], [name], point(423.0, 702.0))
 }
 
 test "a tap is only a dot on a name, on bare paper, or in the eye of an animal with no body yet" {

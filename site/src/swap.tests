@@ -37,10 +37,10 @@ test "just one of two lines that are alike is swapped, and a second swap undoes 
 }
 
 test "a swap is refused if it would take the head away, or leave the body too thin to find" {
-  far = as_scenery(through([(9000, 0)]))
+  far = as_scenery(through([(-10_000, 0)]))
   drawing = Drawing { strokes: [sun, horse, far], head: horse_head }
   expect swapped(drawing, point(800.0, 540.0)) fails Refusal.needed
-  expect swapped(drawing, point(9000.0, 0.0)) fails Refusal.too_far
+  expect swapped(drawing, point(-10_000.0, 0.0)) fails Refusal.too_far
   expect swapped(Drawing { ..drawing, head: none }, point(800.0, 540.0)).outline() == [sun]
 }
 
