@@ -1,4 +1,4 @@
-// Animals whose body is a single line.
+// Animals whose body is a single line, or not much more.
 import ./animal { Animal }
 import ./baby_size { BabySize }
 import ./beasts { Dial, heading, line_through, turned }
@@ -96,6 +96,17 @@ fn Build.drawing(self) -> Drawing {
   }
 }
 
+// How far the lowest point of one of the baby's lines is below the seat.
+fn depth_of(line: [Point], animal: Animal, size: BabySize) -> F64 {
+  ride = Ride.sized(animal, size) else panic("there's no seat")
+  depths = line.map(p => {
+    placed = ride.pose.place(animal.lattice.carry(animal.baby, p))
+    placed.y - (nearest_on_line(placed, ride.seat)?.y else panic("the seat is empty"))
+  })
+
+  depths.max() else panic("the line is empty")
+}
+
 // This goes by the lines that were drawn, and knows nothing of the belly that the page finds.
 test "whatever its build, a riding baby neither floats over its parent's back nor hangs under it" (
   build: Build,
@@ -106,19 +117,22 @@ test "whatever its build, a riding baby neither floats over its parent's back no
 
   // A baby with flesh sits astride, and one end of it may sink into its parent's coat.
   reach = if build.depth is none { 0.7 } else { 0.0 }
+  back = build.edge(-1.0, reach).map(p => build.on_paper(p))
+  belly = build.edge(1.0, 1.0).map(p => build.on_paper(p))
   for size in BabySize.all {
-    ride = Ride.sized(animal, size) else panic("there's no seat")
-
-    // How far the lowest point of the baby's back, and then of its belly, is below the seat.
-    [back, belly] = [(-1.0, reach), (1.0, 1.0)].map(((side, along)) => {
-      depths = build.edge(side, along).map(p => {
-        placed = ride.pose.place(animal.lattice.carry(animal.baby, build.on_paper(p)))
-        placed.y - (nearest_on_line(placed, ride.seat)?.y else panic("the seat is empty"))
-      })
-
-      depths.max() else 0.0
-    }) else panic("there are two sides")
-
-    expect back <= 14.0 and belly >= -14.0
+    expect depth_of(back, animal, size) <= 14.0 and depth_of(belly, animal, size) >= -14.0
   }
+}
+
+test "a snake's baby lies along its back, even if that slopes or winds" {
+  (wave, slope) = each((0.0, 0.0), (0.0, 0.4), (100.0, 0.0), (60.0, -0.3))
+  middle = List.filled_by(61, i => {
+    point(30.0 * F64(i), slope * 30.0 * F64(i) + wave * (F64(i) / 6.0).sin())
+  })
+
+  [back, belly] = [-42.0, 42.0].map(side => middle.map(p => p + point(0.0, side)))
+    else panic("there are two sides")
+  snake = line_through(back + belly.reversed() + [back[0]])
+  animal = Animal.of(anatomy_of(tapped_at([snake], middle[58])))
+  expect depth_of(belly[..55], animal, each(BabySize.all)).abs() <= 14.0
 }
