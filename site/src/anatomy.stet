@@ -15,6 +15,9 @@ const air_toll = 8
 // The rump is the rear end of the body, for this share of the body's radius.
 const rump_length = 0.5
 
+// A body that's this many times as long as its radius is slender, as a snake is.
+const slender_length = 14.0
+
 // A crest is anything else on the body, such as a spike, a fin or a wing.
 pub type Kind = body | head | neck | snout | ear | leg | tail | crest
 
@@ -28,7 +31,8 @@ pub data Anatomy {
   shape: Silhouette,
   head: Circle,
   body: Circle,
-  is_stick: Bool,
+  // Whether its body is a stick, or nearly as thin as one.
+  is_slender: Bool,
   // What the animal lies on when it rides, from left to right. A round body has just one point.
   underside: List<Point>,
   parts: List<Part>,
@@ -56,30 +60,24 @@ pub fn Anatomy.find(take shape: Silhouette, tap: Point) -> Anatomy? {
 
   nearest = spread_through(shape, grid.cells_where(cell => seeds[cell] is not none)).source
   part_of = nearest.map(cell => seeds[cell] else panic("every source is a seed"))
-  underside = underside_of(core, shape, parts)
-  Anatomy {
-    shape,
-    head: core.head,
-    body: core.body,
-    is_stick: core.is_stick,
-    underside,
-    parts,
-    part_of,
-  }
+  line = lower_edge(core, grid)
+  is_slender = core.is_stick or F64(line.size) * grid.cell_size > slender_length * core.body.radius
+
+  // A round body sits astride, so it sinks in a little.
+  sunk = core.body.center + point(0.0, core.body.radius * 0.85)
+  underside: List<Point> = if is_slender { between_legs(line, parts, grid) } else { [sunk] }
+  Anatomy { shape, head: core.head, body: core.body, is_slender, underside, parts, part_of }
 }
 
-// A round body sits astride, so it sinks in a little. A stick lies on the stretch between its legs,
-// since its line may run on into a tail or a neck.
-fn underside_of(core: Core, shape: Silhouette, parts: [Part]) -> List<Point> {
-  if not core.is_stick {
-    return [core.body.center + point(0.0, core.body.radius * 0.85)]
-  }
-
-  grid = shape.grid
-  line = List
+// The lowest point of the body in each column that it's in.
+fn lower_edge(core: Core, grid: Grid) -> List<Point> {
+  List
     .filled_by(grid.columns, column => body_in(column, core, grid).last())
     .filter_map(cell => grid.center(try cell))
+}
 
+// A stick's line may run on into a tail or a neck. If little of it is between legs, it all counts.
+fn between_legs(line: [Point], parts: [Part], grid: Grid) -> List<Point> {
   // A steep neck may pass for a leg, but doesn't reach below the line. The very top of a leg counts
   // as body, so the line dips there.
   legs = parts.filter(part => part.kind == :leg and line.all(p => p.y < part.tip.y))
@@ -90,7 +88,7 @@ fn underside_of(core: Core, shape: Silhouette, parts: [Part]) -> List<Point> {
       and hips.all(x => (x - p.x).abs() > 3.0 * grid.cell_size)
   })
 
-  if 4 * between.size < line.size { line } else { between }
+  if 4 * between.size < line.size { line.list() } else { between }
 }
 
 // The body's cells in one column of the grid, from the top down.

@@ -55,9 +55,9 @@ spec fn is_best_seat(animal: Animal, columns: Stretch, scale: F64) -> Bool {
   }
 }
 
-// Whether a baby's belly is at a place. A stick's may be higher or lower, so as to lie on the seat.
+// Whether a baby's belly is at a place. A slender one's may be higher or lower, to lie on the seat.
 spec fn is_at(animal: Animal, belly: Point, place: Point) -> Bool {
-  if animal.anatomy.is_stick { identical(belly.x, place.x) } else { identical(belly, place) }
+  if animal.anatomy.is_slender { identical(belly.x, place.x) } else { identical(belly, place) }
 }
 
 spec fn is_at_middle(animal: Animal, ride: Ride) -> Bool {
@@ -219,12 +219,12 @@ fn astride(animal: Animal, back: [Height?], columns: Stretch, scale: F64) -> Rid
   Ride { columns, seat, pose: settled(animal, pose, seat) }
 }
 
-// A stick has no depth to sink into a hump with, so it's moved until it just touches the seat.
+// A slender baby has no depth to sink in with, so it's moved until it just touches the seat.
 fn settled(animal: Animal, take pose: Pose, seat: [Point]) -> Pose {
   claim identical(result, Pose { ..old pose, position: result.position })
   claim is_at(animal, result.position, old pose.position)
 
-  if animal.anatomy.is_stick {
+  if animal.anatomy.is_slender {
     depths = animal.underside(animal.baby).map(p => depth_below(seat, pose.place(p)))
     pose.position.y -= depths.max() else panic("an animal has an underside")
   }
