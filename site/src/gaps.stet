@@ -42,7 +42,7 @@ pub fn find_bridges(lines: [List<Point>], slip: F64) -> Bridges {
   for end in ends {
     facing = ends.filter(other => end.leads_to(other.at) and other.leads_to(end.at))
     nearest = facing.min_by(other => distance(other.at, end.at)) else continue
-    bridges.possible.push(end.bridge_to(nearest.at))
+    if distance(nearest.at, end.at) > slip { bridges.possible.push(end.bridge_to(nearest.at)) }
   }
 
   bridges

@@ -20,8 +20,7 @@ type Hollow { cells: List<Int>, width: F64, gap: Bridge }
 
 // Those of some bridges that shut in the head, if that has been tapped, and a body.
 pub fn needed_bridges(bridges: [Bridge], grid: Grid, ink: [Point?], head: Point?) -> List<Bridge> {
-  if bridges.is_empty() { return [] }
-  hollows = hollows_behind(bridges, grid, ink).filter(it => it.is_wider_by(least_ratio))
+  hollows = hollows_behind(bridges, grid, ink)
   if hollows.is_empty() { return [] }
 
   for_head = hollows
@@ -45,9 +44,25 @@ fn doubt(bridge: Bridge) -> F64 {
   bridge.length() * (if bridge.is_onward { least_ratio } else { doubtful_ratio })
 }
 
-// Floods the paper from outside, and takes the bridges away one by one, the most doubtful first.
-// What floods each time is a hollow.
 fn hollows_behind(bridges: [Bridge], grid: Grid, ink: [Point?]) -> List<Hollow> {
+  // Measuring widths takes a while, and most spaces are plainly too small.
+  spaces =
+    floods(bridges, grid, ink).filter(((gap, cells)) => area_of(cells, grid).sqrt() > gap.length())
+  if spaces.is_empty() { return [] }
+  clearance = distances(grid, grid.cells_where(cell => ink[cell] is not none))
+  spaces
+    .filter_map(((gap, cells)) => Hollow {
+      cells,
+      width: try width_of(cells, grid, clearance),
+      gap,
+    })
+    .filter(hollow => hollow.is_wider_by(least_ratio))
+}
+
+// Floods the paper from outside, and takes the bridges away one by one, the most doubtful first.
+// This gives each bridge, and the cells that flood when it goes.
+fn floods(bridges: [Bridge], grid: Grid, ink: [Point?]) -> List<(Bridge, List<Int>)> {
+  if bridges.is_empty() { return [] }
   var walls = ink.map(p => if p is none { 0 } else { 1 })
   for bridge in bridges {
     for cell in cells_of(bridge, grid) { walls[cell] += 1 }
@@ -55,8 +70,7 @@ fn hollows_behind(bridges: [Bridge], grid: Grid, ink: [Point?]) -> List<Hollow> 
 
   var is_dry = walls.map(count => count == 0)
   _ = grid.take_region(0, edit is_dry)
-  clearance = distances(grid, grid.cells_where(cell => ink[cell] is not none))
-  var hollows = List<Hollow>()
+  var flooded = List<(Bridge, List<Int>)>()
   for gap in bridges.sorted_by(bridge => -doubt(bridge)) {
     var cells = List<Int>()
     for cell in cells_of(gap, grid) {
@@ -68,11 +82,10 @@ fn hollows_behind(bridges: [Bridge], grid: Grid, ink: [Point?]) -> List<Hollow> 
       }
     }
 
-    width = width_of(cells, grid, clearance) else continue
-    hollows.push(Hollow { cells, width, gap })
+    flooded.push((gap, cells))
   }
 
-  hollows
+  flooded
 }
 
 // An eye or a spot is in the way of the largest circle that fits, so the average width counts too.
