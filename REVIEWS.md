@@ -1,5 +1,7 @@
 # Reviews
 
+The bugs of both reviews have since been fixed. The findings that were for the owner to decide stand, and README.md gives them as limits.
+
 ## 2027-01-09, at b7bbdbe
 
 I built the page and tried it in Chromium with a mouse, at 1280×800, 568×320 and 320×640.

@@ -95,6 +95,13 @@ test "a large closed head, fat legs or a bushy tail don't stand in for a body th
   expect has_coat(dog, 900.0, 640.0)
 }
 
+test "the Cat's legs aren't webbed when its body is rubbed out and drawn again" {
+  drawing = Example.cat.drawing()
+  body = oval(920.0, 690.0, 370.0, 190.0)
+  redrawn = Drawing { ..drawing, strokes: drawing.strokes[1..].list() }.adding(body)
+  expect count_of(:leg, anatomy_of(redrawn)) == 4
+}
+
 test "a stick animal's slanting legs and curled tail aren't taken for a body" {
   tail = each(
     through([(500, 600), (330, 700), (290, 880), (380, 1000)]),

@@ -1,4 +1,5 @@
 // Animals whose body is a single line, or not much more.
+import test_tabs { css }
 import ./animal { Animal }
 import ./baby_size { BabySize }
 import ./beasts { Dial, heading, line_through, turned }
@@ -6,6 +7,7 @@ import ./drawing { Dot, Drawing, Stroke }
 import ./geometry { Point, nearest_on_line, point, points_along }
 import ./ride { Ride }
 import ./sketches { anatomy_of, count_of, oval, tapped_at, through }
+import ./steps { baby, everyone, open_with, path_points, placed, settle, tap_at }
 
 // How far the lowest point of the baby's spine is below a level one at y = 600, between two places.
 fn sag_of(animal: Animal, size: BabySize, hind: F64, front: F64) -> F64 {
@@ -24,18 +26,30 @@ test "a stick animal's baby lies on its spine" {
   expect sag_of(animal, each(BabySize.all), 550.0, 1250.0).abs() <= 14.0
 }
 
+const anteater: List<Stroke> = [
+  through([(500, 600), (1400, 600), (1465, 535)]),
+  oval(1500.0, 500.0, 50.0, 50.0),
+  through([(500, 600), (100, 400)]),
+  through([(1550, 500), (1800, 550)]),
+] + legs_at([550, 700, 1200, 1350])
+
 test "so does that of a stick anteater, whose head is small" {
-  lines = legs_at([550, 700, 1200, 1350]) + [
-    oval(1500.0, 500.0, 50.0, 50.0),
-    through([(500, 600), (1400, 600), (1465, 535)]),
-    through([(500, 600), (100, 400)]),
-    through([(1550, 500), (1800, 550)]),
-  ]
-  drawing = tapped_at(lines, point(1500.0, 500.0))
+  drawing = tapped_at(anteater, point(1500.0, 500.0))
   animal = Animal.of(anatomy_of(drawing))
   expect drawing.outline().size == 8 and count_of(:leg, animal.anatomy) == 4
   expect animal.anatomy.kind_at(point(1780.0, 546.0)) == :snout
   expect sag_of(animal, each(BabySize.all), 550.0, 1350.0).abs() <= 14.0
+}
+
+test "the page shows the stick anteater's family, with the baby on the spine" with test_tabs {
+  tab = open_with(Drawing { strokes: anteater })
+  tap_at(tab, 1500, 500)
+  settle()
+  expect everyone.all(who => tab.count(css("{who} .stroke")) == 8)
+
+  // The last four lines are the legs, which start on the spine.
+  hips = [5, 6, 7, 8].map(i => path_points(tab, "{baby} [data-ink=pen]:nth-of-type({i})")[0])
+  expect hips.all(hip => placed(tab, baby, hip).y.is_near(600.0, 14.0))
 }
 
 // With no `depth`, its body is a single line.
