@@ -4,8 +4,8 @@ import ./drawing { Drawing }
 import ./geometry { distance, point }
 import ./sketches { dog }
 import ./steps {
-  adult, baby, draw, everyone, family_on, open_with, pose_of, saved_drawing, saved_picture, settle,
-  stage, tap_at,
+  adult, baby, draw, draw_dog, everyone, family_on, open_with, pose_of, saved_drawing,
+  saved_picture, settle, stage, tap_at,
 }
 
 with test_tabs
@@ -26,10 +26,7 @@ fn scales(tab: BrowserTab) -> Text {
 
 test "each press resizes the young at once and nothing else, and the third puts it all back" {
   set_time_limit(2m)
-  tab = open_with(Drawing {})
-  for stroke in dog().strokes { draw(tab, stroke.dots.map(dot => (dot.x, dot.y))) }
-  tap_at(tab, 1430, 460)
-  settle()
+  tab = draw_dog()
   (drawing, picture) = (saved_drawing(tab), saved_picture(tab))
 
   // The adult's six lines, place and coat come first.

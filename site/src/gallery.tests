@@ -4,7 +4,7 @@ import test_tabs { BrowserTab, css, open_tab, wait }
 import ./drawing { Drawing }
 import ./geometry { distance, point }
 import ./sketches { through }
-import ./steps { draw, open_beast, open_with, path_points, saved_drawing }
+import ./steps { adult, draw, draw_dog, open_beast, open_with, path_points, saved_drawing }
 
 with test_tabs
 
@@ -280,4 +280,13 @@ test "the question's picture has paint on a stick leg, which may be all that mar
     i => path_points(tab, ".question mask path:nth-of-type({i + 1})"),
   )
   expect sticks.flatten().any(p => distance(p, point(790.0, 1000.0)) < 7.0)
+}
+
+test "on a small phone that's held sideways, a drawing can be asked about, kept and opened" {
+  set_time_limit(2m)
+  tab = draw_dog()
+  tab.click("Draw my own")
+  tab.resize(568, 320)
+  for label in ["Animals", "Delete My drawing 1", "Keep it", "My drawing 1"] { choose(tab, label) }
+  expect tab.count(css(".relative")) == 4 and tab.count(css("{adult} .stroke")) == 6
 }

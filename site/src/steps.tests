@@ -1,10 +1,10 @@
 // What the page tests do with the page, and how they read it back.
 import json
 import test_tabs { BrowserTab, css, open_blank_tab, wait }
-import ./drawing { Drawing, in_scenery }
+import ./drawing { Drawing, Stroke, in_scenery }
 import ./geometry { Point, Rect, point }
 import ./pose { Pose }
-import ./sketches { beast_with_back }
+import ./sketches { beast_with_back, dog }
 
 pub fn stage() -> Text { css("#stage") }
 
@@ -44,6 +44,19 @@ pub fn draw(tab: BrowserTab, corners: [(Int, Int)]) {
   tab.pointer_up()
 }
 
+pub fn trace_over(tab: BrowserTab, lines: [Stroke]) {
+  for line in lines { draw(tab, line.dots.map(dot => (dot.x, dot.y))) }
+}
+
+// Draws the dog on a blank sheet, and taps its head.
+pub fn draw_dog() -> BrowserTab {
+  tab = open_with(Drawing {})
+  trace_over(tab, dog().strokes)
+  tap_at(tab, 1430, 460)
+  settle()
+  tab
+}
+
 // The points of the one path that matches.
 pub fn path_points(tab: BrowserTab, selector: Str) -> List<Point> {
   path_borders(tab, selector).flatten()
@@ -52,6 +65,12 @@ pub fn path_points(tab: BrowserTab, selector: Str) -> List<Point> {
 pub fn tap_at(tab: BrowserTab, x: Int, y: Int) { draw(tab, [(x, y)]) }
 
 pub fn prompt(tab: BrowserTab) -> Text { tab.texts(css(".prompt"))[0] }
+
+pub fn in_hand(tab: BrowserTab) -> Text { tab.texts(css(".tools [aria-pressed=true]")).join(" ") }
+
+pub fn is_pressed(tab: BrowserTab, label: Str) -> Bool {
+  tab.attribute(label, "aria-pressed") == "true"
+}
 
 // Selectors for a family that has three young.
 pub const adult: Text = "[data-number='0']"

@@ -3,7 +3,9 @@ import ./drawing { Dot, Tip }
 import ./geometry { point }
 import ./silhouette { Silhouette }
 import ./sketches { as_scenery, ground, horse, horse_head, letter, oval, sun, through }
-import ./steps { everyone, family_on, open_with, prompt, scenery_in, settle, tap_at }
+import ./steps {
+  adult, everyone, family_on, open_with, prompt, scenery_in, settle, tap_at, trace_over,
+}
 
 const level = through([(0, 0), (1000, 0)])
 
@@ -114,4 +116,22 @@ test "a refusal shows over Parts, and goes after a while or with the switch" wit
   expect prompt(tab).starts_with("That line") and tab.is_disabled("Undo")
   if each(false, true) { wait(3s) } else { tab.click("Scenery") }
   expect not tab.has_text(css(".notices"), "That line") and tab.count(css(".legend")) == 1
+}
+
+test "a rabbit's long foot is taken for the ground, and Swap gives it back" with test_tabs {
+  set_time_limit(2m)
+  tab = open_with(Drawing {})
+  trace_over(tab, [
+    oval(900.0, 700.0, 300.0, 240.0),
+    oval(1230.0, 470.0, 150.0, 150.0),
+    oval(950.0, 975.0, 170.0, 45.0),
+  ])
+  tap_at(tab, 1230, 470)
+  settle()
+  expect tab.count(css("{adult} .stroke")) == 2
+  expect scenery_in(tab) is [foot] and foot.all(p => p.y > 925.0)
+
+  for label in ["Scenery", "Swap"] { tab.click(label) }
+  tap_at(tab, 1100, 996)
+  expect scenery_in(tab) == [] and strokes_each(tab) == [3, 3, 3, 3]
 }

@@ -3,9 +3,7 @@ import test_tabs { BrowserTab, css }
 import ./drawing { Drawing }
 import ./examples { Example }
 import ./sketches { dog, oval }
-import ./steps { draw, open_with, settle, tap_at }
-
-fn in_hand(tab: BrowserTab) -> Text { tab.texts(css(".tools [aria-pressed=true]")).join(" ") }
+import ./steps { draw, in_hand, is_pressed, open_with, settle, tap_at }
 
 fn shows_family(tab: BrowserTab) -> Bool { tab.count(css(".relative")) > 0 }
 
@@ -52,4 +50,18 @@ test "a new family gets the Brush whatever the last one had, and the scenery kee
   expect shows_family(tab) and in_hand(tab) == "Brush"
   tab.click("Scenery")
   expect in_hand(tab) == "Eraser"
+}
+
+test "Draw my own switches Scenery off on a blank sheet, and the Pen keeps its color"
+    with test_tabs {
+  tab = open_with(Drawing {})
+  expect tab.is_disabled("Draw my own")
+  for label in ["Scenery", "Swap", "Green"] { tab.click(label) }
+  expect in_hand(tab) == "Pen" and tab.is_enabled("Draw my own")
+
+  tab.click("Draw my own")
+  expect not is_pressed(tab, "Scenery") and in_hand(tab) == "Pen" and is_pressed(tab, "Green")
+  expect tab.is_disabled("Draw my own")
+  tab.click("Animals")
+  expect tab.count(css(".animal")) == Example.all.size and tab.count(css(".kept")) == 0
 }
