@@ -93,7 +93,7 @@ fn between_legs(line: [Point], parts: [Part], grid: Grid) -> List<Point> {
 
 // The body's cells in one column of the grid, from the top down.
 fn body_in(column: Int, core: Core, grid: Grid) -> List<Int> {
-  List.filled_by(grid.rows, row => grid.cell(column, row)).filter(cell => core.is_body[cell])
+  grid.cells_in(column).filter(cell => core.is_body[cell])
 }
 
 pub fn Anatomy.kind_at(self, p: Point) -> Kind { @parts[@part_of[@shape.grid.cell_at(p)]].kind }
@@ -235,7 +235,7 @@ fn hanging_tails(limbs: [Limb], core: Core, grid: Grid) -> List<Limb> {
 
 // Halfway between the back and the belly, at this place along the body.
 fn middle_level(x: F64, core: Core, grid: Grid) -> F64 {
-  cells = body_in(grid.cell_at(point(x, 0.0)) % grid.columns, core, grid)
+  cells = body_in(grid.column_at(x), core, grid)
   if cells.is_empty() { core.body.center.y } else { middle_of(cells, grid).y }
 }
 

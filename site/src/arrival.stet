@@ -75,11 +75,6 @@ fn climb(animal: Animal, baby: Youngster, ride: Ride) -> List<Pose> {
 
 fn top_edge(animal: Animal, x: F64) -> Point? {
   shape = animal.anatomy.shape
-  column = shape.grid.cell_at(point(x, 0.0)) % shape.grid.columns
-  for row in 0..shape.grid.rows {
-    cell = shape.grid.cell(column, row)
-    if shape.is_solid(cell) { return shape.grid.center(cell) }
-  }
-
-  none
+  cells = shape.grid.cells_in(shape.grid.column_at(x))
+  shape.grid.center(try cells.first_where(cell => shape.is_solid(cell)))
 }

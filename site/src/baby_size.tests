@@ -1,6 +1,5 @@
 // The button that makes the baby Big or Tiny.
 import test_tabs { BrowserTab, css, open_tab, wait }
-import ./drawing { Drawing }
 import ./geometry { distance, point }
 import ./sketches { dog }
 import ./steps {

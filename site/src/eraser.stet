@@ -1,6 +1,6 @@
 // The eraser takes whole strokes.
 import ./drawing { Stroke, Tip, in_scenery, on_animal }
-import ./geometry { Point, distance, nearest_on_line, points_along }
+import ./geometry { Point, is_in_reach, points_along }
 import ./silhouette { Silhouette }
 
 const radius = 16.0
@@ -14,11 +14,9 @@ pub fn touched(strokes: [Stroke], shape: Silhouette?, from: Point, to: Point) ->
   whole_way = points_along([from, to], radius)
   over_paint = whole_way.filter(p => shape?.is_touched_by(p) else true)
   strokes.filter(stroke => {
-    line = stroke.points()
+    (line, its_reach) = (stroke.points(), reach(stroke.ink.tip))
     way = if stroke.ink.tip == :brush { over_paint } else { whole_way }
-    way.any(
-      p => nearest_on_line(p, line) is some(near) and distance(near, p) <= reach(stroke.ink.tip)
-    )
+    way.any(p => is_in_reach(p, line, its_reach))
   })
 }
 

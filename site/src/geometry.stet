@@ -53,6 +53,11 @@ pub fn nearest_on_line(target: Point, points: [Point]) -> Point? {
   nearest
 }
 
+// Whether a point is no further than `reach` from a line through `points`.
+pub fn is_in_reach(target: Point, points: [Point], reach: F64) -> Bool {
+  nearest_on_line(target, points) is some(near) and distance(near, target) <= reach
+}
+
 pub data Rect { left: F64, top: F64, right: F64, bottom: F64 }
 
 pub fn Rect.around(points: [Point]) -> Rect? {

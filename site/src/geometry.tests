@@ -6,6 +6,12 @@ test "the nearest point of a line may be along it, or at an end" {
   expect nearest_on_line(point(4.0, 3.0), []) is none
 }
 
+test "a point is in reach of a line up to that very distance, and never of no line" {
+  line = [point(0.0, 0.0), point(10.0, 0.0)]
+  expect is_in_reach(point(4.0, 3.0), line, 3.0) and not is_in_reach(point(4.0, 3.1), line, 3.0)
+  expect is_in_reach(point(13.0, 4.0), line, 5.0) and not is_in_reach(point(0.0, 0.0), [], 5.0)
+}
+
 test "a rectangle goes around its points" {
   found = Rect.around([point(3.0, -1.0), point(-2.0, 7.0), point(1.0, 1.0)])
   expect found == Rect { left: -2.0, top: -1.0, right: 3.0, bottom: 7.0 }

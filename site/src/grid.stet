@@ -24,10 +24,30 @@ pub fn Grid.count(self) -> Int { @columns * @rows }
 
 pub fn Grid.cell(self, column: Int, row: Int) -> Int { row * @columns + column }
 
+pub fn Grid.column_of(self, cell: Int) -> Int { cell % @columns }
+
 // The cell that a point is in, or the nearest one if it's off the grid.
 pub fn Grid.cell_at(self, p: Point) -> Int {
   inside = (p - @origin) / @cell_size
   @cell(inside.x.to_int_clamped(0, @columns - 1), inside.y.to_int_clamped(0, @rows - 1))
+}
+
+// The column that's at `x` on the paper, or the nearest one.
+pub fn Grid.column_at(self, x: F64) -> Int { @column_of(@cell_at(point(x, @origin.y))) }
+
+// A column's cells, from the top down. They're given one by one, since a search often stops early.
+pub fn Grid.cells_in(self, column: Int) -> ColumnCells {
+  ColumnCells { cell: column, step: @columns, end: @count() }
+}
+
+pub type ColumnCells { cell: Int, step: Int, end: Int }
+
+pub ColumnCells is Iterator {
+  fn next(edit self) -> Int? {
+    if @cell >= @end { return none }
+    @cell += @step
+    @cell - @step
+  }
 }
 
 pub fn Grid.center(self, cell: Int) -> Point {

@@ -1,7 +1,7 @@
 // A ground is a long, level line that the animal stands on or over, and that its body doesn't need.
 import ./core { Circle, Core }
 import ./drawing { Stroke }
-import ./geometry { Point, distance, nearest_on_line, points_along }
+import ./geometry { Point, distance, is_in_reach, nearest_on_line, points_along }
 import ./pieces { joined_to, nearly }
 import ./silhouette { Silhouette }
 
@@ -126,8 +126,7 @@ fn Above.is_closed_by(self, more: [Stroke]) -> Bool {
   (grid, thick) = (closed.grid, closed.thickest() / 3.0)
   var open = 0, covered = 0
   for column in 0..grid.columns {
-    body = List
-      .filled_by(grid.rows, row => grid.cell(column, row))
+    body = grid.cells_in(column)
       .filter(cell => closed.thickness[cell] >= thick and not @head.has(grid.center(cell)))
     top = grid.center(body.first() else continue)
     if @shape.covers(top) { covered += body.size } else { open += body.size }
@@ -160,11 +159,9 @@ fn ends_of(line: Stroke) -> List<Point> {
   [line.dots[0].point(), line.dots[line.dots.size - 1].point()]
 }
 
-fn is_near(line: Stroke, p: Point) -> Bool { distance(nearest_on(line, p), p) <= nearly }
+fn is_near(line: Stroke, p: Point) -> Bool { is_in_reach(p, line.points(), nearly) }
 
 // It's negative for a point that's above the line.
-fn depth_below(line: Stroke, p: Point) -> F64 { p.y - nearest_on(line, p).y }
-
-fn nearest_on(line: Stroke, p: Point) -> Point {
-  nearest_on_line(p, line.points()) else panic("a stroke has a dot")
+fn depth_below(line: Stroke, p: Point) -> F64 {
+  p.y - (nearest_on_line(p, line.points())?.y else panic("a stroke has a dot"))
 }

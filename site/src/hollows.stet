@@ -123,7 +123,7 @@ fn likeliest_body(hollows: [Hollow], grid: Grid, thickness: [F64]) -> Hollow? {
   hollows
     .filter(it => it.cells.any(cell => thickness[cell] == 0.0))
     .filter(it => {
-      is_central = it.cells.any(cell => 3 * (cell % grid.columns) / grid.columns == 1)
+      is_central = it.cells.any(cell => 3 * grid.column_of(cell) / grid.columns == 1)
       it.gap.is_onward and it.width >= slim and is_central or it.is_wider_by(doubtful_ratio)
     })
     .max_by(it => area_of(it.cells, grid) - doubt(it.gap) * doubt(it.gap))

@@ -111,7 +111,7 @@ pub fn Ride.on(animal: Animal) -> Ride? {
   grid = animal.anatomy.shape.grid
   back = back_of(animal.anatomy, baby_scale)
   (scale, length) = size_to_fit(body_length(animal), longest_stretch(back))
-  middle = grid.cell_at(animal.body_bounds(animal.adult).center()) % grid.columns
+  middle = grid.column_at(animal.body_bounds(animal.adult).center().x)
   astride(animal, back, (try flattest(back, length, middle)).stretch, scale)
 }
 
@@ -288,8 +288,7 @@ fn back_of(anatomy: Anatomy, scale: F64) -> List<Height?> {
 fn back_height(anatomy: Anatomy, column: Int, headroom: F64) -> Height? {
   grid = anatomy.shape.grid
   var top: Point? = none, ceiling: F64? = none
-  for row in 0..grid.rows {
-    cell = grid.cell(column, row)
+  for cell in grid.cells_in(column) {
     if not anatomy.shape.is_solid(cell) {
       top = none
       continue

@@ -1,7 +1,7 @@
 // The solid shape that the outline encloses, and how thick it is in each place.
 import ./drawing { Drawing, Stroke }
 import ./gaps { Bridge, find_bridges }
-import ./geometry { Point, Rect, distance, nearest_on_line, point, points_along }
+import ./geometry { Point, Rect, distance, is_in_reach, point, points_along }
 import ./grid { Grid, sides }
 import ./hollows { needed_bridges }
 import ./spread { distances }
@@ -133,8 +133,7 @@ pub fn Silhouette.is_touched_by(self, tap: Point) -> Bool {
 
 // Whether a point is inside the shape, or no further than `reach` from one of its lines.
 pub fn Silhouette.is_within(self, reach: F64, p: Point) -> Bool {
-  @covers(p)
-    or @lines.any(line => nearest_on_line(p, line) is some(near) and distance(near, p) <= reach)
+  @covers(p) or @lines.any(line => is_in_reach(p, line, reach))
 }
 
 // The point of the shape that a tap means. A near miss is moved onto the line, since it might be a

@@ -1,7 +1,7 @@
 // A mark made on a youngster, or in the sky, isn't part of the adult. If it were kept, it would
 // turn up in the air beside every relative.
 import ./drawing { Stroke }
-import ./geometry { distance, nearest_on_line, points_along }
+import ./geometry { is_in_reach, points_along }
 import ./silhouette { Silhouette }
 
 // A mark may be this far from the lines that are there, as a pom-pom is from a hat.
@@ -14,7 +14,5 @@ pub fn is_stray(stroke: Stroke, others: [Stroke], shape: Silhouette) -> Bool {
   // The brush shows only inside the outline.
   if stroke.ink.tip == :brush { return true }
   lines = others.filter(other => other.ink.tip != :brush).map(other => other.points())
-  not lines.any(
-    line => way.any(p => nearest_on_line(p, line) is some(near) and distance(near, p) <= reach)
-  )
+  not lines.any(line => way.any(p => is_in_reach(p, line, reach)))
 }
