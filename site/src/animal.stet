@@ -1,7 +1,7 @@
 // An animal at every age. Youth runs from 0 for the adult to 1 for the baby.
 import ./anatomy { Anatomy, body_part }
 import ./geometry { Point, Rect, point }
-import ./growth { baby_stretches }
+import ./growth { baby_warps }
 import ./lattice { Lattice }
 import ./net { Knot, Net }
 import ./reshape { lattice_over, reshape, toward }
@@ -19,7 +19,7 @@ pub data Animal {
 
 pub fn Animal.of(take anatomy: Anatomy) -> Animal {
   lattice = lattice_over(anatomy.shape.bounds)
-  baby = reshape(anatomy, lattice, baby_stretches(anatomy))
+  baby = reshape(anatomy, lattice, baby_warps(anatomy))
   coat = anatomy.shape.borders(_ => true).map(border => lattice.pin_line(border))
   sticks = anatomy.shape.sticks().map(stick => lattice.pin_line(stick))
   Animal { anatomy, lattice, adult: lattice.at_rest(), baby, coat, sticks }

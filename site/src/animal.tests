@@ -48,7 +48,7 @@ test "any scribble with a body gets a family, whose baby has a larger head" (
 }
 
 // How many times as long in this direction the baby's flesh is than the adult's, on average.
-fn stretch_of(cells: [Int], direction: Point, animal: Animal) -> F64 {
+fn length_ratio(cells: [Int], direction: Point, animal: Animal) -> F64 {
   grid = animal.anatomy.shape.grid
   total = cells.sum(cell => {
     ends = [-0.5, 0.5].map(side => grid.center(cell) + direction * (side * grid.cell_size))
@@ -78,9 +78,9 @@ test "a scribble's legs and snouts fall behind its head, and a large leg shrinks
       (part.tip - part.root).normalize_or_zero()
     }
 
-    stretch = stretch_of(cells, direction, animal)
-    expect stretch < head
-    if part.kind == :leg and cells.size >= 300 { expect stretch < 1.0 }
+    ratio = length_ratio(cells, direction, animal)
+    expect ratio < head
+    if part.kind == :leg and cells.size >= 300 { expect ratio < 1.0 }
   }
 }
 

@@ -2,11 +2,11 @@
 import ./anatomy { Anatomy, Kind, Part }
 import ./geometry { Point, distance, mix, point }
 
-// A stretch by `along` in the direction of `axis`, and by `across` at right angles to that. A small
-// `turn`, in radians, may be added.
-pub data Stretch { axis: Point, along: F64, across: F64, turn: F64 = 0.0 }
+// A change of shape. It scales by `along` in the direction of `axis`, and by `across` at right
+// angles to that. A small `turn`, in radians, may be added.
+pub data Warp { axis: Point, along: F64, across: F64, turn: F64 = 0.0 }
 
-pub fn Stretch.apply(self, v: Point) -> Point {
+pub fn Warp.apply(self, v: Point) -> Point {
   lengthwise = @axis * v.dot(@axis)
   lengthwise * @along + (v - lengthwise) * @across + v.perpendicular() * @turn
 }
@@ -21,7 +21,7 @@ const leg_loss = 0.52
 const shortest_standing = 0.7
 
 // One for each of the animal's parts.
-pub fn baby_stretches(anatomy: Anatomy) -> List<Stretch> {
+pub fn baby_warps(anatomy: Anatomy) -> List<Warp> {
   claim result.size == anatomy.parts.size
 
   // Every leg is asked to lose over a third of its height, whatever the other legs are like.
@@ -40,14 +40,14 @@ pub fn baby_stretches(anatomy: Anatomy) -> List<Stretch> {
   anatomy.parts.map(part => {
     axis = (part.tip - part.root).normalize() else sideways
     match part.kind {
-      :body => Stretch { axis: sideways, along: 0.76, across: 1.0 }
-      :head => Stretch { axis, along: head, across: head }
-      :ear => Stretch { axis, along: head * 0.8, across: head }
-      :snout => Stretch { axis, along: 0.66, across: head * 0.72 }
-      :neck => Stretch { axis, along: 0.42, across: 1.15 }
-      :tail => Stretch { axis, along: 0.55, across: 0.8 }
-      :crest => Stretch { axis, along: 0.65, across: 0.85 }
-      :leg => Stretch { axis: downward, along: leg_stretch(height(part), standing), across: 1.05 }
+      :body => Warp { axis: sideways, along: 0.76, across: 1.0 }
+      :head => Warp { axis, along: head, across: head }
+      :ear => Warp { axis, along: head * 0.8, across: head }
+      :snout => Warp { axis, along: 0.66, across: head * 0.72 }
+      :neck => Warp { axis, along: 0.42, across: 1.15 }
+      :tail => Warp { axis, along: 0.55, across: 0.8 }
+      :crest => Warp { axis, along: 0.65, across: 0.85 }
+      :leg => Warp { axis: downward, along: leg_scale(height(part), standing), across: 1.05 }
     }
   })
 }
@@ -67,7 +67,7 @@ fn standing_height(legs: [F64]) -> F64 {
 
 // The standing legs all lose the same height, so that the feet stay level. A shorter limb can't
 // spare that much, and loses the usual share of its own.
-fn leg_stretch(leg: F64, standing: F64) -> F64 {
+fn leg_scale(leg: F64, standing: F64) -> F64 {
   claim if 1.0 <= leg <= 1e6 and shortest_standing * leg <= standing <= 1e6 {
     0.47 <= result <= 0.64
   }

@@ -1,8 +1,8 @@
-// Works out a net in which each part of the animal has been stretched in its own way. The animal is
+// Works out a net in which each part of the animal has been warped in its own way. The animal is
 // stiff and the air round it is soft, so it's the air that gives where two parts disagree.
 import ./anatomy { Anatomy }
 import ./geometry { Point, Rect, point }
-import ./growth { Stretch }
+import ./growth { Warp }
 import ./lattice { Lattice, knot_near }
 import ./net { Knot, Net, steps }
 import ./springs { Sheet, Spring }
@@ -33,9 +33,9 @@ pub fn lattice_over(bounds: Rect) -> Lattice {
   }
 }
 
-// `stretches` has one for each of the animal's parts.
-pub fn reshape(anatomy: Anatomy, lattice: Lattice, stretches: [Stretch]) -> Net {
-  var sheet = sheet_over(anatomy, lattice, stretches)
+// `warps` has one for each of the animal's parts.
+pub fn reshape(anatomy: Anatomy, lattice: Lattice, warps: [Warp]) -> Net {
+  var sheet = sheet_over(anatomy, lattice, warps)
   for _ in 0..most_stiffenings {
     sheet.settle()
     is_squeezed = squeezed_knots(sheet)
@@ -72,7 +72,7 @@ pub fn toward(from: Net, to: [List<Knot>], share: F64) -> Net {
 
 fn in_cells(knot: Knot) -> Point { point(F64(knot.x), F64(knot.y)) / F64(steps) }
 
-fn sheet_over(anatomy: Anatomy, lattice: Lattice, stretches: [Stretch]) -> Sheet {
+fn sheet_over(anatomy: Anatomy, lattice: Lattice, warps: [Warp]) -> Sheet {
   width = lattice.columns + 1
   knots = lattice.at_rest().knots.flatten().map(in_cells)
   var springs = List<Spring>()
@@ -80,8 +80,7 @@ fn sheet_over(anatomy: Anatomy, lattice: Lattice, stretches: [Stretch]) -> Sheet
     for to in [from + 1, from + width] {
       if to >= knots.size or to == from + 1 and to % width == 0 { continue }
       start = lattice.origin + knots[from] * lattice.spacing
-      (wanted, stiffness) =
-        feel(anatomy, stretches, start, knots[to] - knots[from], lattice.spacing)
+      (wanted, stiffness) = feel(anatomy, warps, start, knots[to] - knots[from], lattice.spacing)
       springs.push(Spring { from, to, wanted, stiffness })
     }
   }
@@ -90,13 +89,7 @@ fn sheet_over(anatomy: Anatomy, lattice: Lattice, stretches: [Stretch]) -> Sheet
 }
 
 // What a spring wants and how stiff it is, going by the flesh and the air that lie round it.
-fn feel(
-  anatomy: Anatomy,
-  stretches: [Stretch],
-  start: Point,
-  edge: Point,
-  spacing: F64,
-) -> (Point, F64) {
+fn feel(anatomy: Anatomy, warps: [Warp], start: Point, edge: Point, spacing: F64) -> (Point, F64) {
   var wanted = point(0.0, 0.0), stiffness = 0.0
 
   // The net's cells are over four of the grid's wide, so with four samples across one, a stick
@@ -106,7 +99,7 @@ fn feel(
       cell =
         anatomy.shape.grid.cell_at(start + (edge * along + edge.perpendicular() * aside) * spacing)
       weight = if anatomy.is_firm(cell) { 1.0 } else { air_stiffness }
-      wanted += stretches[anatomy.part_of[cell]].apply(edge) * weight
+      wanted += warps[anatomy.part_of[cell]].apply(edge) * weight
       stiffness += weight
     }
   }

@@ -1,14 +1,14 @@
 import ./anatomy { Kind }
 import ./examples { Example }
 import ./geometry { distance }
-import ./growth { baby_stretches }
+import ./growth { baby_warps }
 import ./sketches { anatomy_of }
 
 // How many times as long as the adult's each of a baby's limbs of this kind is.
 fn limb_ratios(example: Example, kind: Kind) -> List<F64> {
   anatomy = anatomy_of(example.drawing())
   lattice = lattice_over(anatomy.shape.bounds)
-  baby = reshape(anatomy, lattice, baby_stretches(anatomy))
+  baby = reshape(anatomy, lattice, baby_warps(anatomy))
   anatomy.parts.filter(part => part.kind == kind).map(part => {
     distance(lattice.carry(baby, part.root), lattice.carry(baby, part.tip))
       / distance(part.root, part.tip)
@@ -34,7 +34,7 @@ test "a baby's snout, neck and tail are shorter" {
 test "a baby's head is larger beside its body" {
   anatomy = anatomy_of(each(Example.all).drawing())
   lattice = lattice_over(anatomy.shape.bounds)
-  baby = reshape(anatomy, lattice, baby_stretches(anatomy))
+  baby = reshape(anatomy, lattice, baby_warps(anatomy))
   growth = [anatomy.head, anatomy.body].map(circle => {
     half = point(0.0, circle.radius * 0.8)
     distance(lattice.carry(baby, circle.center - half), lattice.carry(baby, circle.center + half))

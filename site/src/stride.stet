@@ -3,7 +3,7 @@ import math { tau }
 import ./anatomy { Anatomy, Part }
 import ./animal { Animal }
 import ./geometry { point }
-import ./growth { Stretch }
+import ./growth { Warp }
 import ./net { Knot, Net }
 import ./reshape { reshape, toward }
 
@@ -17,8 +17,8 @@ pub fn Stride.of(animal: Animal) -> Stride {
   }
 }
 
-fn swings(anatomy: Anatomy, side: F64) -> List<Stretch> {
-  anatomy.parts.map(part => Stretch {
+fn swings(anatomy: Anatomy, side: F64) -> List<Warp> {
+  anatomy.parts.map(part => Warp {
     axis: point(1.0, 0.0),
     along: 1.0,
     across: 1.0,
