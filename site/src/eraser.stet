@@ -14,9 +14,9 @@ pub fn touched(strokes: [Stroke], shape: Silhouette?, from: Point, to: Point) ->
   whole_way = points_along([from, to], radius)
   over_paint = whole_way.filter(p => shape?.is_touched_by(p) else true)
   strokes.filter(stroke => {
-    (line, its_reach) = (stroke.points(), reach(stroke.ink.tip))
+    line = stroke.points()
     way = if stroke.ink.tip == :brush { over_paint } else { whole_way }
-    way.any(p => is_in_reach(p, line, its_reach))
+    way.any(p => is_in_reach(p, line, reach(stroke.ink.tip)))
   })
 }
 

@@ -55,7 +55,12 @@ pub fn nearest_on_line(target: Point, points: [Point]) -> Point? {
 
 // Whether a point is no further than `reach` from a line through `points`.
 pub fn is_in_reach(target: Point, points: [Point], reach: F64) -> Bool {
-  nearest_on_line(target, points) is some(near) and distance(near, target) <= reach
+  for i in 1..points.size {
+    near = nearest_on_segment(target, points[i - 1], points[i])
+    if distance(near, target) <= reach { return true }
+  }
+
+  points.first() is some(start) and distance(start, target) <= reach
 }
 
 pub data Rect { left: F64, top: F64, right: F64, bottom: F64 }

@@ -12,6 +12,17 @@ test "a point is in reach of a line up to that very distance, and never of no li
   expect is_in_reach(point(13.0, 4.0), line, 5.0) and not is_in_reach(point(0.0, 0.0), [], 5.0)
 }
 
+test "it's in reach just when the line's nearest point is" (
+  corners: [(u8, u8)],
+  x: u8,
+  y: u8,
+  reach: u8,
+) {
+  (line, p) = (corners.map(it => point(F64(it.0), F64(it.1))), point(F64(x), F64(y)))
+  expect is_in_reach(p, line, F64(reach))
+    == (nearest_on_line(p, line) is some(near) and distance(near, p) <= F64(reach))
+}
+
 test "a rectangle goes around its points" {
   found = Rect.around([point(3.0, -1.0), point(-2.0, 7.0), point(1.0, 1.0)])
   expect found == Rect { left: -2.0, top: -1.0, right: 3.0, bottom: 7.0 }
