@@ -3,7 +3,7 @@
 import ./gaps { Bridge }
 import ./geometry { Point, Rect, distance, point }
 import ./grid { Grid, sides }
-import ./silhouette { draw, thickness_within }
+import ./raster { Raster }
 import ./spread { distances }
 
 // A line is about this thick, in cells.
@@ -19,22 +19,22 @@ const doubtful_ratio = 2.5
 type Hollow { cells: List<Int>, width: F64, gap: Bridge }
 
 // Those of some bridges that shut in the head, if that has been tapped, and a body.
-pub fn needed_bridges(bridges: [Bridge], grid: Grid, ink: [Point?], head: Point?) -> List<Bridge> {
-  hollows = hollows_behind(bridges, grid, ink)
+pub fn needed_bridges(bridges: [Bridge], raster: Raster, head: Point?) -> List<Bridge> {
+  hollows = hollows_behind(bridges, raster)
   if hollows.is_empty() { return [] }
 
   for_head = hollows
-    .filter(hollow => head is some(tap) and hollow.surrounds(tap, grid))
-    .flat_map(hollow => hollow.shut_by(bridges, grid, ink))
+    .filter(hollow => head is some(tap) and hollow.surrounds(tap, raster.grid))
+    .flat_map(hollow => hollow.shut_by(bridges, raster))
 
-  var bridged = ink.list()
-  for bridge in for_head { draw(edit bridged, grid, bridge.from, bridge.to) }
-  thickness = thickness_within(grid, bridged)
-  body = likeliest_body(hollows, grid, thickness) else return for_head
+  var bridged = copy raster
+  bridged.add_bridges(for_head)
+  thickness = bridged.thickness()
+  body = likeliest_body(hollows, raster.grid, thickness) else return for_head
 
   // What's closed may be only an ear or a leg, and then it's far smaller than the body.
-  has_body = 2 * largest_apart_from(head, grid, thickness) >= body.cells.size
-  if has_body { for_head } else { for_head + body.shut_by(bridges, grid, ink) }
+  has_body = 2 * largest_apart_from(head, raster.grid, thickness) >= body.cells.size
+  if has_body { for_head } else { for_head + body.shut_by(bridges, raster) }
 }
 
 fn Hollow.is_wider_by(self, ratio: F64) -> Bool { @width >= ratio * @gap.length() }
@@ -44,12 +44,14 @@ fn doubt(bridge: Bridge) -> F64 {
   bridge.length() * (if bridge.is_onward { least_ratio } else { doubtful_ratio })
 }
 
-fn hollows_behind(bridges: [Bridge], grid: Grid, ink: [Point?]) -> List<Hollow> {
+fn hollows_behind(bridges: [Bridge], raster: Raster) -> List<Hollow> {
+  grid = raster.grid
+
   // Measuring widths takes a while, and most spaces are plainly too small.
   spaces =
-    floods(bridges, grid, ink).filter(((gap, cells)) => area_of(cells, grid).sqrt() > gap.length())
+    floods(bridges, raster).filter(((gap, cells)) => area_of(cells, grid).sqrt() > gap.length())
   if spaces.is_empty() { return [] }
-  clearance = distances(grid, grid.cells_where(cell => ink[cell] is not none))
+  clearance = distances(grid, grid.cells_where(cell => raster.ink[cell] is not none))
   spaces
     .filter_map(((gap, cells)) => Hollow {
       cells,
@@ -61,9 +63,10 @@ fn hollows_behind(bridges: [Bridge], grid: Grid, ink: [Point?]) -> List<Hollow> 
 
 // Floods the paper from outside, and takes the bridges away one by one, the most doubtful first.
 // This gives each bridge, and the cells that flood when it goes.
-fn floods(bridges: [Bridge], grid: Grid, ink: [Point?]) -> List<(Bridge, List<Int>)> {
+fn floods(bridges: [Bridge], raster: Raster) -> List<(Bridge, List<Int>)> {
   if bridges.is_empty() { return [] }
-  var walls = ink.map(p => if p is none { 0 } else { 1 })
+  grid = raster.grid
+  var walls = raster.ink.map(p => if p is none { 0 } else { 1 })
   for bridge in bridges {
     for cell in cells_of(bridge, grid) { walls[cell] += 1 }
   }
@@ -107,27 +110,38 @@ fn Hollow.surrounds(self, tap: Point, grid: Grid) -> Bool {
   })
 }
 
-fn Hollow.shut_by(self, bridges: [Bridge], grid: Grid, ink: [Point?]) -> List<Bridge> {
-  inside = Set.of(@cells)
+fn Hollow.shut_by(self, bridges: [Bridge], raster: Raster) -> List<Bridge> {
+  (grid, inside) = (raster.grid, Set.of(@cells))
   bridges.filter(bridge => {
     doubt(bridge) <= doubt(@gap)
       and cells_of(bridge, grid)
-        .any(cell => ink[cell] is none and beside(cell, grid).any(near => inside.has(near)))
+        .any(cell => raster.ink[cell] is none and beside(cell, grid).any(near => inside.has(near)))
   })
 }
 
-// The open hollow that's largest for its gap. A stick animal has no closed body, but the air round
-// its limbs mustn't become one. That's slim, or at one end, or has no line heading across its gap.
+// The open hollow that's largest for its gap.
 fn likeliest_body(hollows: [Hollow], grid: Grid, thickness: [F64]) -> Hollow? {
-  slim = thickness.max() else 0.0
+  thickest = thickness.max() else 0.0
   hollows
     .filter(it => it.cells.any(cell => thickness[cell] == 0.0))
-    .filter(it => {
-      is_central = it.cells.any(cell => 3 * grid.column_of(cell) / grid.columns == 1)
-      it.gap.is_onward and it.width >= slim and is_central or it.is_wider_by(doubtful_ratio)
-    })
-    .max_by(it => area_of(it.cells, grid) - doubt(it.gap) * doubt(it.gap))
+    .filter(it => it.looks_like_flesh(grid, thickest) or it.is_wider_by(doubtful_ratio))
+    .max_by(it => area_of(it.cells, grid) - doubtful_area(it.gap))
 }
+
+// A stick animal has no closed body, but the air round its limbs mustn't become one. That has no
+// line heading across its gap, or is under half as wide as the head, or is at one end. `thickest`
+// is the radius of the fattest part that's closed, which for a stick animal is its head.
+fn Hollow.looks_like_flesh(self, grid: Grid, thickest: F64) -> Bool {
+  @gap.is_onward and @width >= thickest and @cells.any(cell => is_in_middle_third(cell, grid))
+}
+
+fn is_in_middle_third(cell: Int, grid: Grid) -> Bool {
+  grid.columns <= 3 * grid.column_of(cell) < 2 * grid.columns
+}
+
+// Doubt is a length, so it's squared to be weighed against an area. It's about as much air as could
+// lie behind such a gap, and only the rest of a hollow counts in its favor.
+fn doubtful_area(gap: Bridge) -> F64 { doubt(gap) * doubt(gap) }
 
 // How many cells the largest closed patch has, without the largest circle that fits round the tap.
 fn largest_apart_from(head: Point?, grid: Grid, thickness: [F64]) -> Int {

@@ -1,13 +1,8 @@
 // The solid shape that the outline encloses, and how thick it is in each place.
+import ./closing { Closed, closed, slip_cells }
 import ./drawing { Drawing, Stroke }
-import ./gaps { Bridge, find_bridges }
 import ./geometry { Point, Rect, distance, is_in_reach, point, points_along }
 import ./grid { Grid, sides }
-import ./hollows { needed_bridges }
-import ./spread { distances }
-
-// A gap of up to this many cells is always closed, and a tap may miss by as much.
-const slip_cells = 4
 
 // A shape that's nowhere this thick, in cells, is only lines. A loop that stands apart from the
 // largest piece has to be thicker, since it may be the eye of an animal that's not finished.
@@ -28,8 +23,7 @@ pub data Silhouette {
   thickness: List<F64>,
 }
 
-// It's none if the outline encloses nothing that could be a body. A wide gap in the head is closed
-// only once it's known where that is.
+// It's none if the outline encloses nothing that could be a body.
 pub fn Silhouette.of(outline: [Stroke], head: Point?) -> Silhouette? {
   shape = try Silhouette.of_any(outline, head)
   if shape.has_body() { shape } else { none }
@@ -64,16 +58,9 @@ pub fn is_too_thin(outline: [Stroke]) -> Bool {
 
 // This one may be only lines. It's none if there aren't any.
 pub fn Silhouette.of_any(outline: [Stroke], head: Point?) -> Silhouette? {
-  lines = outline.map(stroke => stroke.points())
-  bounds = try Rect.around(lines.flatten())
-  grid = Grid.over(bounds)
-  ink = closed(grid, lines, head, settled_bridges(outline, head)).ink
-  Silhouette { grid, bounds, lines, ink, thickness: thickness_within(grid, ink) }
-}
-
-pub fn thickness_within(grid: Grid, ink: [Point?]) -> List<F64> {
-  // The first cell is in the margin, so the first region is the outside.
-  distances(grid, grid.regions(cell => ink[cell] is none)[0])
+  Closed { lines, bounds, raster, .. } = try closed(outline, head)
+  thickness = raster.thickness()
+  Silhouette { grid: raster.grid, bounds, lines, ink: raster.ink, thickness }
 }
 
 // A drawing has a family if its outline has a body, and its head is on that.
@@ -143,36 +130,6 @@ pub fn Silhouette.point_meant_by(self, tap: Point) -> Point? {
   cell = @grid.cell_at(tap)
   if @is_solid(cell) and @ink[cell] is none { return tap }
   @ink.filter_map(p => p).min_by(p => distance(p, tap))
-}
-
-// The bridges that the animal had before any additions. They stay, since a new line could make a
-// gap look like the space between two legs, and then the body would leak away.
-fn settled_bridges(outline: [Stroke], head: Point?) -> List<Bridge> {
-  if not outline.any(stroke => stroke.is_addition) { return [] }
-  lines = outline.filter(stroke => not stroke.is_addition).map(stroke => stroke.points())
-  closed(Grid.over(Rect.around(lines.flatten()) else return []), lines, head, []).bridges
-}
-
-// The ink of some lines, and of the bridges over their gaps.
-type Closed { ink: List<Point?>, bridges: List<Bridge> }
-
-fn closed(grid: Grid, lines: [List<Point>], head: Point?, settled: [Bridge]) -> Closed {
-  var ink = List<Point?>.filled(grid.count(), none)
-  for line in lines {
-    for i, p in line { draw(edit ink, grid, line[max(i - 1, 0)], p) }
-  }
-
-  found = find_bridges(lines, F64(slip_cells) * grid.cell_size)
-  for bridge in found.sure + settled { draw(edit ink, grid, bridge.from, bridge.to) }
-  needed = needed_bridges(found.possible, grid, ink, head)
-  for bridge in needed { draw(edit ink, grid, bridge.from, bridge.to) }
-  Closed { ink, bridges: found.sure + needed }
-}
-
-pub fn draw(edit ink: List<Point?>, grid: Grid, from: Point, to: Point) {
-  for (cell, p) in grid.cells_along(from, to) {
-    if ink[cell] is none { ink[cell] = p }
-  }
 }
 
 // The closed lines that go round the wanted cells. They follow the pen wherever it passed, so that

@@ -28,6 +28,9 @@ pub fn with_head_tapped(drawing: Drawing, tap: Point) -> Drawing? {
 
   // A near miss is judged by the animal alone, so that the scenery has no say in where the head is.
   head = Dot.near(try shape.point_meant_by(tap))
+
+  // A line that's left out wasn't part of the outline at the tap, which makes it an addition. So if
+  // Swap brings it back, it can't reopen a gap that was closed without it.
   strokes = drawing.strokes.map(stroke => {
     is_apart = stroke.ink.tip == :pen and not animal.has(stroke)
     if is_apart { Stroke { ..stroke, is_scenery: true, is_addition: true } } else { stroke }

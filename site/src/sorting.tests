@@ -109,6 +109,11 @@ test "only the pen's lines are sorted, and scenery that touches the animal stays
     and in_scenery(sorted.strokes).size == 1
 }
 
+test "a line that's sorted out is an addition, should Swap bring it back" {
+  sorted = with_head_tapped(Drawing { strokes: [sun, horse] }, horse_head.point())
+  expect sorted?.strokes == [Stroke { ..as_scenery(sun), is_addition: true }, horse].list()
+}
+
 test "any beast is kept whole, and parted from a sun and a name" (beast: Beast) {
   set_time_limit(2m)
   drawing = beast.figure().drawing
