@@ -1,5 +1,6 @@
 // An animal at every age. Youth runs from 0 for the adult to 1 for the baby.
 import ./anatomy { Anatomy, body_part }
+import ./borders { borders_of }
 import ./geometry { Point, Rect, point }
 import ./growth { baby_warps }
 import ./lattice { Lattice }
@@ -20,7 +21,7 @@ pub data Animal {
 pub fn Animal.of(take anatomy: Anatomy) -> Animal {
   lattice = lattice_over(anatomy.shape.bounds)
   baby = reshape(anatomy, lattice, baby_warps(anatomy))
-  coat = anatomy.shape.borders(_ => true).map(border => lattice.pin_line(border))
+  coat = borders_of(anatomy.shape).map(border => lattice.pin_line(border))
   sticks = anatomy.shape.sticks().map(stick => lattice.pin_line(stick))
   Animal { anatomy, lattice, adult: lattice.at_rest(), baby, coat, sticks }
 }

@@ -1,6 +1,7 @@
 // Whatever a child scribbles, the page has to make a family of it, or wait for more.
 import ./arrival { arriving }
 import ./beasts { Beast, line_through }
+import ./borders { borders_where }
 import ./drawing { Drawing, Stroke, Tip }
 import ./examples { Example }
 import ./family { Family }
@@ -201,7 +202,7 @@ fn expect_true_likenesses(drawing: Drawing, zigzags: [Zigzag]) {
   strokes = drawing.strokes + marks
   parts = List.filled_by(
     anatomy.parts.size,
-    i => anatomy.shape.borders(cell => anatomy.part_of[cell] == i),
+    i => borders_where(anatomy.shape, cell => anatomy.part_of[cell] == i),
   )
 
   for net in other_nets(animal) {

@@ -10,7 +10,7 @@ import ./raster { Raster }
 // A gap of up to this many cells is always closed, and a tap may miss by as much.
 pub const slip_cells = 4
 
-// `raster` has both the lines and the bridges over their gaps.
+// `bridges` are those that were found for these lines, and `raster` has both drawn on it.
 pub data Closed { lines: List<List<Point>>, bounds: Rect, raster: Raster, bridges: List<Bridge> }
 
 // A wide gap in the head is closed only once it's known where that is. It's none if there are no

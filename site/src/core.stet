@@ -4,6 +4,7 @@ import ./geometry { Point, distance }
 import ./silhouette { Silhouette }
 import ./slim { with_slim_body }
 import ./spread { spread }
+import ./touch { touches }
 
 // The body is where the animal is at least this thick, as a share of its thickest.
 const body_thickness = 0.62
@@ -26,7 +27,7 @@ pub data Core { head: Circle, body: Circle, is_body: List<Bool>, is_stick: Bool 
 
 // It's none if the tap missed the animal.
 pub fn Core.find(shape: Silhouette, tap: Point) -> Core? {
-  if not shape.is_touched_by(tap) { return none }
+  if not touches(tap, shape) { return none }
 
   solid = shape.grid.cells_where(cell => shape.is_solid(cell))
   circles = solid.map(cell => circle_at(shape, cell))

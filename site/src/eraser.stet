@@ -2,6 +2,7 @@
 import ./drawing { Stroke, Tip, in_scenery, on_animal }
 import ./geometry { Point, is_in_reach, points_along }
 import ./silhouette { Silhouette }
+import ./touch { touches }
 
 const radius = 16.0
 
@@ -12,7 +13,7 @@ pub fn reach(tip: Tip) -> F64 { radius + tip.width / 2.0 }
 // `shape`, paint shows only inside that, and can't be touched anywhere else.
 pub fn touched(strokes: [Stroke], shape: Silhouette?, from: Point, to: Point) -> List<Stroke> {
   whole_way = points_along([from, to], radius)
-  over_paint = whole_way.filter(p => shape?.is_touched_by(p) else true)
+  over_paint = if shape is some(it) { whole_way.filter(p => touches(p, it)) } else { whole_way }
   strokes.filter(stroke => {
     line = stroke.points()
     way = if stroke.ink.tip == :brush { over_paint } else { whole_way }

@@ -2,6 +2,7 @@
 import icons { Icon }
 import widgets/dialog
 import ./artwork { Artwork, Scenery }
+import ./borders { borders_of }
 import ./drawing { Drawing, bounds_of, in_scenery, on_animal }
 import ./examples { Example }
 import ./lines { Line, path_through, region_within }
@@ -107,7 +108,7 @@ view Question(drawing: Drawing, on.answer: Bool) {
 
 view Thumbnail(number: Int, drawing: Drawing) {
   live shape = Silhouette.of(drawing.outline(), drawing.head?.point())
-  live inside = @shape.map(shape => region_within(shape.borders(_ => true)))
+  live inside = @shape.map(shape => region_within(borders_of(shape)))
   live sticks = (@shape?.sticks() else []).map(stick => path_through(stick))
   live inked = bounds_of(drawing.strokes)
 

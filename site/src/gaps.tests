@@ -4,6 +4,7 @@ import ./anatomy { Anatomy }
 import ./animal { Animal }
 import ./baby_size { BabySize }
 import ./beasts { Dial, heading, line_through, turned }
+import ./borders { borders_of }
 import ./drawing { Dot, Drawing, Stroke }
 import ./examples { Example }
 import ./geometry { mean, point, points_along }
@@ -19,7 +20,7 @@ const cat: List<Stroke> = [oval(900.0, 700.0, 380.0, 190.0), oval(1330.0, 480.0,
 fn dog_of(lines: [Stroke]) -> Anatomy { anatomy_of(tapped_at(lines, point(1430.0, 460.0))) }
 
 fn has_coat(anatomy: Anatomy, x: F64, y: F64) -> Bool {
-  encloses(anatomy.shape.borders(_ => true), point(x, y))
+  encloses(borders_of(anatomy.shape), point(x, y))
 }
 
 test "the sky under a tail that curls over the back has no coat, and the baby sits on the back" {
@@ -254,5 +255,5 @@ test "a line that sprouts from a whole animal gives it no more coat, before the 
   )
 
   strokes = drawing.strokes + [Stroke { ..line_through(line), is_addition }]
-  expect wrongly_coated(anatomy_of(Drawing { ..drawing, strokes }), shape.borders(_ => true)) == []
+  expect wrongly_coated(anatomy_of(Drawing { ..drawing, strokes }), borders_of(shape)) == []
 }

@@ -5,11 +5,13 @@ import ./geometry { Point, Rect }
 import ./pieces { joined_to }
 import ./scene
 import ./sheet
-import ./silhouette { Silhouette, has_family, is_too_thin }
+import ./silhouette { Silhouette }
 import ./sorting { with_head_tapped }
 import ./stray { is_stray }
 import ./swap { Refusal, swapped }
 import ./tools
+import ./touch { point_meant_by }
+import ./viability { has_family, is_too_thin }
 
 // A rub keeps the strokes that it has touched, and not their places, which another tab may change.
 type Work =
@@ -162,7 +164,7 @@ fn is_tap_on_thin(stroke: Stroke) -> Bool {
 
 // A head that has a wide gap is no part of the shape until it's tapped.
 fn head_at(tap: Point) -> Dot? {
-  Dot.near(try Silhouette.of(sheet.drawing.outline(), tap)?.point_meant_by(tap))
+  Dot.near(try point_meant_by(tap, try Silhouette.of(sheet.drawing.outline(), tap)))
 }
 
 pub fn cancel(pointer: Int) {

@@ -1,6 +1,7 @@
 // Shows the parts that the page has found, each in its own color.
 import ./anatomy { Kind }
 import ./animal { Animal }
+import ./borders { borders_where }
 import ./geometry { Point }
 import ./lines { carried_region, path_through }
 import ./net { Knot, Net }
@@ -31,7 +32,8 @@ live regions = scene.animal.map(animal => regions_of(animal)) else []
 fn regions_of(animal: Animal) -> List<Region> {
   anatomy = animal.anatomy
   kinds_in(animal).map(kind => {
-    borders = anatomy.shape.borders(cell => anatomy.parts[anatomy.part_of[cell]].kind == kind)
+    borders =
+      borders_where(anatomy.shape, cell => anatomy.parts[anatomy.part_of[cell]].kind == kind)
     Region { kind, borders: borders.map(border => animal.lattice.pin_line(border)) }
   })
 }

@@ -5,6 +5,7 @@ import ./geometry { Point, points_along }
 import ./grid { Grid }
 import ./silhouette { Silhouette }
 import ./spread { distances }
+import ./touch { point_meant_by, touches }
 
 // Lines that are this close together nearly touch, and are one piece.
 pub const nearly = 60.0
@@ -17,7 +18,7 @@ const longest_neck = 100.0
 pub fn joined_to(tap: Point, lines: [Stroke]) -> List<Stroke> {
   if tapped_piece(tap, lines) is some(piece) { return piece }
   shape = Silhouette.of_any(lines, tap) else return []
-  start = shape.point_meant_by(tap) else return []
+  start = point_meant_by(tap, shape) else return []
   solid = shape.grid.cells_where(cell => shape.is_solid(cell))
   piece_at = pieces_of(shape.grid, solid, longest_neck)
   tapped = piece_at[shape.grid.cell_at(start)]
@@ -38,7 +39,7 @@ fn tapped_piece(tap: Point, lines: [Stroke]) -> List<Stroke>? {
   shapes = pieces.values()
     .filter(piece => bounds_of(piece)?.padded(nearly).has(tap) == true)
     .filter_map(piece => Silhouette.of(piece, tap))
-    .filter(shape => shape.is_touched_by(tap))
+    .filter(shape => touches(tap, shape))
   shape = try shapes.max_by(it => it.bounds.longest_side())
   core = try Core.find(shape, tap)
   if core.body.has(core.head.center) or not shape.covers(core.body.center) { return none }

@@ -4,7 +4,7 @@ import test_tabs { css }
 import ./beasts { Dial, heading, line_through, turned }
 import ./drawing { Drawing, Stroke }
 import ./geometry { point }
-import ./silhouette { has_family }
+import ./viability { has_family }
 import ./sketches { oval, sun, tapped_at, through }
 import ./steps { draw, everyone, open_with, prompt, tap_at }
 

@@ -10,6 +10,8 @@ import ./family { Family, YoungCount }
 import ./geometry { Point }
 import ./sheet
 import ./silhouette { Silhouette }
+import ./touch { touches }
+import ./viability
 
 pub var screen = Screen { width: 1200.0, height: 600.0 }
 
@@ -24,7 +26,7 @@ live head = sheet.drawing.head?.point()
 live inked = bounds_of(sheet.animal_strokes)
 
 pub live shape = Silhouette.of(@outline, @head)
-pub live is_too_thin = @shape is none and silhouette.is_too_thin(@outline)
+pub live is_too_thin = @shape is none and viability.is_too_thin(@outline)
 pub live animal = find_animal()
 
 pub live family =
@@ -44,7 +46,7 @@ fn find_animal() -> Animal? {
   Animal.of(try Anatomy.find(try @shape, tap))
 }
 
-pub fn is_on_animal(p: Point) -> Bool { @shape is some(shape) and shape.is_touched_by(p) }
+pub fn is_on_animal(p: Point) -> Bool { @shape is some(shape) and touches(p, shape) }
 
 pub fn youngster_at(p: Point) -> Int? {
   if is_on_animal(p) { return none }

@@ -1,4 +1,5 @@
 import ./beasts { Dial, line_through, turned }
+import ./borders { borders_of }
 import ./drawing { Dot, Drawing }
 import ./geometry { point }
 import ./sketches { encloses, oval, through }
@@ -49,7 +50,7 @@ test "a gap in the body is closed, and the space between stick legs isn't" {
 
 test "the border follows the pen, and goes round each separate piece" {
   pair = shape_of([oval(0.0, 0.0, 300.0, 300.0), oval(800.0, 0.0, 100.0, 100.0)])
-  borders = pair.borders(_ => true)
+  borders = borders_of(pair)
   expect borders.size == 2
   expect borders[0].all(p => p.length().is_near(300.0, 2.0))
   expect encloses(borders, point(800.0, 90.0)) and not encloses(borders, point(500.0, 0.0))

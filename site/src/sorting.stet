@@ -4,6 +4,7 @@ import ./geometry { Point }
 import ./ground { without_ground }
 import ./pieces { joined_to }
 import ./silhouette { Silhouette }
+import ./touch { point_meant_by }
 
 // Until the sheet as a whole has a body, a loop that's smaller than this is likelier to be an eye
 // than an animal.
@@ -27,7 +28,7 @@ pub fn with_head_tapped(drawing: Drawing, tap: Point) -> Drawing? {
   }
 
   // A near miss is judged by the animal alone, so that the scenery has no say in where the head is.
-  head = Dot.near(try shape.point_meant_by(tap))
+  head = Dot.near(try point_meant_by(tap, shape))
 
   // A line that's left out wasn't part of the outline at the tap, which makes it an addition. So if
   // Swap brings it back, it can't reopen a gap that was closed without it.

@@ -2,7 +2,7 @@ import ./beasts { Beast, line_through }
 import ./drawing { Tip, bounds_of, in_scenery }
 import ./examples { Example }
 import ./geometry { Rect, point }
-import ./silhouette { has_family }
+import ./viability { has_family }
 import ./sketches { as_scenery, horse, horse_head, letter, moved, oval, sun, through }
 
 // Taps a drawing of an animal and some other lines. It has to come out as the animal does alone.

@@ -2,6 +2,7 @@
 import browser
 import ./artwork { Artwork }
 import ./backdrop { Backdrop, Foreground }
+import ./borders { borders_of }
 import ./camera { Screen }
 import ./examples { Example }
 import ./geometry { Point, Rect }
@@ -65,7 +66,7 @@ pub view Stage() {
 
 // The drawing by itself. A pale wash shows that its outline has closed.
 view Sketch() {
-  live inside = scene.shape.map(shape => region_within(shape.borders(_ => true)))
+  live inside = scene.shape.map(shape => region_within(borders_of(shape)))
   live dry_lines = hand.dry_strokes.map(stroke => Line.as_drawn(stroke))
 
   if @inside is none { <Suggestion view={motion.view}/> }

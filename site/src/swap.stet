@@ -2,7 +2,7 @@
 import ./drawing { Drawing, Stroke, has_same_lines }
 import ./eraser
 import ./geometry { Point, distance, nearest_on_line }
-import ./silhouette { has_family }
+import ./viability { has_family }
 
 // Why a swap would end the family. A line that's far off leaves the body too thin for its drawing.
 pub type Refusal = needed | too_far
