@@ -13,7 +13,7 @@ pub fn reach(tip: Tip) -> F64 { radius + tip.width / 2.0 }
 // `shape`, paint shows only inside that, and can't be touched anywhere else.
 pub fn touched(strokes: [Stroke], shape: Silhouette?, from: Point, to: Point) -> List<Stroke> {
   whole_way = points_along([from, to], radius)
-  over_paint = if shape is some(it) { whole_way.filter(p => touches(p, it)) } else { whole_way }
+  over_paint = whole_way.filter(p => if shape is some(it) { touches(p, it) } else { true })
   strokes.filter(stroke => {
     line = stroke.points()
     way = if stroke.ink.tip == :brush { over_paint } else { whole_way }
