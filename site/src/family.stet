@@ -1,11 +1,12 @@
 // The whole family: who is in it, and where each of them stands.
 import ./animal { Animal }
-import ./baby_size { BabySize, percent_of }
+import ./baby_size { BabySize, baby_scale, percent_of }
 import ./drawing { Stroke }
 import ./geometry { Point, Rect, mix, point }
 import ./net { Net }
 import ./pose { Pose }
-import ./ride { Ride, baby_scale }
+import ./resize { sized_ride }
+import ./ride { Ride }
 
 pub const most_young = 5
 
@@ -43,13 +44,13 @@ pub fn Family.of(
   claim result.young.size == count
 
   // Whichever way they stand, the last of them has any seat that there is, at the size that fits.
-  claim identical(result.ride, Ride.sized(animal, size))
+  claim identical(result.ride, sized_ride(animal, size))
   claim if result.ride is some(ride) { identical(result.young[count - 1].pose, ride.pose) }
 
   claim is_baby_smallest(result.young)
 
   var young = List.filled_by(count, i => youngster(animal, youth_of(i, count), size))
-  ride = Ride.sized(animal, size)
+  ride = sized_ride(animal, size)
   proof rider_is_small(animal, size)
   if ride is some(found) { young[count - 1].pose = found.pose }
   prove young[count - 1].pose.scale < dividing_scale(size)
@@ -86,7 +87,12 @@ pub fn Family.bounds_with_marks(self, animal: Animal, strokes: [Stroke]) -> Rect
   @bounds.joined(Rect.around(marks.flatten() + on_young) else @bounds)
 }
 
-// A scale that's between the baby's and its elders'.
+// The next youngest is at most four fifths of the way to being a baby, as it is among five young.
+// The hundredth is room for rounding.
+const most_elder_youth = F64(most_young - 1) / F64(most_young) + 0.01
+
+// A scale that's between the baby's and its elders'. The baby's is at most 0.4, 0.5 or 0.3, and the
+// next youngest's is over 0.04 more, so this is 0.03 above the baby's.
 spec fn dividing_scale(size: BabySize) -> F64 {
   match size {
     :usual => 0.43
@@ -96,7 +102,7 @@ spec fn dividing_scale(size: BabySize) -> F64 {
 }
 
 proof fn rider_is_small(animal: Animal, size: BabySize) {
-  claim if Ride.sized(animal, size) is some(ride) { ride.pose.scale < dividing_scale(size) }
+  claim if sized_ride(animal, size) is some(ride) { ride.pose.scale < dividing_scale(size) }
 
   usual = Ride.on(animal) else return
   prove 0.2 <= usual.pose.scale <= 0.4
@@ -105,7 +111,11 @@ proof fn rider_is_small(animal: Animal, size: BabySize) {
 
 fn youth_of(index: Int, count: YoungCount) -> F64 {
   require 0 <= index < count
-  claim if index == count - 1 { 0.999 <= result <= 1.001 } else { 0.0 <= result <= 0.81 }
+  claim if index == count - 1 {
+    0.999 <= result <= 1.001
+  } else {
+    0.0 <= result <= most_elder_youth
+  }
 
   F64(index + 1) / F64(count)
 }
@@ -126,7 +136,7 @@ fn youngster(animal: Animal, youth: F64, size: BabySize) -> Youngster {
 
 // The young step down evenly to the baby.
 fn scale_at(youth: F64, size: BabySize) -> F64 {
-  claim if 0.0 <= youth <= 0.81 { result > dividing_scale(size) }
+  claim if 0.0 <= youth <= most_elder_youth { result > dividing_scale(size) }
   claim if 0.999 <= youth <= 1.001 { result < dividing_scale(size) }
 
   mix(grown_scale, percent_of(baby_scale, size.percent), youth)

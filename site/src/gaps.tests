@@ -8,7 +8,7 @@ import ./borders { borders_of }
 import ./drawing { Dot, Drawing, Stroke }
 import ./examples { Example }
 import ./geometry { mean, point, points_along }
-import ./ride { Ride }
+import ./resize { sized_ride }
 import ./sketches {
   anatomy_of, count_of, dog_body, dog_head, dog_legs, encloses, oval, tapped_at, through,
 }
@@ -31,7 +31,7 @@ test "the sky under a tail that curls over the back has no coat, and the baby si
   anatomy = anatomy_of(tapped_at(cat + [tail], point(1330.0, 480.0)))
   expect not has_coat(anatomy, sky.x, sky.y) and not has_coat(anatomy, 1000.0, 380.0)
   for size in BabySize.all {
-    ride = Ride.sized(Animal.of(anatomy), size) else panic("there's no seat")
+    ride = sized_ride(Animal.of(anatomy), size) else panic("there's no seat")
     expect distance(ride.pose.position, point(900.0, 515.0)) < 30.0
   }
 }

@@ -1,12 +1,14 @@
+import ./baby_size { BabySize }
 import ./beasts { Dial, turned }
 import ./drawing { Dot, Drawing }
 import ./examples { Example }
 import ./family { Family }
-import ./geometry { Rect, distance, mix, nearest_on_line }
+import ./geometry { Rect, distance, mix, nearest_on_line, point }
+import ./resize { sized_ride }
 import ./sketches { anatomy_of, beast_with_back, encloses, moved, oval, through }
 
 fn ride_on(drawing: Drawing, size: BabySize = :usual) -> Ride {
-  Ride.sized(Animal.of(anatomy_of(drawing)), size) else panic("there's no seat")
+  sized_ride(Animal.of(anatomy_of(drawing)), size) else panic("there's no seat")
 }
 
 fn Ride.lies_between(self, left: F64, right: F64) -> Bool { @seat.all(p => left <= p.x <= right) }
@@ -30,7 +32,7 @@ test "a level ledge that's too short is passed over for a gentle slope that's lo
 
 test "the seat is as long as the baby's body, whose belly is on it" {
   animal = Animal.of(anatomy_of(each(Example.all).drawing()))
-  ride = Ride.sized(animal, each(BabySize.all)) else panic("there's no seat")
+  ride = sized_ride(animal, each(BabySize.all)) else panic("there's no seat")
   cell_size = animal.anatomy.shape.grid.cell_size
   expect F64(ride.seat.size) * cell_size
     >= animal.body_bounds(animal.baby).width() * ride.pose.scale
@@ -105,7 +107,7 @@ test "on any bumpy back, the baby's body lies along the flattest stretch" (dips:
   line = (corners + shoulder).map(((x, y)) => point(F64(x), F64(y)))
   animal = Animal.of(anatomy_of(beast_with_back(corners)))
   for size in BabySize.all {
-    ride = Ride.sized(animal, size) else panic("there's no seat")
+    ride = sized_ride(animal, size) else panic("there's no seat")
     cell_size = animal.anatomy.shape.grid.cell_size
     expect ride.seat.all(
       p => nearest_on_line(p, line) is some(near) and distance(near, p) < cell_size
@@ -162,7 +164,7 @@ test "wherever the head hangs, the baby's body is clear of it, and it rides if t
   animal =
     Animal.of(anatomy_of(Drawing { strokes: [body, head], head: Dot.near(mean(head.points())) }))
   for baby_size in BabySize.all {
-    ride = Ride.sized(animal, baby_size)
+    ride = sized_ride(animal, baby_size)
     if x > radius or gap > 200.0 { expect ride is not none }
 
     pose = ride?.pose else continue
@@ -198,7 +200,7 @@ test "a Big baby leaves a ledge that only holds a usual one, and a Tiny one find
 
 // In percent of the size that it usually has on this animal.
 fn percent_on(animal: Animal, size: BabySize) -> Int? {
-  (usual, sized) = (try Ride.on(animal), try Ride.sized(animal, size))
+  (usual, sized) = (try Ride.on(animal), try sized_ride(animal, size))
   (100.0 * sized.pose.scale / usual.pose.scale).round().to_int()
 }
 

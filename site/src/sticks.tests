@@ -5,13 +5,13 @@ import ./baby_size { BabySize }
 import ./beasts { Dial, heading, line_through, turned }
 import ./drawing { Dot, Drawing, Stroke }
 import ./geometry { Point, nearest_on_line, point, points_along }
-import ./ride { Ride }
+import ./resize { sized_ride }
 import ./sketches { anatomy_of, count_of, oval, tapped_at, through }
 import ./steps { baby, everyone, open_with, path_points, placed, settle, tap_at }
 
 // How far the lowest point of the baby's spine is below a level one at y = 600, between two places.
 fn sag_of(animal: Animal, size: BabySize, hind: F64, front: F64) -> F64 {
-  ride = Ride.sized(animal, size) else panic("there's no seat")
+  ride = sized_ride(animal, size) else panic("there's no seat")
   spine = points_along([point(hind, 600.0), point(front, 600.0)], 10.0)
   spine.map(p => ride.pose.place(animal.lattice.carry(animal.baby, p)).y - 600.0).max() else 0.0
 }
@@ -112,7 +112,7 @@ fn Build.drawing(self) -> Drawing {
 
 // How far the lowest point of one of the baby's lines is below the seat.
 fn depth_of(line: [Point], animal: Animal, size: BabySize) -> F64 {
-  ride = Ride.sized(animal, size) else panic("there's no seat")
+  ride = sized_ride(animal, size) else panic("there's no seat")
   depths = line.map(p => {
     placed = ride.pose.place(animal.lattice.carry(animal.baby, p))
     placed.y - (nearest_on_line(placed, ride.seat)?.y else panic("the seat is empty"))
