@@ -61,7 +61,7 @@ view Page() {
     <main class="easel">
       <Stage/>
       <Notices/>
-      if scene.family is not none { <Controls/> }
+      if scene.has_family { <Controls/> }
     </main>
     <Tray/>
     <Picture/>
@@ -74,7 +74,7 @@ view Page() {
 
 // The legend takes the prompt's place, unless that has something to say that can't wait.
 view Notices() {
-  live has_legend = parts.are_shown and scene.animal is not none and hand.reminder is none
+  live has_legend = parts.are_shown and scene.has_family and hand.reminder is none
 
   <div class="notices">
     if tools.is_scenery_on or not @has_legend { <Prompt/> }
@@ -108,7 +108,7 @@ view Header() {
     <button aria-label="Animals" on.click={@is_picking = true}>
       <Icon name={icons.paw_print}/><span class="caption">"Animals"</span>
     </button>
-    <button aria-label="Save picture" disabled={scene.family is none} on.click={picture.save()}>
+    <button aria-label="Save picture" disabled={not scene.has_family} on.click={picture.save()}>
       <Icon name={icons.download}/><span class="caption">"Save picture"</span>
     </button>
     <button

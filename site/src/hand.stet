@@ -62,8 +62,14 @@ fn work_at(p: Point, view: Rect) -> Work? {
 
   if tools.tool == :eraser { return :rub(p, rubbed(p, p)) }
   if tools.tool == :swap { return :swap(p) }
-  if tools.tool == :head { return :move_head(try head_at(p)) }
+  if tools.tool == :head { return :move_head(try head_tool_target(p)) }
   if scene.is_on_animal(p) { :fill } else { none }
+}
+
+// A head that has a wide gap is no part of the shape until it's tapped, so it's closed afresh.
+fn head_tool_target(tap: Point) -> Dot? {
+  shape = try Silhouette.of(sheet.drawing.outline(), tap)
+  Dot.near(try point_meant_by(tap, shape))
 }
 
 // Scenery stops short of the edge, or the view would have to widen to show the line's whole width.
@@ -94,46 +100,59 @@ pub fn move(pointer: Int, p: Point) {
 
 pub fn release(pointer: Int) {
   if @gesture is some(gesture) and gesture.pointer == pointer {
-    if gesture.work is :swap(_) { forget_reminder() }
-    if gesture.work is :draw(stroke) and has_strayed(stroke) {
-      remind(:stray)
-    } else if gesture.work is :draw(stroke) and after_head_tap(stroke) is some(tapped) {
-      sheet.replace(tapped)
-      tools.pick_for_new_family()
-    } else {
-      if gesture.work is :draw(stroke) and is_tap_on_thin(stroke) { remind(:too_thin) }
-      sheet.replace(finished(gesture.work, sheet.drawing)) catch refusal {
-        remind(:refused(refusal))
-      }
-    }
-
+    finish(gesture.work)
     drop()
   }
 }
 
-fn has_strayed(stroke: Stroke) -> Bool {
-  if stroke.is_scenery { return false }
-  scene.animal is some(animal) and is_stray(stroke, sheet.animal_strokes, animal.anatomy.shape)
+pub fn cancel(pointer: Int) {
+  if @gesture?.pointer == pointer { drop() }
 }
 
-action remind(reason: Reminder) {
-  restart if running
+// Abandons whatever was being done.
+pub fn drop() { @gesture = none }
 
-  @reminder = reason
-  await sleep(3s)
-  @reminder = none
-}
-
-pub fn forget_reminder() { @reminder = none }
-
-fn finished(work: Work, drawing: Drawing) -> Drawing {
+fn finish(work: Work) {
+  drawing = sheet.drawing
   match work {
-    :draw(stroke) => drawing.adding(stroke)
-    :rub(_, touched) => rubbed_out(drawing, touched)
-    :fill => Drawing { ..drawing, coat: tools.color_of(:fill) else drawing.coat }
-    :move_head(head) => Drawing { ..drawing, head }
-    :swap(tap) => swapped(drawing, tap)
+    :draw(stroke) => finish_stroke(stroke)
+    :rub(_, touched) => sheet.replace(rubbed_out(drawing, touched))
+    :fill => sheet.replace(Drawing { ..drawing, coat: tools.color_of(:fill) else drawing.coat })
+    :move_head(head) => sheet.replace(Drawing { ..drawing, head })
+    :swap(tap) => finish_swap(tap)
   }
+}
+
+fn finish_stroke(stroke: Stroke) {
+  if stroke.is_scenery {
+    keep(stroke)
+  } else if scene.has_family {
+    if has_strayed(stroke) { remind(:stray) } else { keep(stroke) }
+  } else if stroke.is_tap() {
+    try_for_family(stroke)
+  } else {
+    keep(stroke)
+  }
+}
+
+fn keep(stroke: Stroke) { sheet.replace(sheet.drawing.adding(stroke)) }
+
+fn has_strayed(stroke: Stroke) -> Bool {
+  scene.shape is some(shape) and is_stray(stroke, sheet.animal_strokes, shape)
+}
+
+// Until there's a family, a tap on an animal says where its head is. Any other tap is only a dot.
+fn try_for_family(dot: Stroke) {
+  tap = dot.dots[0].point()
+  if with_head_tapped(sheet.drawing, tap) is some(tapped) {
+    sheet.replace(tapped)
+    tools.pick_for_new_family()
+    return
+  }
+
+  // The prompt goes by the whole sheet, which may have a fat sun beside a thin animal.
+  if is_too_thin(joined_to(tap, sheet.drawing.outline())) { remind(:too_thin) }
+  keep(dot)
 }
 
 // A head that has been rubbed away is forgotten, or the next outline to pass over its place would
@@ -147,29 +166,17 @@ fn rubbed_out(drawing: Drawing, touched: [Stroke]) -> Drawing {
   }
 }
 
-// Until there's a family, a tap on an animal says where its head is.
-fn after_head_tap(stroke: Stroke) -> Drawing? {
-  with_head_tapped(sheet.drawing, try head_tap(stroke))
+fn finish_swap(tap: Point) {
+  forget_reminder()
+  sheet.replace(swapped(sheet.drawing, tap)) catch refusal { remind(:refused(refusal)) }
 }
 
-fn head_tap(stroke: Stroke) -> Point? {
-  if stroke.is_scenery or scene.animal is not none or not stroke.is_tap() { return none }
-  stroke.dots[0].point()
+action remind(reason: Reminder) {
+  restart if running
+
+  @reminder = reason
+  await sleep(3s)
+  @reminder = none
 }
 
-// The prompt goes by the whole sheet, which may have a fat sun beside a thin animal.
-fn is_tap_on_thin(stroke: Stroke) -> Bool {
-  head_tap(stroke) is some(tap) and is_too_thin(joined_to(tap, sheet.drawing.outline()))
-}
-
-// A head that has a wide gap is no part of the shape until it's tapped.
-fn head_at(tap: Point) -> Dot? {
-  Dot.near(try point_meant_by(tap, try Silhouette.of(sheet.drawing.outline(), tap)))
-}
-
-pub fn cancel(pointer: Int) {
-  if @gesture?.pointer == pointer { drop() }
-}
-
-// Abandons whatever was being done.
-pub fn drop() { @gesture = none }
+pub fn forget_reminder() { @reminder = none }

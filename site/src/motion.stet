@@ -17,8 +17,6 @@ pub var arrived_seconds = 0.0
 // How many times they've been asked to do it again.
 var encores = 0
 
-live has_family = scene.animal is not none
-
 pub fn arrive_again() {
   @arrived_seconds = 0.0
   @encores += 1
@@ -52,10 +50,10 @@ task follow_framing {
 }
 
 task arrive {
-  restart on @has_family, @encores
+  restart on scene.has_family, @encores
 
   @arrived_seconds = 0.0
-  if @has_family {
+  if scene.has_family {
     await play(arrival_seconds, seconds => @arrived_seconds = seconds)
   }
 }

@@ -29,6 +29,9 @@ pub live shape = Silhouette.of(@outline, @head)
 pub live is_too_thin = @shape is none and viability.is_too_thin(@outline)
 pub live animal = find_animal()
 
+// This is viability.stet's `has_family` for the drawing on the sheet, whose shape is known already.
+pub live has_family = @animal is not none
+
 pub live family =
   @animal.map(found => Family.of(found, @young_count, @screen.aspect(), size: @baby_size))
 

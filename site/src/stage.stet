@@ -30,7 +30,7 @@ fn under(event: PointerEvent) -> Point { scene.screen.point_at(motion.view, even
 
 fn press(event: PointerEvent) {
   // The second half of a double tap on the head mustn't leave a blob of paint.
-  is_too_soon = scene.family is not none and motion.arrived_seconds < 0.4
+  is_too_soon = scene.has_family and motion.arrived_seconds < 0.4
   if event.button != 0 or is_too_soon { return }
 
   // The adult stands still to be drawn on, so that a mark lands where it was aimed.

@@ -18,18 +18,16 @@ pub table Tool | label: Str | tip: Tip? | first_color: Color? | hint: Str {
 var toolbox = Toolbox()
 var colors = Map<Tool, Color>()
 
-live has_family = scene.animal is not none
-
 pub live is_scenery_on = @toolbox.is_scenery_on
-pub live offered = @toolbox.offered(@has_family)
-pub live tool = @toolbox.in_hand(@has_family)
+pub live offered = @toolbox.offered(scene.has_family)
+pub live tool = @toolbox.in_hand(scene.has_family)
 pub live color = color_of(@tool)
 
 pub fn color_of(tool: Tool) -> Color? {
   if @colors.get(tool) is some(chosen) { chosen } else { tool.first_color }
 }
 
-pub fn pick_tool(tool: Tool) { @toolbox.pick(tool, @has_family) }
+pub fn pick_tool(tool: Tool) { @toolbox.pick(tool, scene.has_family) }
 
 pub fn pick_for_new_family() { @toolbox.pick(:brush, true) }
 
@@ -38,7 +36,7 @@ pub fn toggle_scenery() { @toolbox = @toolbox.switched() }
 // A child who picks a color wants to draw, so this puts down a tool that has none.
 pub fn pick_color(color: Color) {
   if @color is none {
-    pick_tool(if @is_scenery_on or not @has_family { :pen } else { :brush })
+    pick_tool(if @is_scenery_on or not scene.has_family { :pen } else { :brush })
   }
 
   @colors[@tool] = color

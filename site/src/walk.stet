@@ -24,7 +24,7 @@ task stroll {
   run while @is_on
 
   var last_frame = await Window.next_frame()
-  while scene.animal is not none {
+  while scene.has_family {
     now = await Window.next_frame()
 
     // A hidden tab gets no frames, so a long gap counts as a short one.
