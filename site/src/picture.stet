@@ -1,8 +1,8 @@
 // The file that Save picture makes. The stage may be partway through something, so the finished
 // family is drawn again, out of sight, for just as long as it takes to copy it.
 import browser
-import ./portrait { Portrait }
 import ./scene
+import ./showing { InPicture }
 
 pub action save() {
   skip if running
@@ -26,7 +26,7 @@ pub view Picture() {
       role="img"
       aria-label={family.description()}
     >
-      <Portrait animal={animal} family={family} view={view} is_finished={true}/>
+      <InPicture animal={animal} family={family}/>
     </svg>
   </div>
 }

@@ -1,11 +1,12 @@
 // The family in its meadow.
 import ./animal { Animal }
-import ./arrival { arrival_seconds, arriving, hopping }
+import ./arrival { arriving, hopping }
 import ./backdrop { Backdrop, Foreground }
+import ./drawing { Stroke }
 import ./family { Family }
 import ./geometry { Rect, point }
+import ./likeness { Pinned }
 import ./meadow { Meadow, Shadow }
-import ./motion
 import ./parts { Seat }
 import ./pose { Pose }
 import ./relative { Relative }
@@ -17,9 +18,21 @@ const strides_a_second = 0.9
 // How far a walker rises at each step, as a share of its height.
 const bounce_height = 0.012
 
-// In a finished portrait, everyone has arrived, nobody is jumping or faded, and no stroke is under
-// way.
-pub view Portrait(animal: Animal, family: Family, view: Rect, is_finished: Bool = false) {
+// A wet stroke is still being drawn. It's kept apart, so that the dry ones aren't redone as it
+// grows. These are separate parameters for the same reason: a record would be compared whole at
+// each move.
+pub view Portrait(
+  animal: Animal,
+  family: Family,
+  view: Rect,
+  dry: [Pinned],
+  wet: [Pinned],
+  dry_scenery: [Stroke],
+  wet_scenery: [Stroke],
+  arrived_seconds: F64,
+  jump: (Int, F64)?,
+  is_faded: Bool,
+) {
   live bounds = animal.anatomy.shape.bounds
   live body = animal.body_bounds(animal.adult)
   live strides = walk.seconds * strides_a_second
@@ -35,15 +48,16 @@ pub view Portrait(animal: Animal, family: Family, view: Rect, is_finished: Bool 
     horizon={@bounds.bottom - 0.22 * @bounds.height()}
     travel={walk.total_seconds * animal.anatomy.facing()}
   />
-  <Backdrop is_finished={is_finished}/>
-  <Foreground is_finished={is_finished}>
+  <Backdrop dry={dry_scenery} wet={wet_scenery}/>
+  <Foreground is_faded={is_faded}>
     <Shadow under={point(@body.center().x, @bounds.bottom)} width={@body.width()}/>
     <Relative
       number={0}
       animal={animal}
       net={@net}
       pose={Pose.unmoved(@bounds.center()).lifted(@lift)}
-      is_finished={is_finished}
+      dry={dry}
+      wet={wet}
     />
     for index in 0..family.young.size {
       <Young
@@ -51,7 +65,10 @@ pub view Portrait(animal: Animal, family: Family, view: Rect, is_finished: Bool 
         family={family}
         index={index}
         adult_lift={@lift}
-        is_finished={is_finished}
+        dry={dry}
+        wet={wet}
+        arrived_seconds={arrived_seconds}
+        jump={jump}
       />
     }
     if parts.are_shown and family.ride is some(ride) {
@@ -60,12 +77,20 @@ pub view Portrait(animal: Animal, family: Family, view: Rect, is_finished: Bool 
   </Foreground>
 }
 
-view Young(animal: Animal, family: Family, index: Int, adult_lift: F64, is_finished: Bool) {
+view Young(
+  animal: Animal,
+  family: Family,
+  index: Int,
+  adult_lift: F64,
+  dry: [Pinned],
+  wet: [Pinned],
+  arrived_seconds: F64,
+  jump: (Int, F64)?,
+) {
   live one = family.young[index]
   live is_riding = index == family.young.size - 1 and family.ride is not none
   live body = animal.body_bounds(@one.net)
-  live seconds = if is_finished { arrival_seconds } else { motion.arrived_seconds }
-  live look = arriving(animal, family, index, @seconds)
+  live look = arriving(animal, family, index, arrived_seconds)
   live youth = @look.youth
   live standing = animal.net_at(@youth)
 
@@ -84,11 +109,7 @@ view Young(animal: Animal, family: Family, index: Int, adult_lift: F64, is_finis
     bounce(@strides) * bounce_height * @one.bounds.height()
   }
 
-  live jump = if not is_finished and motion.jump is some((jumper, share)) and jumper == index {
-    share
-  } else {
-    0.0
-  }
+  live jumped = if jump is some((jumper, share)) and jumper == index { share } else { 0.0 }
 
   if not @is_riding and @youth == @one.youth {
     <Shadow
@@ -100,8 +121,9 @@ view Young(animal: Animal, family: Family, index: Int, adult_lift: F64, is_finis
     number={index + 1}
     animal={animal}
     net={@net}
-    pose={hopping(@look.pose.lifted(@lift), @one, @jump)}
-    is_finished={is_finished}
+    pose={hopping(@look.pose.lifted(@lift), @one, @jumped)}
+    dry={dry}
+    wet={wet}
     youth={@youth}
   />
 }

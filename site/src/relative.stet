@@ -1,26 +1,12 @@
 // Draws one of the family. They all get their strokes from the same lists, so none can miss one.
 import ./animal { Animal }
 import ./artwork { Artwork }
-import ./drawing { Stroke }
-import ./hand
-import ./likeness { Pinned, pin_strokes }
+import ./likeness { Pinned }
 import ./lines { carried_lines, carried_path, carried_region }
 import ./net { Net }
 import ./parts
 import ./pose { Pose }
-import ./scene
 import ./sheet
-
-// The stroke that's still being drawn is kept apart, so that the rest aren't redone as it grows.
-live dry = pinned(hand.dry_strokes)
-live wet = pinned(hand.wet_strokes)
-
-// The drawing as it stands, whatever the hand is in the middle of.
-live finished = pinned(sheet.animal_strokes)
-
-fn pinned(strokes: [Stroke]) -> List<Pinned> {
-  pin_strokes(strokes, scene.animal?.lattice else return [])
-}
 
 // The family is numbered from 0 for the adult.
 pub view Relative(
@@ -28,13 +14,14 @@ pub view Relative(
   animal: Animal,
   net: Net,
   pose: Pose,
-  is_finished: Bool,
+  dry: [Pinned],
+  wet: [Pinned],
   youth: F64 = 0.0,
 ) {
   live shape = carried_region(animal.coat, animal.lattice, net)
   live sticks = animal.sticks.map(stick => carried_path(stick, animal.lattice, net))
-  live dry_lines = carried_lines(if is_finished { @finished } else { @dry }, animal.lattice, net)
-  live wet_lines = carried_lines(if is_finished { [] } else { @wet }, animal.lattice, net)
+  live dry_lines = carried_lines(dry, animal.lattice, net)
+  live wet_lines = carried_lines(wet, animal.lattice, net)
 
   <g class="relative" data-number={number} transform={transform_for(pose)}>
     <path class="coat" d={@shape} fill={sheet.drawing.coat.hex}/>

@@ -9,9 +9,9 @@ import ./geometry { Point, Rect }
 import ./hand
 import ./lines { Line, path_through, region_within }
 import ./motion
-import ./portrait { Portrait }
 import ./scene
 import ./sheet
+import ./showing { OnStage }
 import ./tools
 import ./walk
 
@@ -54,7 +54,7 @@ pub view Stage() {
     on.contextmenu={event.prevent_default()}
   >
     if scene.animal is some(animal) and scene.family is some(family) {
-      <Portrait animal={animal} family={family} view={motion.view}/>
+      <OnStage animal={animal} family={family}/>
     } else {
       <Sketch/>
     }
@@ -70,8 +70,8 @@ view Sketch() {
   live dry_lines = hand.dry_strokes.map(stroke => Line.as_drawn(stroke))
 
   if @inside is none { <Suggestion view={motion.view}/> }
-  <Backdrop/>
-  <Foreground>
+  <Backdrop dry={hand.dry_scenery} wet={hand.wet_scenery}/>
+  <Foreground is_faded={tools.is_scenery_on}>
     if @inside is some(inside) {
       <path class="coat" d={inside} fill={sheet.drawing.coat.hex} opacity="0.3"/>
     }
