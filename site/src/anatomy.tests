@@ -1,7 +1,6 @@
-import ./beasts { Dial, line_through, turned }
+import ./beasts { Dial, drawing_of, turned }
 import ./drawing { Dot, Drawing }
 import ./examples { Example }
-import ./geometry { point }
 import ./sketches { anatomy_of, oval, through }
 
 fn limbs(anatomy: Anatomy) -> Text {
@@ -44,8 +43,9 @@ test "a tap on empty paper finds no head" {
 test "a head that's larger than the body, or not joined to it, is still the head" {
   body = oval(1000.0, 800.0, 200.0, 150.0)
   head = oval(1000.0, each(400.0, 300.0), 280.0, 260.0)
-  bear = anatomy_of(Drawing { strokes: [body, head], head: Dot { x: 1100, y: 350 } })
-  expect bear.kind_at(point(900.0, 300.0)) == :head and bear.kind_at(point(1000.0, 820.0)) == :body
+  teddy = anatomy_of(Drawing { strokes: [body, head], head: Dot { x: 1100, y: 350 } })
+  expect teddy.kind_at(point(900.0, 300.0)) == :head
+    and teddy.kind_at(point(1000.0, 820.0)) == :body
 }
 
 test "a ball has a head on the side that was tapped" {
@@ -145,10 +145,9 @@ fn expect_true_names(horse: Horse) {
     ends.push((tip, :tail))
   }
 
-  anatomy = anatomy_of(Drawing {
-    strokes: lines.map(line => line_through(line.map(p => horse.on_paper(p)))),
-    head: Dot.near(horse.on_paper(head)),
-  })
+  anatomy = anatomy_of(
+    drawing_of(lines.map(line => line.map(p => horse.on_paper(p))), horse.on_paper(head))
+  )
 
   expect ends.map(((end, _)) => anatomy.kind_at(horse.on_paper(end))) == ends.map(end => end.1)
 }

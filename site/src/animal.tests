@@ -11,7 +11,7 @@ import ./likeness { carry_strokes, pin_strokes }
 import ./meetings { Marked, slipped_marks, widest_parting }
 import ./net { Spot }
 import ./silhouette { Silhouette }
-import ./sketches { anatomy_of, oval, through }
+import ./sketches { animal_of, oval, through }
 import ./stride { Stride }
 
 type Doodle = blob(x: u8, y: u8, across: u8, down: u8) | zigzag(corners: [(u8, u8); 4])
@@ -33,7 +33,7 @@ fn tapped(strokes: [Stroke], tap: u8) -> Drawing {
 fn animal_from(doodles: [Doodle], tap: u8) -> Animal? {
   strokes = doodles.map(doodle => doodle.stroke())
   if Silhouette.of(strokes, tapped(strokes, tap).head?.point()) is none { return none }
-  Animal.of(anatomy_of(tapped(strokes, tap)))
+  animal_of(tapped(strokes, tap))
 }
 
 test "any scribble with a body gets a family, whose baby has a larger head" (
@@ -136,7 +136,7 @@ fn crossings(strokes: [Stroke], animal: Animal, net: Net) -> List<Int> {
 
 test "lines cross on the young just where they do on the adult, even in mid-stride" {
   drawing = each(Example.all).drawing()
-  animal = Animal.of(anatomy_of(drawing))
+  animal = animal_of(drawing)
 
   // These long straight lines go over the head, the legs and the air between them.
   stripes = [
@@ -195,7 +195,7 @@ fn marked_on(net: Net, borders: [List<Point>], marks: [Stroke], animal: Animal) 
 }
 
 fn expect_true_likenesses(drawing: Drawing, zigzags: [Zigzag]) {
-  animal = Animal.of(anatomy_of(drawing))
+  animal = animal_of(drawing)
   (anatomy, spacing) = (animal.anatomy, animal.lattice.spacing)
   marks = zigzags.map(zigzag => stroke_over(drawing, zigzag, :crayon))
     + anatomy.parts.map(part => line_through([anatomy.body.center, part.root, part.tip], :crayon))

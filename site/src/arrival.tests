@@ -2,10 +2,10 @@ import ./baby_size { BabySize }
 import ./examples { Example }
 import ./family { most_young }
 import ./geometry { distance }
-import ./sketches { anatomy_of }
+import ./sketches { animal_of }
 
 test "the young start as copies of the adult, and end in their places" {
-  animal = Animal.of(anatomy_of(each(Example.anteater, Example.elephant).drawing()))
+  animal = animal_of(each(Example.anteater, Example.elephant).drawing())
   family = Family.of(animal, each(1, most_young), 2.0, size: each(BabySize.all))
   for i, one in family.young {
     start = arriving(animal, family, i, 0.0)
@@ -16,7 +16,7 @@ test "the young start as copies of the adult, and end in their places" {
 }
 
 test "the baby touches the ground behind the adult before it climbs, and never jumps" {
-  animal = Animal.of(anatomy_of(Example.anteater.drawing()))
+  animal = animal_of(Example.anteater.drawing())
   family = Family.of(animal, 1, 2.0)
   landed = arriving(animal, family, 0, stepping_out).pose.place_rect(family.young[0].bounds)
   expect landed.bottom.is_near(animal.anatomy.shape.bounds.bottom, 1.0) and landed.left < 60.0

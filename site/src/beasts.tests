@@ -1,9 +1,8 @@
 // Generated animals. Each knows where its own parts were drawn, so a test can measure them without
 // trusting the parts that the page finds.
-import ./animal { Animal }
 import ./drawing { Dot, Drawing, Ink, Stroke, Tip }
 import ./geometry { Point, point }
-import ./sketches { anatomy_of, oval }
+import ./sketches { oval }
 
 // How far a measurement is from the least to the most that it can be.
 pub type Dial = Int where 0 <= it <= 20
@@ -43,10 +42,13 @@ pub data Figure {
   snout: Limb,
 }
 
-pub fn Figure.animal(self) -> Animal { Animal.of(anatomy_of(@drawing)) }
-
 pub fn line_through(points: [Point], tip: Tip = :pen) -> Stroke {
   Stroke { ink: Ink { tip, color: :ink }, dots: points.map(p => Dot.near(p)) }
+}
+
+// A drawing of some pen lines, none of which is taken for scenery.
+pub fn drawing_of(lines: [List<Point>], head: Point) -> Drawing {
+  Drawing { strokes: lines.map(line => line_through(line)), head: Dot.near(head) }
 }
 
 pub fn heading(degrees: F64) -> Point {
@@ -104,10 +106,7 @@ pub fn Beast.figure(self) -> Figure {
   }
 
   Figure {
-    drawing: Drawing {
-      strokes: lines.map(line => line_through(line.map(p => @on_paper(p)))),
-      head: Dot.near(@on_paper(center)),
-    },
+    drawing: drawing_of(lines.map(line => line.map(p => @on_paper(p))), @on_paper(center)),
     body: body.map(p => @on_paper(p)),
     head: head.map(p => @on_paper(p)),
     legs: legs.map(leg => Limb { root: @on_paper(leg.root), tip: @on_paper(leg.tip) }),

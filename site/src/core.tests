@@ -1,17 +1,9 @@
 // Animals whose thickest part isn't their whole body.
 import ./animal { Animal }
-import ./beasts { Dial, line_through, turned }
-import ./drawing { Dot, Drawing }
+import ./beasts { Dial, drawing_of, turned }
 import ./geometry { point }
 import ./ride { Ride }
-import ./sketches { anatomy_of, oval }
-
-fn animal_of(lines: [List<Point>], tap: Point) -> Animal {
-  Animal.of(anatomy_of(Drawing {
-    strokes: lines.map(line => line_through(line)),
-    head: Dot.near(tap),
-  }))
-}
+import ./sketches { animal_of, oval }
 
 // How many times as long a stick leg is on the baby, before that's made small.
 fn leg_ratio(leg: [Point], animal: Animal) -> F64 {
@@ -31,29 +23,30 @@ data Bighead {
 }
 
 test "however slim a body is, the tapped head is the head, the legs shrink and the back is the seat" (
-  build: Bighead,
+  bighead: Bighead,
   tap_angle: Dial,
   tap_reach: Dial,
 ) {
   set_time_limit(2m)
-  forward = if build.faces_left { -1.0 } else { 1.0 }
-  across = turned(build.length, 300.0, 550.0)
-  down = build.depth.map(depth => turned(depth, 15.0, 150.0)) else 0.0
-  slope = turned(build.slope, -0.15, 0.15)
+  forward = if bighead.faces_left { -1.0 } else { 1.0 }
+  across = turned(bighead.length, 300.0, 550.0)
+  down = bighead.depth.map(depth => turned(depth, 15.0, 150.0)) else 0.0
+  slope = turned(bighead.slope, -0.15, 0.15)
   body = oval(0.0, 0.0, across, down).points().map(p => p + point(0.0, slope * p.x))
   legs: List<List<Point>> = [-0.7, -0.35, 0.25, 0.6].map(place => {
     x = forward * across * place
     root = point(x, down * (1.0 - place * place).sqrt() + slope * x)
-    [root, point(x * turned(build.leg_spread, 1.0, 1.3), down + 380.0)]
+    [root, point(x * turned(bighead.leg_spread, 1.0, 1.3), down + 380.0)]
   })
 
   // The head is an oval, whose rim touches the front of the body.
-  (wide, tall) = (turned(build.head_width, 220.0, 340.0), 250.0)
-  up = turned(build.head_height, 10.0, 55.0).to_radians()
+  (wide, tall) = (turned(bighead.head_width, 220.0, 340.0), 250.0)
+  up = turned(bighead.head_height, 10.0, 55.0).to_radians()
   center = point(forward * (across + wide * up.cos()), slope * forward * across - tall * up.sin())
   head = oval(center.x, center.y, wide, tall).points()
-  animal =
-    animal_of(legs + [body, head], center.mix(head[3 * tap_angle], turned(tap_reach, 0.0, 1.0)))
+  animal = animal_of(
+    drawing_of(legs + [body, head], center.mix(head[3 * tap_angle], turned(tap_reach, 0.0, 1.0)))
+  )
 
   expect animal.anatomy.kind_at(center) == :head
   expect animal.anatomy.kind_at(point(0.0, 0.0)) == :body
@@ -69,9 +62,11 @@ test "a mouse or a whale is a round body with a long tail, but a snake is a head
   ball = oval(0.0, 0.0, 240.0, 200.0).points()
   tap = point(150.0, 0.0)
   legs: List<List<Point>> = [-80.0, 80.0].map(x => [point(x, 188.0), point(x, 260.0)])
-  mouse = animal_of(legs + [ball, [point(-240.0, 0.0), point(-900.0, each(-100.0, 260.0))]], tap)
-  whale = animal_of([ball, oval(-440.0, 0.0, 220.0, 50.0).points()], tap)
-  snake = animal_of([ball, oval(-840.0, 0.0, 620.0, 50.0).points()], tap)
+  mouse = animal_of(
+    drawing_of(legs + [ball, [point(-240.0, 0.0), point(-900.0, each(-100.0, 260.0))]], tap)
+  )
+  whale = animal_of(drawing_of([ball, oval(-440.0, 0.0, 220.0, 50.0).points()], tap))
+  snake = animal_of(drawing_of([ball, oval(-840.0, 0.0, 620.0, 50.0).points()], tap))
   expect [mouse, whale, snake].map(it => it.anatomy.kind_at(point(-500.0, 0.0)))
     == [:tail, :tail, :body]
 }
@@ -85,7 +80,7 @@ test "an ant's legs are legs, whichever of its lumps they're on" {
     oval(500.0, 600.0, 250.0, 190.0), oval(990.0, 600.0, 250.0, 150.0),
     oval(1380.0, 560.0, 150.0, 140.0),
   ]
-  ant = animal_of(legs + lumps.map(lump => lump.points()), point(1380.0, 560.0))
+  ant = animal_of(drawing_of(legs + lumps.map(lump => lump.points()), point(1380.0, 560.0)))
   expect legs.map(leg => ant.anatomy.kind_at(leg[1])) == [:leg, :leg]
 }
 
@@ -113,7 +108,7 @@ test "a body of several like lumps is all body, and every leg on it shrinks" (
     used += 2.0 * across - 10.0
   }
 
-  animal = animal_of(lines + legs, point(0.0, 0.0))
+  animal = animal_of(drawing_of(lines + legs, point(0.0, 0.0)))
   expect centers.all(center => animal.anatomy.kind_at(center) == :body)
   expect legs.all(leg => animal.anatomy.kind_at(leg[1]) == :leg and leg_ratio(leg, animal) < 0.9)
 }
@@ -121,6 +116,6 @@ test "a body of several like lumps is all body, and every leg on it shrinks" (
 test "a stick animal's front leg is found under the overhang of a wide head" {
   legs: List<List<Point>> = [210.0, -180.0].map(x => [point(x, -0.15 * x), point(x, 380.0)])
   (head, tap) = (oval(-495.0, -160.0, 340.0, 250.0).points(), point(-495.0, -160.0))
-  animal = animal_of(legs + [head, [point(-300.0, 45.0), point(300.0, -45.0)]], tap)
+  animal = animal_of(drawing_of(legs + [head, [point(-300.0, 45.0), point(300.0, -45.0)]], tap))
   expect animal.anatomy.kind_at(legs[1][1]) == :leg and leg_ratio(legs[1], animal) < 0.9
 }

@@ -1,16 +1,13 @@
 import ./beasts { Beast }
-import ./drawing { Dot, Drawing }
 import ./examples { Example }
-import ./sketches { anatomy_of, oval }
-
-fn animal_of(example: Example) -> Animal { Animal.of(anatomy_of(example.drawing())) }
+import ./sketches { animal_of, bear }
 
 fn are_apart(a: Rect, b: Rect) -> Bool {
   a.right < b.left or b.right < a.left or a.bottom < b.top or b.bottom < a.top
 }
 
 test "each of the young is smaller than the one before, and only the smallest rides" {
-  (animal, size) = (animal_of(each(Example.all)), each(BabySize.all))
+  (animal, size) = (animal_of(each(Example.all).drawing()), each(BabySize.all))
   for count in 1..=most_young {
     family = Family.of(animal, count, 2.0, size: size)
     heights = [animal.anatomy.shape.bounds.height()]
@@ -21,7 +18,7 @@ test "each of the young is smaller than the one before, and only the smallest ri
 }
 
 test "those on foot don't overlap the adult or each other, in a picture of any shape" {
-  animal = animal_of(each(Example.anteater, Example.giraffe, Example.elephant))
+  animal = animal_of(each(Example.anteater, Example.giraffe, Example.elephant).drawing())
   size = each(BabySize.all)
   for aspect in [0.4, 1.0, 2.0, 5.0] {
     family = Family.of(animal, most_young, aspect, size: size)
@@ -35,7 +32,8 @@ test "those on foot don't overlap the adult or each other, in a picture of any s
 }
 
 test "the young follow behind in a wide picture, and stand in front in a tall one" {
-  (anteater, elephant) = (animal_of(:anteater), animal_of(:elephant))
+  (anteater, elephant) =
+    (animal_of(Example.anteater.drawing()), animal_of(Example.elephant.drawing()))
   expect Family.of(anteater, 3, 3.0).young[0].placed_bounds().right
     < anteater.anatomy.shape.bounds.left
   expect Family.of(elephant, 3, 3.0).young[0].placed_bounds().left
@@ -45,8 +43,7 @@ test "the young follow behind in a wide picture, and stand in front in a tall on
 }
 
 test "a baby with nowhere to sit stands on the ground" {
-  bear = [oval(1000.0, 800.0, 200.0, 200.0), oval(1000.0, 450.0, 330.0, 300.0)]
-  animal = Animal.of(anatomy_of(Drawing { strokes: bear.list(), head: Dot { x: 1000, y: 400 } }))
+  animal = animal_of(bear)
   (size, scale) = each((BabySize.usual, 0.4), (BabySize.big, 0.5), (BabySize.tiny, 0.3))
   family = Family.of(animal, 1, 2.0, size: size)
   expect family.ride is none and family.young[0].pose.scale.is_near(scale, 1e-9)
@@ -57,7 +54,7 @@ test "a baby with nowhere to sit stands on the ground" {
 // A baby's head is larger for its scale, and a Big one among five is nearest to its elder's size.
 test "on any beast, the baby is the shortest and the narrowest, at every size" (beast: Beast) {
   set_time_limit(3m)
-  animal = beast.figure().animal()
+  animal = animal_of(beast.figure().drawing)
   for size in BabySize.all {
     [.., elder, baby] =
       Family.of(animal, most_young, 2.0, size: size).young else panic("there are five")

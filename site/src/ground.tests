@@ -3,8 +3,10 @@ import ./beasts { Beast, Dial, line_through, turned }
 import ./drawing { Drawing }
 import ./examples { Example }
 import ./geometry { point }
-import ./sketches { ground, horse, horse_head, letter, moved, oval, sun, through }
-import ./sorting { box_round, expect_sorted, head_of }
+import ./sketches {
+  box_round, dog, ground, head_of, horse, horse_head, letter, moved, oval, sun, through,
+}
+import ./sorting { expect_sorted }
 import ./steps { everyone, family_on, open_with, saved_drawing, scenery_in, settle, tap_at }
 
 const wavy = through([(200, 1150), (500, 1120), (900, 1145), (1300, 1115), (1800, 1140)])
@@ -31,10 +33,8 @@ test "a horse on the ground, under a sun and a name, has the family of the horse
 }
 
 test "a head and legs that miss the body stay, and only the ground goes" with test_tabs {
-  box = through([(550, 480), (1250, 480), (1250, 800), (550, 800), (550, 480)])
-  legs = [650, 780, 1020, 1150].map(x => through([(x, 830), (x, 1080)]))
   floor = through([(300, 1080), (1800, 1080)])
-  tab = open_with(Drawing { strokes: [box, oval(1430.0, 460.0, 150.0, 150.0)] + legs + [floor] })
+  tab = open_with(Drawing { strokes: dog().strokes + [floor] })
   tap_at(tab, 1430, 460)
   expect scenery_in(tab) == [floor.points()]
     and everyone.all(who => tab.count(css("{who} .stroke")) == 6)

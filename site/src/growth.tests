@@ -2,6 +2,7 @@
 import ./animal { Animal }
 import ./beasts { Beast, Figure, Limb }
 import ./net { Net }
+import ./sketches { animal_of }
 
 // The square root of the area that a closed line has on the relative with this net.
 fn girth(ring: [Point], animal: Animal, net: Net) -> F64 {
@@ -14,28 +15,28 @@ fn reach(limb: Limb, animal: Animal, net: Net) -> F64 {
 }
 
 // The head and the legs are measured against the body, and the snout against the head.
-data Build { head: F64, snout: F64, legs: List<F64> }
+data Proportions { head: F64, snout: F64, legs: List<F64> }
 
-fn Build.of(figure: Figure, animal: Animal, net: Net) -> Build {
+fn Proportions.of(figure: Figure, animal: Animal, net: Net) -> Proportions {
   (body, head) = (girth(figure.body, animal, net), girth(figure.head, animal, net))
-  Build {
+  Proportions {
     head: head / body,
     snout: reach(figure.snout, animal, net) / head,
     legs: figure.legs.map(leg => reach(leg, animal, net) / body),
   }
 }
 
-fn Build.beside(self, elder: Build) -> Build {
-  Build {
+fn Proportions.beside(self, elder: Proportions) -> Proportions {
+  Proportions {
     head: @head / elder.head,
     snout: @snout / elder.snout,
     legs: List.filled_by(@legs.size, i => @legs[i] / elder.legs[i]),
   }
 }
 
-fn baby_beside_adult(figure: Figure) -> Build {
-  animal = figure.animal()
-  Build.of(figure, animal, animal.baby).beside(Build.of(figure, animal, animal.adult))
+fn baby_beside_adult(figure: Figure) -> Proportions {
+  animal = animal_of(figure.drawing)
+  Proportions.of(figure, animal, animal.baby).beside(Proportions.of(figure, animal, animal.adult))
 }
 
 // This beast has an oval body 760 by 380, and four stick legs that are about 290 long.
@@ -47,7 +48,7 @@ test "one short limb doesn't undo the other legs" {
 
 test "feet that were level stay level, though the outer legs are taller" {
   figure = Beast { stub: each(none, some(8)), leg_width: each(0, 20) }.figure()
-  animal = figure.animal()
+  animal = animal_of(figure.drawing)
   feet = figure.legs.map(leg => animal.lattice.carry(animal.baby, leg.tip).y)
   expect feet.all(foot => foot.is_near(feet[0], 8.0))
 }
@@ -92,14 +93,14 @@ test "on any beast, each of the young has a larger head, a shorter snout and stu
 ) {
   set_time_limit(2m)
   figure = beast.figure()
-  animal = figure.animal()
-  builds = [0.0, 0.5, 1.0].map(youth => Build.of(figure, animal, animal.net_at(youth)))
-  for i in 1..builds.size {
-    change = builds[i].beside(builds[i - 1])
+  animal = animal_of(figure.drawing)
+  ages = [0.0, 0.5, 1.0].map(youth => Proportions.of(figure, animal, animal.net_at(youth)))
+  for i in 1..ages.size {
+    change = ages[i].beside(ages[i - 1])
     expect change.head > 1.2 and change.snout < 0.9 and change.legs.all(leg => leg < 0.99)
   }
 
   // The least change is in a snout that's only two cells of the net long, which comes to about 0.7.
-  baby = builds[2].beside(builds[0])
+  baby = ages[2].beside(ages[0])
   expect baby.head > 1.6 and baby.snout < 0.8 and baby.legs.all(leg => 0.5 < leg < 0.93)
 }

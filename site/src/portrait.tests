@@ -3,8 +3,8 @@ import test_tabs { BrowserTab, css, wait }
 import ./beasts { line_through }
 import ./drawing { Dot, Drawing }
 import ./examples { Example }
-import ./geometry { Point, Rect, distance, nearest_on_line }
-import ./sketches { beast_with_back, encloses, horse, horse_head, oval, through }
+import ./geometry { distance, nearest_on_line }
+import ./sketches { beast_with_back, encloses, horse, horse_head, level_beast, oval, through }
 import ./steps {
   adult, baby, drag_through, draw, everyone, open_beast, open_with, path_borders, path_points,
   placed, stage, tap_at,
@@ -12,7 +12,8 @@ import ./steps {
 
 with test_tabs
 
-fn box_round(tab: BrowserTab, relative: Str, selector: Str) -> Rect {
+// Goes round one of a relative's paths, before the relative is scaled and put in its place.
+fn own_box(tab: BrowserTab, relative: Str, selector: Str) -> Rect {
   points = path_points(tab, "{relative} {selector}")
   Rect.around(points) else panic("{selector} is empty")
 }
@@ -67,12 +68,12 @@ test "each of the young has a larger head, a shorter snout and stubbier legs tha
   tab = open_with(Example.anteater.drawing())
   tab.click("Parts")
   shapes = everyone.map(who => {
-    body = box_round(tab, who, "[data-part=body]").height()
-    head = box_round(tab, who, "[data-part=head]").width()
+    body = own_box(tab, who, "[data-part=body]").height()
+    head = own_box(tab, who, "[data-part=head]").width()
     (
       head / body,
-      box_round(tab, who, "[data-part=snout]").width() / head,
-      box_round(tab, who, "[data-part=leg]").height() / body,
+      own_box(tab, who, "[data-part=snout]").width() / head,
+      own_box(tab, who, "[data-part=leg]").height() / body,
     )
   })
 
@@ -142,7 +143,7 @@ test "on a slope the baby leans with its seat" {
 }
 
 fn placed_box(tab: BrowserTab, relative: Str, selector: Str) -> Rect {
-  box = box_round(tab, relative, selector)
+  box = own_box(tab, relative, selector)
   corners = [point(box.left, box.top), point(box.right, box.bottom)]
   Rect.around(corners.map(corner => placed(tab, relative, corner))) else panic("there are corners")
 }
@@ -203,7 +204,7 @@ test "the baby keeps its seat as the adult bobs along" {
 }
 
 test "the last youngster's crayon tail is in the picture" {
-  beast = beast_with_back([(200, 500), (1380, 500)])
+  beast = level_beast()
   tail = through([(200, 600), (-500, 400)], tip: :crayon)
   tab = open_with(Drawing { ..beast, strokes: beast.strokes + [tail] })
   expect tab.bounding_box(css("[data-number='2'] [data-ink=crayon]")).x

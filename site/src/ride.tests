@@ -5,10 +5,10 @@ import ./examples { Example }
 import ./family { Family }
 import ./geometry { Rect, distance, mix, nearest_on_line, point }
 import ./resize { sized_ride }
-import ./sketches { anatomy_of, beast_with_back, encloses, moved, oval, through }
+import ./sketches { animal_of, bear, beast_with_back, encloses, level_beast, moved, oval, through }
 
 fn ride_on(drawing: Drawing, size: BabySize = :usual) -> Ride {
-  sized_ride(Animal.of(anatomy_of(drawing)), size) else panic("there's no seat")
+  sized_ride(animal_of(drawing), size) else panic("there's no seat")
 }
 
 fn Ride.lies_between(self, left: F64, right: F64) -> Bool { @seat.all(p => left <= p.x <= right) }
@@ -31,7 +31,7 @@ test "a level ledge that's too short is passed over for a gentle slope that's lo
 }
 
 test "the seat is as long as the baby's body, whose belly is on it" {
-  animal = Animal.of(anatomy_of(each(Example.all).drawing()))
+  animal = animal_of(each(Example.all).drawing())
   ride = sized_ride(animal, each(BabySize.all)) else panic("there's no seat")
   cell_size = animal.anatomy.shape.grid.cell_size
   expect F64(ride.seat.size) * cell_size
@@ -45,20 +45,16 @@ test "the top of a head isn't a back, however flat it is" {
   expect ride.lies_between(200.0, 1400.0)
 }
 
-test "an animal whose head covers its body has no seat" {
-  bear = [oval(1000.0, 800.0, 200.0, 200.0), oval(1000.0, 450.0, 330.0, 300.0)]
-  anatomy = anatomy_of(Drawing { strokes: bear.list(), head: Dot { x: 1000, y: 400 } })
-  expect Ride.on(Animal.of(anatomy)) is none
-}
+test "an animal whose head covers its body has no seat" { expect Ride.on(animal_of(bear)) is none }
 
 test "on a level back, the seat is over the middle of the body" {
-  animal = Animal.of(anatomy_of(beast_with_back([(200, 500), (1380, 500)])))
+  animal = animal_of(level_beast())
   expect Ride.on(animal) is some(ride) and ride.pose.position.x.is_near(860.0, 30.0)
 }
 
 test "spikes are bumps in the back, so a back that's all spikes still has a seat" {
   back = List.filled_by(13, i => (200 + i * 98, if i % 2 == 0 { 500 } else { 250 }))
-  animal = Animal.of(anatomy_of(beast_with_back(back)))
+  animal = animal_of(beast_with_back(back))
   expect animal.anatomy.kind_at(point(690.0, 290.0)) == :crest
   ride = Ride.on(animal) else panic("there's no seat")
   expect ride.pose.scale == baby_scale and ride.seat.any(p => p.y < 280.0)
@@ -67,10 +63,7 @@ test "spikes are bumps in the back, so a back that's all spikes still has a seat
 // A bear whose large head is so far forward of its body. The further, the more back it has.
 fn bear_with_head_at(forward: Int) -> Animal {
   strokes = [oval(1000.0, 800.0, 240.0, 200.0), oval(1000.0 + F64(forward), 450.0, 330.0, 300.0)]
-  Animal.of(anatomy_of(Drawing {
-    strokes: strokes.list(),
-    head: Dot { x: 1000 + forward, y: 400 },
-  }))
+  animal_of(Drawing { strokes: strokes.list(), head: Dot { x: 1000 + forward, y: 400 } })
 }
 
 test "as the back gets shorter, the baby gets smaller, and at last it walks" {
@@ -105,7 +98,7 @@ test "on any bumpy back, the baby's body lies along the flattest stretch" (dips:
   corners = List.filled_by(7, i => (200 + i * 196, 430 + Int(dips[i]) * 37 % 120))
   shoulder = [(1400, 420), (1480, 420), (1481, 250)]
   line = (corners + shoulder).map(((x, y)) => point(F64(x), F64(y)))
-  animal = Animal.of(anatomy_of(beast_with_back(corners)))
+  animal = animal_of(beast_with_back(corners))
   for size in BabySize.all {
     ride = sized_ride(animal, size) else panic("there's no seat")
     cell_size = animal.anatomy.shape.grid.cell_size
@@ -146,9 +139,8 @@ test "the baby sits on a stick animal's spine" {
 }
 
 test "a head that just misses the body covers the back, as one that touches it does" {
-  bear = [oval(1000.0, 800.0, 200.0, 200.0), oval(1000.0, 270.0, 330.0, 300.0)]
-  anatomy = anatomy_of(Drawing { strokes: bear.list(), head: Dot { x: 1000, y: 270 } })
-  seat = Ride.on(Animal.of(anatomy))?.seat else []
+  strokes = [bear.strokes[0], oval(1000.0, 270.0, 330.0, 300.0)]
+  seat = Ride.on(animal_of(Drawing { strokes, head: Dot { x: 1000, y: 270 } }))?.seat else []
   expect seat.all(p => (p.x - 1000.0).abs() > 100.0)
 }
 
@@ -161,8 +153,7 @@ test "wherever the head hangs, the baby's body is clear of it, and it rides if t
   (x, gap, radius) =
     (turned(forward, 0.0, 400.0), turned(height, -20.0, 300.0), turned(size, 120.0, 280.0))
   (body, head) = (oval(0.0, 0.0, 350.0, 200.0), oval(x, -200.0 - gap - radius, radius, radius))
-  animal =
-    Animal.of(anatomy_of(Drawing { strokes: [body, head], head: Dot.near(mean(head.points())) }))
+  animal = animal_of(Drawing { strokes: [body, head], head: Dot.near(mean(head.points())) })
   for baby_size in BabySize.all {
     ride = sized_ride(animal, baby_size)
     if x > radius or gap > 200.0 { expect ride is not none }
@@ -175,7 +166,7 @@ test "wherever the head hangs, the baby's body is clear of it, and it rides if t
 
 test "where the back allows, a Big or a Tiny baby differs from the usual one only in scale" {
   (size, scale) = each((BabySize.big, 0.5), (BabySize.tiny, 0.3))
-  beast = beast_with_back([(200, 500), (1380, 500)])
+  beast = level_beast()
   pose = ride_on(beast, size: size).pose
   expect pose.scale.is_near(scale, 1e-9) and Pose { ..pose, scale: 0.4 } == ride_on(beast).pose
 }
@@ -206,8 +197,8 @@ fn percent_on(animal: Animal, size: BabySize) -> Int? {
 
 test "a baby that was made small is resized from that, and grows only as far as its back holds it" {
   bears = [350, 260, 190, 180, 170].map(forward => bear_with_head_at(forward))
-  expect bears.map(bear => percent_on(bear, :big)) == [some(125), 125, 111, 101, none]
-  expect bears.map(bear => percent_on(bear, :tiny)) == [some(75), 75, 75, 75, none]
+  expect bears.map(it => percent_on(it, :big)) == [some(125), 125, 111, 101, none]
+  expect bears.map(it => percent_on(it, :tiny)) == [some(75), 75, 75, 75, none]
 }
 
 // A box whose head reaches back over all of it, so far above.
@@ -216,7 +207,7 @@ fn beast_under_head(gap: Int) -> Animal {
   neck = through([(1200, 700), (1400, 700), (1400, 450 - gap), (1300, 450 - gap)])
   head = through([(400, 600), (1300, 600), (1300, 300), (400, 300), (400, 600)])
   strokes = [body, neck, moved(head, 0.0, -F64(gap))]
-  Animal.of(anatomy_of(Drawing { strokes: strokes.list(), head: Dot { x: 850, y: 450 - gap } }))
+  animal_of(Drawing { strokes: strokes.list(), head: Dot { x: 850, y: 450 - gap } })
 }
 
 test "under a low head, a Big baby grows only as far as there's room above it" {

@@ -1,8 +1,9 @@
 // Simple strokes for tests to draw with.
 import math { tau }
 import ./anatomy { Anatomy, Kind }
-import ./drawing { Dot, Drawing, Ink, Stroke, Tip }
-import ./geometry { Point, point }
+import ./animal { Animal }
+import ./drawing { Dot, Drawing, Ink, Stroke, Tip, bounds_of }
+import ./geometry { Point, Rect, point }
 import ./silhouette { Silhouette }
 import ./sorting { with_head_tapped }
 
@@ -37,12 +38,18 @@ pub fn encloses(borders: [List<Point>], p: Point) -> Bool {
   crossings % 2 == 1
 }
 
+pub fn head_of(drawing: Drawing) -> Point { drawing.head?.point() else panic("there's no head") }
+
+pub fn box_round(lines: [Stroke]) -> Rect { bounds_of(lines) else panic("there are no lines") }
+
 // The parts of a drawing that has a body, and a head that's been tapped.
 pub fn anatomy_of(drawing: Drawing) -> Anatomy {
-  tap = drawing.head?.point() else panic("there's no head")
+  tap = head_of(drawing)
   shape = Silhouette.of(drawing.outline(), tap) else panic("there's no body")
   Anatomy.find(shape, tap) else panic("the tap missed")
 }
+
+pub fn animal_of(drawing: Drawing) -> Animal { Animal.of(anatomy_of(drawing)) }
 
 // Some pen lines, once the page has had a tap on their head.
 pub fn tapped_at(lines: [Stroke], tap: Point) -> Drawing {
@@ -62,6 +69,12 @@ pub fn dog() -> Drawing {
   Drawing { strokes: [dog_body, dog_head] + dog_legs, head: Dot { x: 1430, y: 460 } }
 }
 
+// Its head covers its whole back, so its baby has no seat.
+pub const bear: Drawing = Drawing {
+  strokes: [oval(1000.0, 800.0, 200.0, 200.0), oval(1000.0, 450.0, 330.0, 300.0)],
+  head: Dot { x: 1000, y: 400 },
+}
+
 // A square-cut beast that faces right, whose back goes through these corners from x = 200 to 1400.
 pub fn beast_with_back(back: [(Int, Int)]) -> Drawing {
   head = [(1400, 420), (1480, 420), (1480, 250), (1760, 250), (1760, 530), (1560, 530), (1500, 900)]
@@ -72,6 +85,8 @@ pub fn beast_with_back(back: [(Int, Int)]) -> Drawing {
   outline = back.list() + head.list() + legs.list() + [back[0]]
   Drawing { strokes: [through(outline)], head: Dot { x: 1620, y: 390 } }
 }
+
+pub fn level_beast() -> Drawing { beast_with_back([(200, 500), (1380, 500)]) }
 
 // A horse that's one line, with four legs that end at y = 1130, and a hanging tail.
 pub const horse_corners: List<(Int, Int)> = [

@@ -1,9 +1,11 @@
 import ./beasts { Beast, line_through }
-import ./drawing { Tip, bounds_of, in_scenery }
+import ./drawing { Tip, in_scenery }
 import ./examples { Example }
-import ./geometry { Rect, point }
+import ./geometry { point }
+import ./sketches {
+  as_scenery, box_round, head_of, horse, horse_head, letter, moved, oval, sun, through,
+}
 import ./viability { has_family }
-import ./sketches { as_scenery, horse, horse_head, letter, moved, oval, sun, through }
 
 // Taps a drawing of an animal and some other lines. It has to come out as the animal does alone.
 pub fn expect_sorted(animal: [Stroke], others: [Stroke], tap: Point) {
@@ -15,10 +17,6 @@ pub fn expect_sorted(animal: [Stroke], others: [Stroke], tap: Point) {
     == others.map(_ => true) + animal.map(_ => false)
   expect sorted.outline() == animal and sorted.head == alone.head
 }
-
-pub fn head_of(drawing: Drawing) -> Point { drawing.head?.point() else panic("there's no head") }
-
-pub fn box_round(lines: [Stroke]) -> Rect { bounds_of(lines) else panic("there are no lines") }
 
 test "a sun with rays and a name are scenery, wherever the head is tapped or nearly missed" {
   rays = [through([(330, 200), (420, 200)]), through([(200, 330), (200, 420)])]

@@ -1,7 +1,7 @@
 import test_tabs { BrowserTab, css, wait }
 import ./drawing { Dot, Drawing }
 import ./geometry { distance, nearest_on_line, point }
-import ./sketches { beast_with_back, encloses, horse, horse_head, oval, sun, through }
+import ./sketches { bear, encloses, horse, horse_head, level_beast, sun, through }
 import ./steps {
   baby, drag_through, draw, open_beast, open_with, placed, prompt, saved_drawing, scenery_in,
   settle, stage, tap_at,
@@ -50,14 +50,12 @@ test "a tap beside the animal is only a dot, and a wobbly tap on it is still a t
 }
 
 test "the page says why a baby isn't riding" {
-  bear = [oval(1000.0, 800.0, 200.0, 200.0), oval(1000.0, 450.0, 330.0, 300.0)]
-  tab = open_with(Drawing { strokes: bear.list(), head: Dot { x: 1000, y: 400 } })
+  tab = open_with(bear)
   expect prompt(tab) == "Its back is too short to ride on, so the baby walks."
 }
 
 test "it says so too when the pen or the Head tool has just taken the seat away" {
-  bear = [oval(1000.0, 800.0, 200.0, 200.0), oval(1000.0, 450.0, 330.0, 300.0)]
-  tab = open_with(Drawing { strokes: bear.list(), head: Dot { x: 1000, y: 900 } })
+  tab = open_with(Drawing { ..bear, head: Dot { x: 1000, y: 900 } })
   tab.click("Head")
   expect prompt(tab) == "Wrong end? Tap where the grown-up's head really is."
   tap_at(tab, 1000, 400)
@@ -138,7 +136,7 @@ test "the right button doesn't draw" {
 
 // The larger a drawing is, the further a tap may miss it.
 fn open_long_tailed() -> BrowserTab {
-  beast = beast_with_back([(200, 500), (1380, 500)])
+  beast = level_beast()
   open_with(Drawing { strokes: beast.strokes + [through([(200, 600), (-1300, 600)])] })
 }
 

@@ -4,7 +4,7 @@ import test_tabs { BrowserTab, css, open_blank_tab, wait }
 import ./drawing { Drawing, Stroke, in_scenery }
 import ./geometry { Point, Rect, point }
 import ./pose { Pose }
-import ./sketches { beast_with_back, dog }
+import ./sketches { dog, level_beast }
 
 pub fn stage() -> Text { css("#stage") }
 
@@ -94,7 +94,7 @@ pub fn placed(tab: BrowserTab, relative: Str, p: Point) -> Point {
 }
 
 // A square-cut beast with a level back, and its family.
-pub fn open_beast() -> BrowserTab { open_with(beast_with_back([(200, 500), (1380, 500)])) }
+pub fn open_beast() -> BrowserTab { open_with(level_beast()) }
 
 // The closed lines of the one path that matches.
 pub fn path_borders(tab: BrowserTab, selector: Str) -> List<List<Point>> {

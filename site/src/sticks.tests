@@ -2,11 +2,11 @@
 import test_tabs { css }
 import ./animal { Animal }
 import ./baby_size { BabySize }
-import ./beasts { Dial, heading, line_through, turned }
-import ./drawing { Dot, Drawing, Stroke }
+import ./beasts { Dial, drawing_of, heading, line_through, turned }
+import ./drawing { Drawing, Stroke }
 import ./geometry { Point, nearest_on_line, point, points_along }
 import ./resize { sized_ride }
-import ./sketches { anatomy_of, count_of, oval, tapped_at, through }
+import ./sketches { animal_of, count_of, oval, tapped_at, through }
 import ./steps { baby, everyone, open_with, path_points, placed, settle, tap_at }
 
 // How far the lowest point of the baby's spine is below a level one at y = 600, between two places.
@@ -22,7 +22,7 @@ test "a stick animal's baby lies on its spine" {
   tail = each(List<Stroke>(), [through([(500, 600), (150, 420)])])
   lines = [oval(1450.0, 520.0, 130.0, 130.0), through([(500, 600), (1350, 600)])]
     + legs_at([550, 700, 1100, 1250])
-  animal = Animal.of(anatomy_of(tapped_at(lines + tail, point(1450.0, 520.0))))
+  animal = animal_of(tapped_at(lines + tail, point(1450.0, 520.0)))
   expect sag_of(animal, each(BabySize.all), 550.0, 1250.0).abs() <= 14.0
 }
 
@@ -35,7 +35,7 @@ const anteater: List<Stroke> = [
 
 test "so does that of a stick anteater, whose head is small" {
   drawing = tapped_at(anteater, point(1500.0, 500.0))
-  animal = Animal.of(anatomy_of(drawing))
+  animal = animal_of(drawing)
   expect drawing.outline().size == 8 and count_of(:leg, animal.anatomy) == 4
   expect animal.anatomy.kind_at(point(1780.0, 546.0)) == :snout
   expect sag_of(animal, each(BabySize.all), 550.0, 1350.0).abs() <= 14.0
@@ -104,10 +104,7 @@ fn Build.drawing(self) -> Drawing {
     lines.push([rump, rump + heading(turned(tail, 150.0, 250.0)) * 380.0])
   }
 
-  Drawing {
-    strokes: lines.map(line => line_through(line.map(p => @on_paper(p)))),
-    head: Dot.near(@on_paper(center)),
-  }
+  drawing_of(lines.map(line => line.map(p => @on_paper(p))), @on_paper(center))
 }
 
 // How far the lowest point of one of the baby's lines is below the seat.
@@ -127,7 +124,7 @@ test "whatever its build, a riding baby neither floats over its parent's back no
 ) {
   set_time_limit(2m)
   drawing = build.drawing()
-  animal = Animal.of(anatomy_of(drawing))
+  animal = animal_of(drawing)
 
   // A baby with flesh sits astride, and one end of it may sink into its parent's coat.
   reach = if build.depth is none { 0.7 } else { 0.0 }
@@ -147,6 +144,6 @@ test "a snake's baby lies along its back, even if that slopes or winds" {
   [back, belly] = [-42.0, 42.0].map(side => middle.map(p => p + point(0.0, side)))
     else panic("there are two sides")
   snake = line_through(back + belly.reversed() + [back[0]])
-  animal = Animal.of(anatomy_of(tapped_at([snake], middle[58])))
+  animal = animal_of(tapped_at([snake], middle[58]))
   expect depth_of(belly[..55], animal, each(BabySize.all)).abs() <= 14.0
 }

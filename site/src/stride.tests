@@ -1,9 +1,9 @@
 import ./examples { Example }
 import ./geometry { distance }
-import ./sketches { anatomy_of }
+import ./sketches { animal_of }
 
 test "neighboring feet swing opposite ways, and the back stays under the baby" {
-  animal = Animal.of(anatomy_of(each(Example.giraffe, Example.cat).drawing()))
+  animal = animal_of(each(Example.giraffe, Example.cat).drawing())
   stride = Stride.of(animal)
   feet = animal.anatomy.parts
     .filter(part => part.kind == :leg)
@@ -19,7 +19,7 @@ test "neighboring feet swing opposite ways, and the back stays under the baby" {
 }
 
 test "a walk starts from standing, and the baby takes steps too" {
-  animal = Animal.of(anatomy_of(Example.dinosaur.drawing()))
+  animal = animal_of(Example.dinosaur.drawing())
   stride = Stride.of(animal).for_young(animal.adult, animal.baby, 1.0)
   expect stride.after(animal.baby, 0.0) == animal.baby
   expect stride.after(animal.baby, 0.25) != animal.baby

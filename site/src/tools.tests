@@ -3,7 +3,7 @@ import test_tabs { BrowserTab, css }
 import ./drawing { Drawing }
 import ./examples { Example }
 import ./sketches { dog, oval }
-import ./steps { draw, in_hand, is_pressed, open_with, settle, tap_at }
+import ./steps { draw, in_hand, is_pressed, open_with, settle, tap_at, trace_over }
 
 fn shows_family(tab: BrowserTab) -> Bool { tab.count(css(".relative")) > 0 }
 
@@ -16,7 +16,7 @@ test "a head that's rubbed out, drawn again and tapped brings the Brush" with te
 
   tab.click("Pen")
   settle()
-  draw(tab, oval(1430.0, 460.0, 180.0, 180.0).dots.map(dot => (dot.x, dot.y)))
+  trace_over(tab, [oval(1430.0, 460.0, 180.0, 180.0)])
   tap_at(tab, 1430, 460)
   expect in_hand(tab) == "Brush"
   settle()

@@ -1,7 +1,7 @@
 import test_tabs { css }
-import ./drawing { Color, Dot, Drawing, Tip }
+import ./drawing { Dot, Drawing, Tip }
 import ./geometry { point }
-import ./sketches { beast_with_back, encloses, oval, through }
+import ./sketches { encloses, level_beast, oval, through }
 import ./steps {
   adult, baby, drag_through, draw, everyone, open_beast, open_with, path_points, prompt,
   saved_drawing, settle, tap_at,
@@ -105,7 +105,7 @@ test "a pen stripe beside a gap in the outline doesn't open the gap" {
 
 test "rubbing the grass doesn't take a stripe whose hidden end is there" {
   stripe = through([(800, 600), (800, 1150)], tip: :brush)
-  tab = open_with(beast_with_back([(200, 500), (1380, 500)]).adding(stripe))
+  tab = open_with(level_beast().adding(stripe))
   tab.click("Eraser")
   tap_at(tab, 800, 1100)
   expect tab.count(css("[data-ink=brush]")) == 4
@@ -115,8 +115,7 @@ test "all round the animal, the eraser takes just what shows under it" {
   set_time_limit(2m)
   (x, y) = each((800, 330), (60, 700), (800, 1100), (1700, 800))
   tip = each(Tip.crayon, :eye)
-  painted =
-    beast_with_back([(200, 500), (1380, 500)]).adding(through([(900, 700), (x, y)], tip: :brush))
+  painted = level_beast().adding(through([(900, 700), (x, y)], tip: :brush))
   tab = open_with(painted.adding(through([(x, y)], tip: tip)))
   tab.click("Eraser")
   tap_at(tab, x, y)
