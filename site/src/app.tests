@@ -1,9 +1,8 @@
 import test_tabs { css, open_tab }
 import ./examples { Example }
 import ./geometry { distance, point }
-import ./steps {
-  baby, drag_through, draw, open_beast, open_with, path_points, saved_drawing, stage,
-}
+import ./readings { baby, path_points, saved_drawing, stage }
+import ./steps { drag_through, draw, open_beast, open_with }
 
 with test_tabs
 

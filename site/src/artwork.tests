@@ -3,8 +3,9 @@ import ./beasts { Beast, line_through }
 import ./drawing { Drawing }
 import ./examples { Example }
 import ./geometry { Point, distance, mean, nearest_on_line }
+import ./readings { everyone, path_borders, path_points }
 import ./sketches { encloses }
-import ./steps { everyone, open_with, path_borders, path_points, tap_at }
+import ./steps { open_with, tap_at }
 
 with test_tabs
 

@@ -1,11 +1,11 @@
 // The button that makes the baby Big or Tiny.
 import test_tabs { BrowserTab, css, open_tab, wait }
 import ./geometry { distance, point }
-import ./sketches { dog }
-import ./steps {
-  adult, baby, draw, draw_dog, everyone, family_on, open_with, pose_of, saved_drawing,
-  saved_picture, settle, stage, tap_at,
+import ./readings {
+  baby, everyone, family_on, is_inside, is_on_paper, pose_of, saved_drawing, stage,
 }
+import ./sketches { dog }
+import ./steps { draw, draw_dog, open_with, saved_picture, settle }
 
 with test_tabs
 
@@ -27,9 +27,8 @@ test "each press resizes the young at once and nothing else, and the third puts 
   set_time_limit(2m)
   tab = draw_dog()
   (drawing, picture) = (saved_drawing(tab), saved_picture(tab))
-
-  // The adult's six lines, place and coat come first.
-  grown_up = family_on(tab)[..8].list()
+  grown_up = family_on(tab).grown_up
+  expect grown_up.lines.size == 6
   for (words, steps) in [
     ("Usual baby", "0.640 0.520 0.400"),
     ("Big baby", "0.673 0.587 0.500"),
@@ -38,21 +37,11 @@ test "each press resizes the young at once and nothing else, and the third puts 
     expect label(tab) == words and scales(tab) == steps
     expect distance(pose_of(tab, baby).position, point(900.0, 480.0)) < 10.0
     expect everyone.all(who => tab.count(css("{who} .stroke")) == 6)
-    expect saved_drawing(tab) == drawing and family_on(tab)[..8] == grown_up
+    expect saved_drawing(tab) == drawing and family_on(tab).grown_up == grown_up
     press(tab)
   }
 
   expect label(tab) == "Usual baby" and saved_picture(tab) == picture
-}
-
-fn is_everyone_in_view(tab: BrowserTab) -> Bool {
-  paper = tab.bounding_box(stage())
-  tab.bounding_boxes(css(".stroke")).all(box => {
-    paper.x <= box.x
-      and box.x + box.width <= paper.x + paper.width
-      and paper.y <= box.y
-      and box.y + box.height <= paper.y + paper.height
-  })
 }
 
 test "five young or one step down to a Big baby, and are all in view" {
@@ -65,7 +54,7 @@ test "five young or one step down to a Big baby, and are all in view" {
   wait(2s)
   press(tab)
   wait(2s)
-  expect scales(tab) == steps and is_everyone_in_view(tab)
+  expect scales(tab) == steps and is_on_paper(tab, ".stroke")
 }
 
 test "the size is no step of Undo and no new version, and it's kept for every tab and animal" {
@@ -148,8 +137,7 @@ test "the buttons on the grass are on the paper, apart and in one row, which no 
   boxes = tab.bounding_boxes(css(".controls button"))
   expect boxes.size == 5
   for i, box in boxes {
-    expect paper.x <= box.x and box.x + box.width <= paper.x + paper.width
-    expect box.y + box.height <= paper.y + paper.height and box.y >= paper.y + paper.height - 56.0
+    expect is_inside(box, paper) and box.y >= paper.y + paper.height - 56.0
     expect box.width >= 36.0 and boxes[..i].all(other => not other.overlaps(box))
   }
 

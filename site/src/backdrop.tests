@@ -1,8 +1,9 @@
 // These open drawings that have scenery already, and read back what's shown and kept.
 import test_tabs { css, wait }
 import ./drawing { Drawing }
+import ./readings { family_on, is_scenery_in_view, prompt, saved_drawing, scenery_in }
 import ./sketches { as_scenery, ground, horse, horse_head, letter, sun, through }
-import ./steps { family_on, is_scenery_in_view, open_with, prompt, saved_drawing, scenery_in }
+import ./steps { open_with }
 
 with test_tabs
 

@@ -4,16 +4,10 @@ import test_tabs { BoundingBox, BrowserTab, css, open_blank_tab, wait }
 import ./baby_size { BabySize }
 import ./drawing { Color }
 import ./examples { Example }
-import ./steps { adult, prompt, settle, stage, tap_at, view_of }
+import ./readings { adult, is_inside, is_on_paper, prompt, stage, view_of }
+import ./steps { settle, tap_at }
 
 with test_tabs
-
-fn is_inside(box: BoundingBox, outer: BoundingBox) -> Bool {
-  outer.x <= box.x
-    and box.x + box.width <= outer.x + outer.width
-    and outer.y <= box.y
-    and box.y + box.height <= outer.y + outer.height
-}
 
 // A first visit, or one with the tallest family that the examples have.
 fn open_phone(width: Int, height: Int, is_crowded: Bool) -> BrowserTab {
@@ -33,10 +27,10 @@ fn open_phone(width: Int, height: Int, is_crowded: Bool) -> BrowserTab {
 }
 
 fn expect_nobody_hidden(tab: BrowserTab) {
-  paper = tab.bounding_box(stage())
+  expect is_on_paper(tab, ".relative .coat")
   covers = tab.bounding_boxes(css("button, .prompt, .legend, .stepper span"))
   for box in tab.bounding_boxes(css(".relative .coat")) {
-    expect is_inside(box, paper) and not covers.any(cover => cover.overlaps(box))
+    expect not covers.any(cover => cover.overlaps(box))
   }
 
   // It wouldn't do to keep clear by shrinking them to nothing.

@@ -1,7 +1,8 @@
 import test_tabs { css }
 import ./geometry { point }
+import ./readings { adult, everyone }
 import ./sketches { through }
-import ./steps { adult, draw, draw_dog, everyone, tap_at }
+import ./steps { draw, draw_dog, tap_at }
 
 const back = through([(0, 0), (1000, 0)])
 const stripe = through([(500, 0), (500, 300)], tip: :brush)

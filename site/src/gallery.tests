@@ -1,10 +1,10 @@
 import json
 import random
 import test_tabs { BrowserTab, css, open_tab, wait }
-import ./drawing { Drawing }
 import ./geometry { distance, point }
+import ./readings { adult, path_points, saved_drawing }
 import ./sketches { through }
-import ./steps { adult, draw, draw_dog, open_beast, open_with, path_points, saved_drawing }
+import ./steps { draw, draw_dog, open_beast, open_with }
 
 with test_tabs
 

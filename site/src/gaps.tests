@@ -8,11 +8,12 @@ import ./borders { borders_of }
 import ./drawing { Dot, Drawing, Stroke }
 import ./examples { Example }
 import ./geometry { mean, point, points_along }
+import ./readings { adult, path_borders }
 import ./resize { sized_ride }
 import ./sketches {
   anatomy_of, count_of, dog_body, dog_head, dog_legs, encloses, oval, tapped_at, through,
 }
-import ./steps { adult, draw, open_with, path_borders, settle, tap_at }
+import ./steps { draw, open_with, settle, tap_at }
 
 const cat: List<Stroke> = [oval(900.0, 700.0, 380.0, 190.0), oval(1330.0, 480.0, 170.0, 170.0)]
   + [680, 800, 1000, 1120].map(x => through([(x, 865), (x, 1100)]))

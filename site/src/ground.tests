@@ -3,11 +3,12 @@ import ./beasts { Beast, Dial, line_through, turned }
 import ./drawing { Drawing }
 import ./examples { Example }
 import ./geometry { point }
+import ./readings { everyone, family_on, saved_drawing, scenery_in }
 import ./sketches {
   box_round, dog, ground, head_of, horse, horse_head, letter, moved, oval, sun, through,
 }
 import ./sorting { expect_sorted }
-import ./steps { everyone, family_on, open_with, saved_drawing, scenery_in, settle, tap_at }
+import ./steps { open_with, settle, tap_at }
 
 const wavy = through([(200, 1150), (500, 1120), (900, 1145), (1300, 1115), (1800, 1140)])
 

@@ -3,15 +3,13 @@ import test_tabs { BrowserTab, css, open_tab, wait }
 import ./drawing { Color }
 import ./examples { Example }
 import ./geometry { point }
-import ./sketches { as_scenery, horse, horse_head, sun, through }
-import ./steps {
-  drag_through, draw, family_on, is_scenery_in_view, open_beast, open_with, placed, prompt,
-  saved_drawing, scenery_in, settle, tap_at, view_of,
+import ./readings {
+  family_on, is_pressed, is_scenery_in_view, placed, prompt, saved_drawing, scenery_in, view_of,
 }
+import ./sketches { as_scenery, horse, horse_head, sun, through }
+import ./steps { drag_through, draw, open_beast, open_with, settle, tap_at }
 
 with test_tabs
-
-fn is_switch_on(tab: BrowserTab) -> Bool { tab.attribute("Scenery", "aria-pressed") == "true" }
 
 fn are_animals_faded(tab: BrowserTab) -> Bool {
   tab.attribute(css("#stage .animals"), "opacity") is not none
@@ -153,12 +151,12 @@ test "scenery is undone, redone and shown in another tab, whose switch is its ow
   other = open_tab("/")
   tab.click("Scenery")
   draw(tab, [(300, 300), (900, 300)])
-  expect scenery_in(other).size == 1 and not is_switch_on(other)
+  expect scenery_in(other).size == 1 and not is_pressed(other, "Scenery")
   tab.click("Undo")
-  expect scenery_in(tab) == [] and is_switch_on(tab)
+  expect scenery_in(tab) == [] and is_pressed(tab, "Scenery")
   tab.click("Redo")
   tab.reload()
-  expect scenery_in(tab).size == 1 and not is_switch_on(tab)
+  expect scenery_in(tab).size == 1 and not is_pressed(tab, "Scenery")
 }
 
 test "a line that's under way is dropped when the switch is pressed" {
@@ -168,7 +166,7 @@ test "a line that's under way is dropped when the switch is pressed" {
   tab.pointer_up()
   expect tab.count(css(".stroke")) == 0
   tab.click("Draw my own")
-  expect not is_switch_on(tab)
+  expect not is_pressed(tab, "Scenery")
 }
 
 test "a cat with one line of scenery is kept as the child's own, and the ready-made Cat has none" {
@@ -178,14 +176,14 @@ test "a cat with one line of scenery is kept as the child's own, and the ready-m
   draw(tab, [(300, 1150), (1600, 1150)])
   (family, line) = (family_on(tab), scenery_in(tab))
   tab.click("Draw my own")
-  expect tab.count(css(".stroke")) == 0 and not is_switch_on(tab)
+  expect tab.count(css(".stroke")) == 0 and not is_pressed(tab, "Scenery")
 
   tab.reload()
   for label in ["Scenery", "Animals"] { tab.click(label) }
   expect line.size == 1 and scenery_in(tab, ".kept") == line
   tab.click("My drawing 1")
   settle()
-  expect (family_on(tab), scenery_in(tab)) == (family, line) and not is_switch_on(tab)
+  expect (family_on(tab), scenery_in(tab)) == (family, line) and not is_pressed(tab, "Scenery")
   for label in ["Animals", "Cat"] { tab.click(label) }
   expect scenery_in(tab) == []
 }

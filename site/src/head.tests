@@ -1,8 +1,9 @@
 // The tap on the head that makes a family, and the Head tool.
 import test_tabs { css }
 import ./drawing { Drawing }
+import ./readings { in_hand, prompt, saved_drawing }
 import ./sketches { dog_head }
-import ./steps { in_hand, open_with, prompt, saved_drawing, tap_at, trace_over }
+import ./steps { open_with, tap_at, trace_over }
 
 with test_tabs
 

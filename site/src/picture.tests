@@ -2,7 +2,8 @@
 import test_tabs { BrowserTab, css, wait }
 import ./drawing { Drawing }
 import ./geometry { point }
-import ./steps { baby, open_beast, open_with, placed, saved_picture, settle, stage, tap_at }
+import ./readings { attribute_of, baby, family_on, placed, stage }
+import ./steps { open_beast, open_with, saved_picture, settle, tap_at }
 
 with test_tabs
 
@@ -27,18 +28,18 @@ test "the elephants' picture is the same while they arrive, once they have, and 
   expect pictures.map(picture => picture == pictures[2]) == [true, true, true, true]
 }
 
-// The attributes that give the framing, and each relative's place and shape, as a file has them.
-fn on_stage(tab: BrowserTab) -> List<Text> {
-  var attributes: List<(Text, Text)> = [("#stage", "viewBox"), ("#stage .meadow", "transform")]
-  for number in 0..tab.count(css(".relative")) {
-    attributes.push(("[data-number='{number}']", "transform"))
-    attributes.push(("[data-number='{number}'] .coat", "d"))
-  }
+fn framing_on(tab: BrowserTab) -> (Text, Text) {
+  (attribute_of(tab, "#stage", "viewBox"), attribute_of(tab, "#stage .meadow", "transform"))
+}
 
-  attributes.map(((selector, name)) => {
-    value = tab.attribute(css(selector), name) else panic("{selector} has no {name}")
-    " {name}=\"{value}\""
-  })
+// The file has to have the stage's framing, and each relative's place and shape.
+fn expect_as_on_stage(picture: Str, tab: BrowserTab) {
+  ((view, meadow), family) = (framing_on(tab), family_on(tab))
+  expect picture.contains(" viewBox=\"{view}\"") and picture.contains(" transform=\"{meadow}\"")
+  for one in [family.grown_up] + family.young {
+    expect picture.contains(" transform=\"{one.transform}\"")
+    expect ([one.coat] + one.lines).all(path => picture.contains(" d=\"{path}\""))
+  }
 }
 
 // Each of these leaves the stage showing something that won't last.
@@ -75,16 +76,16 @@ test "whatever is going on, the file has the family as it will settle, and the s
   stir_up(tab, stir)
   wait(300ms)
 
-  moving = (on_stage(tab), tab.count(css(".stroke")))
+  moving = (framing_on(tab), family_on(tab), tab.count(css(".stroke")))
   tab.press_in("Save picture", "enter")
-  expect (on_stage(tab), tab.count(css(".stroke"))) == moving
+  expect (framing_on(tab), family_on(tab), tab.count(css(".stroke"))) == moving
 
   // Undo drops a line or a rub that's under way.
   if stir is :hold_crayon_on_baby | :hold_eraser_on_outline { tab.press("ctrl+z") }
   settle()
-  expect (on_stage(tab), tab.count(css(".stroke"))) != moving
+  expect (framing_on(tab), family_on(tab), tab.count(css(".stroke"))) != moving
   picture = tab.downloads()[0].text()
-  expect on_stage(tab).count(attribute => not picture.contains(attribute)) == 0
+  expect_as_on_stage(picture, tab)
   for name in ["data-number", "data-ink", "data-part"] {
     expect picture.split_text(" {name}=").list().size - 1 == tab.count(css("[{name}]"))
   }
@@ -95,9 +96,9 @@ test "a walking family is saved in mid-stride, and walks on" {
   tab.set_frame_rate(10)
   tab.click("Walk")
   wait(400ms)
-  picture = saved_picture(tab)
-  striding = on_stage(tab)
-  expect striding.all(attribute => picture.contains(attribute))
+  expect_as_on_stage(saved_picture(tab), tab)
+  striding = family_on(tab).grown_up.coat
   wait(200ms)
-  expect on_stage(tab) != striding and tab.attribute("Walk", "aria-pressed") == "true"
+  expect family_on(tab).grown_up.coat != striding
+    and tab.attribute("Walk", "aria-pressed") == "true"
 }

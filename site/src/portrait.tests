@@ -4,11 +4,9 @@ import ./beasts { line_through }
 import ./drawing { Dot, Drawing }
 import ./examples { Example }
 import ./geometry { distance, nearest_on_line }
+import ./readings { adult, baby, everyone, is_on_paper, path_borders, path_points, placed, stage }
 import ./sketches { beast_with_back, encloses, horse, horse_head, level_beast, oval, through }
-import ./steps {
-  adult, baby, drag_through, draw, everyone, open_beast, open_with, path_borders, path_points,
-  placed, stage, tap_at,
-}
+import ./steps { drag_through, draw, open_beast, open_with, tap_at }
 
 with test_tabs
 
@@ -224,10 +222,6 @@ test "whichever way a mark sticks out, everyone's is in the picture, on a screen
   for (width, height) in [(1280, 800), (390, 800), (844, 390)] {
     tab.resize(width, height)
     wait(1s)
-    paper = tab.bounding_box(stage())
-    for box in tab.bounding_boxes(css(".stroke")) {
-      expect paper.x <= box.x and box.x + box.width <= paper.x + paper.width
-      expect paper.y <= box.y and box.y + box.height <= paper.y + paper.height
-    }
+    expect is_on_paper(tab, ".stroke")
   }
 }

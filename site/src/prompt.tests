@@ -4,9 +4,10 @@ import test_tabs { css }
 import ./beasts { Dial, heading, line_through, turned }
 import ./drawing { Drawing, Stroke }
 import ./geometry { point }
-import ./viability { has_family }
+import ./readings { everyone, prompt }
 import ./sketches { oval, sun, tapped_at, through }
-import ./steps { draw, everyone, open_with, prompt, tap_at }
+import ./steps { draw, open_with, tap_at }
+import ./viability { has_family }
 
 const fatter = "It's too thin to have a family. Make it fatter!"
 

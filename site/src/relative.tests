@@ -6,11 +6,12 @@ import ./drawing { Color, Drawing, Ink, Stroke, Tip }
 import ./examples { Example }
 import ./geometry { Point, Rect, distance, point }
 import ./meetings { Marked, slipped_marks, widest_parting }
+import ./readings {
+  adult, everyone, family_on, kinds_shown, path_borders, path_points, saved_drawing,
+}
 import ./reshape { lattice_over }
 import ./sketches { encloses, through }
-import ./steps {
-  adult, draw, everyone, open_with, path_borders, path_points, saved_drawing, settle, tap_at,
-}
+import ./steps { draw, open_with, settle, tap_at }
 
 with test_tabs
 
@@ -53,10 +54,6 @@ fn lines_of(tab: BrowserTab, who: Str) -> List<List<Point>> {
   )
 }
 
-fn kinds_shown(tab: BrowserTab) -> List<Kind> {
-  Kind.all.filter(kind => tab.count(css("{adult} [data-part={kind.name}]")) == 1)
-}
-
 fn marked(tab: BrowserTab, who: Str, kind: Kind) -> Marked {
   Marked {
     borders: path_borders(tab, "{who} [data-part={kind.name}]"),
@@ -87,27 +84,26 @@ test "after a change to the parts, everyone has the strokes that were drawn, on 
   }
 }
 
-fn family_shown(tab: BrowserTab) -> List<Text?> {
-  selectors = [".coat", "[data-part=head]", "[data-part=leg]", ".stroke:nth-of-type(2)"]
-  everyone.flat_map(who => {
-    selectors.map(selector => tab.attribute(css("{who} {selector}"), "d")).list()
-      + [tab.attribute(css(who), "transform")]
-  }) + [tab.attribute(css(".seat"), "d")]
-}
-
 test "nothing that was worked out for the old parts is left over" {
   set_time_limit(2m)
   tab = open_striped()
-  before = family_shown(tab)
+  before = family_on(tab)
   change = each(Change.all)
   make(tab, change)
-  after = family_shown(tab)
-  expect (after == before) == (change is :rub_out_leg | :undo_long_tail)
+  after = family_on(tab)
+  expect after.grown_up.parts.has(:head)
+    and after.grown_up.parts.has(:leg)
+    and after.seat is not none
+  if change is :rub_out_leg | :undo_long_tail {
+    expect after == before
+  } else {
+    expect after.young[2].coat != before.young[2].coat
+  }
 
   tab.reload()
   settle()
   tab.click("Parts")
-  expect family_shown(tab) == after
+  expect family_on(tab) == after
 }
 
 test "a mark on the old tail is on everyone's head, once the head has been moved there" {

@@ -1,7 +1,8 @@
 // What the browser keeps of the drawing, and Undo.
 import test_tabs { css, open_blank_tab }
 import ./drawing { Color }
-import ./steps { adult, open_with, scenery_in, settle, tap_at }
+import ./readings { adult, scenery_in }
+import ./steps { open_with, settle, tap_at }
 
 with test_tabs
 

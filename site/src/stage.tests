@@ -1,11 +1,9 @@
 import test_tabs { BrowserTab, css, wait }
 import ./drawing { Dot, Drawing }
 import ./geometry { distance, nearest_on_line, point }
+import ./readings { baby, placed, prompt, saved_drawing, scenery_in, stage }
 import ./sketches { bear, encloses, horse, horse_head, level_beast, sun, through }
-import ./steps {
-  baby, drag_through, draw, open_beast, open_with, placed, prompt, saved_drawing, scenery_in,
-  settle, stage, tap_at,
-}
+import ./steps { drag_through, draw, open_beast, open_with, settle, tap_at }
 
 with test_tabs
 

@@ -5,9 +5,10 @@ import ./baby_size { BabySize }
 import ./beasts { Dial, drawing_of, heading, line_through, turned }
 import ./drawing { Drawing, Stroke }
 import ./geometry { Point, nearest_on_line, point, points_along }
+import ./readings { baby, everyone, path_points, placed }
 import ./resize { sized_ride }
 import ./sketches { animal_of, count_of, oval, tapped_at, through }
-import ./steps { baby, everyone, open_with, path_points, placed, settle, tap_at }
+import ./steps { open_with, settle, tap_at }
 
 // How far the lowest point of the baby's spine is below a level one at y = 600, between two places.
 fn sag_of(animal: Animal, size: BabySize, hind: F64, front: F64) -> F64 {

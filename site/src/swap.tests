@@ -1,11 +1,10 @@
 import test_tabs { BrowserTab, css, open_blank_tab, wait }
 import ./drawing { Dot, Tip }
 import ./geometry { point }
+import ./readings { adult, everyone, family_on, prompt, scenery_in }
 import ./silhouette { Silhouette }
 import ./sketches { as_scenery, ground, horse, horse_head, letter, oval, sun, through }
-import ./steps {
-  adult, everyone, family_on, open_with, prompt, scenery_in, settle, tap_at, trace_over,
-}
+import ./steps { open_with, settle, tap_at, trace_over }
 
 const level = through([(0, 0), (1000, 0)])
 

@@ -2,8 +2,9 @@
 import test_tabs { BrowserTab, css }
 import ./drawing { Drawing }
 import ./examples { Example }
+import ./readings { in_hand, is_pressed }
 import ./sketches { dog, oval }
-import ./steps { draw, in_hand, is_pressed, open_with, settle, tap_at, trace_over }
+import ./steps { draw, open_with, settle, tap_at, trace_over }
 
 fn shows_family(tab: BrowserTab) -> Bool { tab.count(css(".relative")) > 0 }
 

@@ -1,11 +1,9 @@
 import test_tabs { css }
 import ./drawing { Dot, Drawing, Tip }
 import ./geometry { point }
+import ./readings { adult, baby, everyone, path_points, prompt, saved_drawing }
 import ./sketches { encloses, level_beast, oval, through }
-import ./steps {
-  adult, baby, drag_through, draw, everyone, open_beast, open_with, path_points, prompt,
-  saved_drawing, settle, tap_at,
-}
+import ./steps { drag_through, draw, open_beast, open_with, settle, tap_at }
 
 with test_tabs
 
