@@ -118,23 +118,6 @@ test "the saved picture has the whole family, once there is one" {
   expect tab.is_disabled("Save picture")
 }
 
-test "the page fits a small screen, and the paper keeps its size when the tools arrive" {
-  set_time_limit(2m)
-  (width, height) = each((360, 640), (820, 1100), (844, 390), (1180, 820))
-  tab = open_beast()
-  tab.resize(width, height)
-  expect not tab.overflows_horizontally(css("html"))
-    and not tab.overflows_horizontally(css(".controls"))
-  expect tab.bounding_boxes(css("button"))
-    .all(box => box.x + box.width <= F64(width) and box.y + box.height <= F64(height))
-
-  paper = tab.bounding_box(stage())
-  for label in ["Scenery", "Draw my own", "Scenery"] {
-    tab.click(label)
-    expect tab.bounding_box(stage()) == paper
-  }
-}
-
 test "a saved drawing that can't be read gives way to the anteater" {
   tab = open_with(Drawing {})
   tab.store(:local, "drawing", `{"strokes":[{"ink":{"tip":"pen","color":"ink"},"dots":[]}]}`)

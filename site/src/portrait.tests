@@ -1,10 +1,9 @@
 // These read the family back from the page, and hold it to the rules.
 import test_tabs { BrowserTab, css, wait }
-import ./beasts { line_through }
 import ./drawing { Dot, Drawing }
 import ./examples { Example }
 import ./geometry { distance, nearest_on_line }
-import ./readings { adult, baby, everyone, is_on_paper, path_borders, path_points, placed, stage }
+import ./readings { adult, baby, everyone, path_borders, path_points, placed, stage }
 import ./sketches { beast_with_back, encloses, horse, horse_head, level_beast, oval, through }
 import ./steps { drag_through, draw, open_beast, open_with, tap_at }
 
@@ -207,21 +206,4 @@ test "the last youngster's crayon tail is in the picture" {
   tab = open_with(Drawing { ..beast, strokes: beast.strokes + [tail] })
   expect tab.bounding_box(css("[data-number='2'] [data-ink=crayon]")).x
     >= tab.bounding_box(stage()).x
-}
-
-test "whichever way a mark sticks out, everyone's is in the picture, on a screen of any shape" {
-  set_time_limit(2m)
-  angle = (F64(each(0..8)) * 45.0).to_radians()
-  middle = point(1000.0, 600.0)
-  mark = line_through([middle, middle + point(angle.cos(), angle.sin()) * 1300.0], :crayon)
-  tab = open_with(Drawing {
-    strokes: [oval(1000.0, 600.0, 500.0, 300.0), mark],
-    head: Dot { x: 1400, y: 600 },
-  })
-
-  for (width, height) in [(1280, 800), (390, 800), (844, 390)] {
-    tab.resize(width, height)
-    wait(1s)
-    expect is_on_paper(tab, ".stroke")
-  }
 }

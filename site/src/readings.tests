@@ -59,6 +59,16 @@ pub fn pose_of(tab: BrowserTab, relative: Str) -> Pose {
   Pose { anchor: point(-back_x, -back_y), position: point(x, y), scale, degrees }
 }
 
+// From the eldest to the baby.
+pub fn young_scales(tab: BrowserTab) -> Text {
+  List
+    .filled_by(
+      tab.count(css(".relative")) - 1,
+      i => pose_of(tab, "[data-number='{i + 1}']").scale.to_fixed(3),
+    )
+    .join(" ")
+}
+
 // Where a point of a relative's own is in the picture.
 pub fn placed(tab: BrowserTab, relative: Str, p: Point) -> Point {
   pose = pose_of(tab, relative)

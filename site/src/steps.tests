@@ -1,6 +1,6 @@
 // What the page tests do with the page.
 import json
-import test_tabs { BrowserTab, open_blank_tab, wait }
+import test_tabs { BrowserTab, css, open_blank_tab, wait }
 import ./drawing { Drawing, Stroke }
 import ./readings { stage }
 import ./sketches { dog, level_beast }
@@ -54,3 +54,5 @@ pub fn draw_dog() -> BrowserTab {
   settle()
   tab
 }
+
+pub fn press_baby_size(tab: BrowserTab) { tab.click(css(".baby-size")) }

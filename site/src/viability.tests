@@ -1,13 +1,11 @@
-// What the page says of an animal that's thin.
+// Whether a thin animal gets a family, and what the page says if it doesn't.
 import json
 import test_tabs { css }
 import ./beasts { Dial, heading, line_through, turned }
-import ./drawing { Drawing, Stroke }
 import ./geometry { point }
 import ./readings { everyone, prompt }
 import ./sketches { oval, sun, tapped_at, through }
 import ./steps { draw, open_with, tap_at }
-import ./viability { has_family }
 
 const fatter = "It's too thin to have a family. Make it fatter!"
 

@@ -7,7 +7,7 @@ import ./beasts { Dial, heading, line_through, turned }
 import ./borders { borders_of }
 import ./drawing { Dot, Drawing, Stroke }
 import ./examples { Example }
-import ./geometry { mean, point, points_along }
+import ./geometry { mean, nearest_on_line, points_along }
 import ./readings { adult, path_borders }
 import ./resize { sized_ride }
 import ./sketches {

@@ -1,6 +1,6 @@
 // These draw and rub with the Scenery switch on.
 import test_tabs { BrowserTab, css, open_tab, wait }
-import ./drawing { Color }
+import ./drawing { Color, Drawing, Stroke, on_animal }
 import ./examples { Example }
 import ./geometry { point }
 import ./readings {

@@ -1,11 +1,14 @@
-// The paper, the prompt and the buttons, on a phone.
+// How the paper, the family, the prompt and the buttons fit on small screens.
 import json
 import test_tabs { BoundingBox, BrowserTab, css, open_blank_tab, wait }
 import ./baby_size { BabySize }
-import ./drawing { Color }
+import ./beasts { line_through }
+import ./drawing { Color, Dot, Drawing }
 import ./examples { Example }
-import ./readings { adult, is_inside, is_on_paper, prompt, stage, view_of }
-import ./steps { settle, tap_at }
+import ./geometry { point }
+import ./readings { adult, is_inside, is_on_paper, prompt, stage, view_of, young_scales }
+import ./sketches { dog, oval }
+import ./steps { open_beast, open_with, press_baby_size, settle, tap_at }
 
 with test_tabs
 
@@ -88,5 +91,72 @@ test "on any phone, held either way, nothing that the page says or offers hides 
     wait(1s)
     expect_room_for_all(tab, width, height)
     for label in ["Parts", "Scenery"] { tab.click(label) }
+  }
+}
+
+test "the page fits a small screen, and the paper keeps its size when the tools arrive" {
+  set_time_limit(2m)
+  (width, height) = each((360, 640), (820, 1100), (844, 390), (1180, 820))
+  tab = open_beast()
+  tab.resize(width, height)
+  expect not tab.overflows_horizontally(css("html"))
+    and not tab.overflows_horizontally(css(".controls"))
+  expect tab.bounding_boxes(css("button"))
+    .all(box => box.x + box.width <= F64(width) and box.y + box.height <= F64(height))
+
+  paper = tab.bounding_box(stage())
+  for label in ["Scenery", "Draw my own", "Scenery"] {
+    tab.click(label)
+    expect tab.bounding_box(stage()) == paper
+  }
+}
+
+test "the buttons on the grass are on the paper, apart and in one row, which no label shifts" {
+  set_time_limit(2m)
+  (width, height) = each((320, 640), (390, 800), (481, 800), (568, 320), (641, 800))
+  tab = open_with(dog())
+  tab.resize(width, height)
+  paper = tab.bounding_box(stage())
+  boxes = tab.bounding_boxes(css(".controls button"))
+  expect boxes.size == 5
+  for i, box in boxes {
+    expect is_inside(box, paper) and box.y >= paper.y + paper.height - 56.0
+    expect box.width >= 36.0 and boxes[..i].all(other => not other.overlaps(box))
+  }
+
+  for _ in BabySize.all {
+    expect tab.bounding_boxes(css(".controls button")) == boxes
+    expect not tab.overflows_horizontally(css(".baby-size"))
+    press_baby_size(tab)
+  }
+}
+
+test "five young or one step down to a Big baby, and are all in view" {
+  set_time_limit(2m)
+  (width, height) = each((320, 640), (1280, 800))
+  (button, steps) = each(("More young", "0.708 0.656 0.604 0.552 0.500"), ("Fewer young", "0.500"))
+  tab = open_with(dog())
+  tab.resize(width, height)
+  for _ in 0..2 { tab.click(button) }
+  wait(2s)
+  press_baby_size(tab)
+  wait(2s)
+  expect young_scales(tab) == steps and is_on_paper(tab, ".stroke")
+}
+
+test "whichever way a mark sticks out, everyone's is in the picture, on a screen of any shape" {
+  set_time_limit(2m)
+  angle = (F64(each(0..8)) * 45.0).to_radians()
+  middle = point(1000.0, 600.0)
+  mark = line_through([middle, middle + point(angle.cos(), angle.sin()) * 1300.0], :crayon)
+  tab = open_with(Drawing {
+    strokes: [oval(1000.0, 600.0, 500.0, 300.0), mark],
+    head: Dot { x: 1400, y: 600 },
+  })
+
+  for (width, height) in [(1280, 800), (390, 800), (844, 390)] {
+    tab.resize(width, height)
+    wait(1s)
+    expect is_on_paper(tab, ".stroke")
   }
 }
