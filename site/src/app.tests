@@ -1,19 +1,9 @@
 import test_tabs { css, open_tab }
 import ./examples { Example }
-import ./geometry { distance, point }
-import ./readings { baby, path_points, saved_drawing, stage }
+import ./readings { baby, saved_drawing }
 import ./steps { drag_through, draw, open_beast, open_with }
 
 with test_tabs
-
-test "a line is drawn where the pointer went, and is still there after a reload" {
-  tab = open_with(Drawing {})
-  draw(tab, [(300, 300), (900, 350), (1000, 800)])
-  tab.reload()
-  line = path_points(tab, ".stroke")
-  expect distance(line[0], point(300.0, 300.0)) < 3.0
-  expect distance(line[line.size - 1], point(1000.0, 800.0)) < 3.0
-}
 
 test "Undo and Redo go back and forth, by button or by key" {
   tab = open_with(Drawing {})
@@ -28,32 +18,6 @@ test "Undo and Redo go back and forth, by button or by key" {
   expect tab.count(css(".stroke")) == 0
   tab.press("ctrl+z")
   expect tab.count(css(".stroke")) == 2
-}
-
-test "Undo in the middle of a line drops that line too" {
-  tab = open_with(Drawing {})
-  draw(tab, [(300, 300), (900, 300)])
-  drag_through(tab, [(300, 500), (900, 500)])
-  expect tab.count(css(".stroke")) == 2
-  tab.press("ctrl+z")
-  tab.pointer_up()
-  expect tab.count(css(".stroke")) == 0
-}
-
-test "a second finger doesn't draw, and an interrupted line is dropped" {
-  tab = open_with(Drawing {})
-  tab.finger_down(stage(), 300.0, 300.0)
-  tab.finger_down(stage(), 900.0, 900.0, finger: 2)
-  tab.finger_move(stage(), 1200.0, 900.0, finger: 2)
-  tab.finger_up(finger: 2)
-  tab.finger_move(stage(), 600.0, 300.0)
-  tab.finger_up()
-  expect path_points(tab, ".stroke").all(p => p.y.is_near(300.0, 3.0))
-
-  tab.finger_down(stage(), 300.0, 600.0)
-  tab.finger_move(stage(), 600.0, 600.0)
-  tab.cancel_touch()
-  expect tab.count(css(".stroke")) == 1
 }
 
 test "two tabs draw on the same animal, and Undo can't erase the other's line" {

@@ -56,3 +56,15 @@ pub fn draw_dog() -> BrowserTab {
 }
 
 pub fn press_baby_size(tab: BrowserTab) { tab.click(css(".baby-size")) }
+
+// A beast in three lines, whose back is level from x = 300 to 850, and humped after that.
+pub fn draw_beast(tab: BrowserTab) {
+  draw(tab, [(300, 450), (850, 450), (1000, 560), (1150, 430), (1300, 520), (1450, 450)])
+  draw(tab, [
+    (1450, 450), (1480, 250), (1760, 250), (1760, 530), (1560, 530), (1500, 850), (1400, 850),
+  ])
+  draw(tab, [
+    (1400, 850), (1400, 1120), (1280, 1120), (1280, 850), (520, 850), (520, 1120), (400, 1120),
+    (400, 850), (300, 850), (300, 480),
+  ])
+}
