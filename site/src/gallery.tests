@@ -290,3 +290,16 @@ test "on a small phone that's held sideways, a drawing can be asked about, kept 
   for label in ["Animals", "Delete My drawing 1", "Keep it", "My drawing 1"] { choose(tab, label) }
   expect tab.count(css(".relative")) == 4 and tab.count(css("{adult} .stroke")) == 6
 }
+
+test "an example can be picked, or not, and Undo brings back the child's own" {
+  tab = open_with(Drawing {})
+  draw(tab, [(300, 300), (900, 300)])
+  tab.click("Animals")
+  tab.click("Never mind")
+  expect tab.count(css(".stroke")) == 1
+  tab.click("Animals")
+  tab.click("Giraffe")
+  expect saved_drawing(tab) == Example.giraffe.drawing() and tab.count(css("dialog")) == 0
+  tab.click("Undo")
+  expect tab.count(css(".stroke")) == 1
+}

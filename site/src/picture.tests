@@ -102,3 +102,15 @@ test "a walking family is saved in mid-stride, and walks on" {
   expect family_on(tab).grown_up.coat != striding
     and tab.attribute("Walk", "aria-pressed") == "true"
 }
+
+test "the saved picture has the whole family, once there is one" {
+  tab = open_beast()
+  tab.click("Save picture")
+  [file] = tab.downloads() else panic("there should be one download")
+  expect file.name == "animal-family.svg"
+  expect file.text().starts_with(`<svg xmlns="http://www.w3.org/2000/svg"`)
+  expect file.text().split_text(`data-ink="pen"`).list().size == 4 + 1
+
+  tab.click("Draw my own")
+  expect tab.is_disabled("Save picture")
+}

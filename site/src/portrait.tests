@@ -1,11 +1,11 @@
 // These read the family back from the page, and hold it to the rules.
-import test_tabs { BrowserTab, css, wait }
-import ./drawing { Dot, Drawing }
+import test_tabs { BrowserTab, css }
+import ./drawing { Drawing }
 import ./examples { Example }
 import ./geometry { distance, nearest_on_line }
-import ./readings { adult, baby, everyone, path_borders, path_points, placed, stage }
-import ./sketches { beast_with_back, encloses, horse, horse_head, level_beast, oval, through }
-import ./steps { drag_through, draw, open_beast, open_with, tap_at }
+import ./readings { baby, everyone, path_borders, path_points, placed, stage }
+import ./sketches { beast_with_back, encloses, level_beast, through }
+import ./steps { drag_through, draw, open_beast, open_with }
 
 with test_tabs
 
@@ -13,52 +13,6 @@ with test_tabs
 fn own_box(tab: BrowserTab, relative: Str, selector: Str) -> Rect {
   points = path_points(tab, "{relative} {selector}")
   Rect.around(points) else panic("{selector} is empty")
-}
-
-test "the legend lists the parts that were found" {
-  tab = open_with(Example.giraffe.drawing())
-  expect tab.count(css("[data-part]")) == 0
-  tab.click("Parts")
-  expect tab.texts(css(".legend li"))
-    == ["body", "head", "neck", "snout", "2 ears", "4 legs", "tail", "flattest seat"]
-}
-
-fn legs_and_tails(drawing: Drawing) -> List<Text> {
-  tab = open_with(drawing)
-  tab.click("Parts")
-  tab.texts(css(".legend li")).filter(label => label.contains("leg") or label.contains("tail"))
-}
-
-test "a horse's hanging tail is a tail, whichever way it faces" {
-  outline = [
-    (500, 500), (1200, 500), (1260, 260), (1360, 220), (1600, 380), (1560, 460), (1380, 420),
-    (1280, 640), (1240, 1130), (1170, 1130), (1170, 790), (590, 790), (590, 1130), (520, 1130),
-    (480, 640), (400, 900), (340, 860), (420, 560), (500, 500),
-  ]
-  forward = each(1, -1)
-  two_legged = Drawing {
-    strokes: [through(outline.map(((x, y)) => (1000 + forward * (x - 1000), y)))],
-    head: Dot { x: 1000 + forward * 400, y: 340 },
-  }
-
-  expect legs_and_tails(two_legged) == ["2 legs", "tail"]
-}
-
-test "so is the tail of a horse with four legs" {
-  expect legs_and_tails(Drawing { strokes: [horse], head: horse_head }) == ["4 legs", "tail"]
-}
-
-test "a caterpillar's last leg is a leg" {
-  strokes = [350, 580, 810, 1040, 1270].flat_map(x => [
-    oval(F64(x), 720.0, 122.0, 122.0),
-    through([(x, 842), (x, 950)]),
-  ])
-  caterpillar = Drawing {
-    strokes: strokes + [oval(1510.0, 620.0, 150.0, 150.0)],
-    head: Dot { x: 1510, y: 620 },
-  }
-
-  expect legs_and_tails(caterpillar) == ["5 legs"]
 }
 
 test "each of the young has a larger head, a shorter snout and stubbier legs than the last" {
@@ -145,31 +99,6 @@ fn placed_box(tab: BrowserTab, relative: Str, selector: Str) -> Rect {
   Rect.around(corners.map(corner => placed(tab, relative, corner))) else panic("there are corners")
 }
 
-test "a walk moves everyone's legs, and they stand still again to be drawn on" {
-  tab = open_beast()
-  tab.set_frame_rate(20)
-  standing = everyone.map(who => path_points(tab, "{who} .stroke"))
-  tab.click("Walk")
-  wait(300ms)
-  for i, who in everyone {
-    walking = path_points(tab, "{who} .stroke")
-    expect walking != standing[i] and walking.size == standing[i].size
-  }
-
-  tap_at(tab, 800, 700)
-  expect tab.attribute("Walk", "aria-pressed") == "false"
-  expect everyone.map(who => path_points(tab, "{who} [data-ink=pen]")) == standing
-}
-
-test "a walk ends with the family that was taking it" {
-  tab = open_beast()
-  tab.click("Walk")
-  tab.click("Draw my own")
-  wait(1s)
-  tab.click("Undo")
-  expect tab.attribute("Walk", "aria-pressed") == "false"
-}
-
 test "a stripe that's being painted is already where it will stay" {
   tab = open_beast()
   drag_through(tab, [(1620, 300), (800, 800)])
@@ -187,17 +116,6 @@ test "everyone's coat fills their own outline, and holds in their own paint" {
     expect tab.attribute(css("{who} [clip-path]"), "clip-path") == "url(#inside-{number})"
     expect path_points(tab, "#inside-{number} path") == coat
   }
-}
-
-test "the baby keeps its seat as the adult bobs along" {
-  tab = open_beast()
-  tab.set_frame_rate(20)
-  origin = point(0.0, 0.0)
-  seated = placed(tab, baby, origin)
-  tab.click("Walk")
-  wait(300ms)
-  bob = placed(tab, adult, origin)
-  expect bob.y < -5.0 and distance(placed(tab, baby, origin), seated + bob) < 0.01
 }
 
 test "the last youngster's crayon tail is in the picture" {

@@ -1,8 +1,8 @@
 // What the browser keeps of the drawing, and Undo.
-import test_tabs { css, open_blank_tab }
+import test_tabs { css, open_blank_tab, open_tab }
 import ./drawing { Color }
 import ./readings { adult, scenery_in }
-import ./steps { open_with, settle, tap_at }
+import ./steps { drag_through, draw, open_with, settle, tap_at }
 
 with test_tabs
 
@@ -42,4 +42,46 @@ test "Undo goes back 200 steps, and no further" {
   expect tab.count(css(".scenery .stroke")) == 205
   for _ in 0..200 { tab.click("Undo") }
   expect tab.count(css(".scenery .stroke")) == 5 and tab.is_disabled("Undo")
+}
+
+test "Undo and Redo go back and forth, by button or by key" {
+  tab = open_with(Drawing {})
+  expect tab.is_disabled("Undo") and tab.is_disabled("Redo")
+  draw(tab, [(300, 300), (900, 300)])
+  draw(tab, [(300, 500), (900, 500)])
+  tab.click("Undo")
+  expect tab.count(css(".stroke")) == 1
+  tab.press("ctrl+shift+z")
+  expect tab.count(css(".stroke")) == 2
+  tab.click("Draw my own")
+  expect tab.count(css(".stroke")) == 0
+  tab.press("ctrl+z")
+  expect tab.count(css(".stroke")) == 2
+}
+
+test "two tabs draw on the same animal, and Undo can't erase the other's line" {
+  first = open_with(Drawing {})
+  second = open_tab("/")
+  draw(first, [(300, 300), (900, 300)])
+  drag_through(first, [(300, 700), (900, 700)])
+  draw(second, [(300, 500), (900, 500)])
+  expect first.is_disabled("Undo")
+  first.pointer_up()
+  expect first.count(css(".stroke")) == 3 and second.count(css(".stroke")) == 3
+}
+
+test "drawing goes on when the browser can't save" {
+  tab = open_with(Drawing {})
+  tab.set_storage_full(true)
+  draw(tab, [(300, 300), (900, 300)])
+  draw(tab, [(300, 500), (900, 500)])
+  expect tab.count(css(".stroke")) == 2
+}
+
+test "a saved drawing that can't be read gives way to the anteater" {
+  tab = open_with(Drawing {})
+  tab.store(:local, "drawing", `{"strokes":[{"ink":{"tip":"pen","color":"ink"},"dots":[]}]}`)
+  tab.store(:local, "young", "0")
+  tab.reload()
+  expect tab.count(css(".relative")) == 4
 }

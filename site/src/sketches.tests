@@ -42,6 +42,10 @@ pub fn head_of(drawing: Drawing) -> Point { drawing.head?.point() else panic("th
 
 pub fn box_round(lines: [Stroke]) -> Rect { bounds_of(lines) else panic("there are no lines") }
 
+pub fn shape_of(outline: [Stroke]) -> Silhouette {
+  Silhouette.of(outline, none) else panic("there's no body")
+}
+
 // The parts of a drawing that has a body, and a head that's been tapped.
 pub fn anatomy_of(drawing: Drawing) -> Anatomy {
   tap = head_of(drawing)

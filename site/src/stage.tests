@@ -1,3 +1,4 @@
+// What a press on the paper does besides drawing, and the presses that are ignored.
 import test_tabs { css, wait }
 import ./drawing { Drawing }
 import ./geometry { point }

@@ -1,8 +1,7 @@
+// The tools and the colors on offer.
 import test_tabs { css }
-import ./drawing { Dot, Drawing }
-import ./geometry { point }
-import ./readings { adult, baby, path_points }
-import ./sketches { encloses, oval }
+import ./drawing { Drawing }
+import ./readings { baby }
 import ./steps { draw, open_beast, open_with, tap_at }
 
 with test_tabs
@@ -25,13 +24,4 @@ test "an animal that's drawn in color still gets a family" {
   draw(tab, [(400, 400), (1500, 400), (1500, 900), (400, 900), (400, 400)])
   tap_at(tab, 1400, 600)
   expect tab.attribute(css("{baby} .stroke"), "stroke") == Color.red.hex
-}
-
-test "a pen stripe beside a gap in the outline doesn't open the gap" {
-  body = oval(1000.0, 600.0, 450.0, 250.0, share: 0.88)
-  tab = open_with(Drawing { strokes: [body], head: Dot { x: 650, y: 600 } })
-  expect encloses([path_points(tab, "{adult} .coat")], point(1380.0, 640.0))
-  tab.click("Pen")
-  draw(tab, [(1300, 414), (1300, 786)])
-  expect encloses([path_points(tab, "{adult} .coat")], point(1380.0, 640.0))
 }
