@@ -44,6 +44,8 @@ pub fn sized_ride(animal: Animal, size: BabySize) -> Ride? {
   }
 
   if at_scale(animal, usual, wanted) is some(ride) { return ride }
+
+  // A Tiny baby always fits, so this is a Big one that has to settle for less.
   prove size == :big
   for percent in reverse 101..size.percent {
     if at_scale(animal, usual, percent_of(usual.pose.scale, percent)) is some(ride) { return ride }
